@@ -1,0 +1,25 @@
+# Notes
+
+## Open questions about the spec
+- **Which boards are there?** "For each station, platform and direction" can mean one board for
+  each combination, or a board for each of the three. Both are kept: a departure is on its
+  station's board, its platform's, its direction's, and the one for its platform and direction.
+- **What is a train number?** It's a whole number, so 9 comes before 10. A number with a letter,
+  such as 1234M, is refused, and the sender has to map it to a whole number.
+- **When does a train leave a board?** When an update says that it has departed or is cancelled.
+  The engine never reads a clock, and a cancelled train isn't shown as cancelled.
+- **What is "often"?** A board that needs a refill within 32 changes to its rows of its last refill
+  doubles its reserve. The spec doesn't speak of shrinking a reserve, so none ever shrinks.
+
+## Rules that must always hold
+1. Every board shows exactly what a fresh sorted query would: the first trains by expected time,
+   with ties settled by train number.
+2. A train that's delayed past a board's boundary doesn't keep its place over trains that the board
+   hasn't seen.
+3. A board rereads the table only when its reserve can't fill it.
+4. Board changes are numbered 1, 2, 3 and so on with no gaps, and a display that follows them shows
+   what the board shows.
+5. A board change that anyone has been shown survives a kill or a power cut, with the same number.
+6. An update is saved whole or not at all: the table, the index, the boards and the numbered
+   changes never disagree.
+7. A damaged file is reported, and never shown as a board.
