@@ -1,0 +1,99 @@
+// One board: the stored result of a query for the first few departures in a group, with a reserve
+// of later ones. The board knows every departure before its boundary, and none from there on.
+import bytes { Bytes }
+import ./departures { Departure, Rank, RowChange }
+
+pub type RowCount = Size where it >= 1
+
+pub type Board {
+  pub readonly rows_shown: RowCount,
+  pub readonly reserve_size: Size,  // How many more rows it may keep than it shows.
+  pub readonly known: List<Departure> = [],
+  pub readonly boundary: Rank? = none,  // This is none if the board knows its whole group.
+  pub readonly refills: Size = 0,
+}
+  claim is_in_order(@known)
+  claim every row in @known { is_inside(row.rank(), @boundary) }
+  claim @known.size - @rows_shown <= @reserve_size
+
+pub Board is Bytes { is_saved = true }
+
+// Returns the board of a group that has no departures.
+pub fn Board.new(rows_shown: RowCount, reserve_size: Size) -> Board {
+  Board { rows_shown, reserve_size }
+}
+
+spec fn is_in_order(rows: [Departure]) -> Bool {
+  every i in 1..rows.size { rows[i - 1].rank() < rows[i].rank() }
+}
+
+fn is_inside(rank: Rank, boundary: Rank?) -> Bool {
+  if boundary is some(limit) { rank < limit } else { true }
+}
+
+pub fn Board.shown(self) -> [Departure] { @known.first_items(@rows_shown) }
+
+pub fn Board.reserve(self) -> [Departure] { @known[@shown().size..] }
+
+// Returns false for a change that lies wholly past the boundary, which the board can ignore.
+pub fn Board.notices(self, change: RowChange) -> Bool {
+  (change.before is some(before) and is_inside(before.rank(), @boundary))
+    or (change.after is some(after) and is_inside(after.rank(), @boundary))
+}
+
+// Applies a change to one of the group's rows. This may leave the board needing a refill.
+pub fn Board.apply(edit self, change: RowChange) {
+  if change.before is some(before) { remove_row(edit @known, before.rank()) }
+
+  // A train that's now past the boundary is forgotten, since unseen trains may be ahead of it.
+  if change.after is some(after) and is_inside(after.rank(), @boundary) {
+    insert_row(edit @known, after)
+  }
+
+  // When the reserve overflows, the boundary moves in to the row that's dropped.
+  if @known.size - @rows_shown > @reserve_size {
+    dropped = @known.pop() else panic("an overfull board has a row")
+    @boundary = dropped.rank()
+  }
+}
+
+fn remove_row(edit rows: List<Departure>, rank: Rank) {
+  if rows.find_where(row => row.rank() == rank) is some(at) { _ = rows.remove(at) }
+}
+
+fn insert_row(edit rows: List<Departure>, new_row: Departure) {
+  at = rows.find_where(row => row.rank() >= new_row.rank()) else rows.size
+  if at < rows.size and rows[at].rank() == new_row.rank() {
+    rows[at] = new_row
+  } else {
+    rows.insert(at, new_row)
+  }
+}
+
+// A request for the group's first `count` departures whose rank is `from` or later.
+pub data Refill { from: Rank, count: Size }
+
+// Returns none unless the board is short of rows to show, and the table may have more.
+pub fn Board.plan_refill(self) -> Refill? {
+  from = try @boundary
+  if @known.size >= @rows_shown { return none }
+
+  // It asks for one more row than it keeps. That row's rank is the next boundary.
+  Refill { from, count: @rows_shown + @reserve_size - @known.size + 1 }
+}
+
+// Takes the rows that the index gave for the planned refill.
+pub fn Board.refill(edit self, take found: List<Departure>) {
+  plan = @plan_refill() else panic("only a board that has planned a refill gets one")
+  if not answers(plan, found) { panic("the index's answer doesn't fit the plan") }
+
+  @boundary = if found.size == plan.count { found.pop()?.rank() } else { none }
+  @known.append(found)
+  @refills += 1
+}
+
+fn answers(plan: Refill, found: [Departure]) -> Bool {
+  found.size <= plan.count
+    and found.all(row => row.rank() >= plan.from)
+    and every i in 1..found.size { found[i - 1].rank() < found[i].rank() }
+}
