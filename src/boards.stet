@@ -3,6 +3,10 @@
 import bytes { Bytes }
 import ./departures { Departure, Rank, RowChange }
 
+// A board that needs a refill within this many changes of its last one doubles its reserve. A
+// reserve of this size can't empty that soon, so it stops growing there.
+const often = 32
+
 pub type RowCount = Size where it >= 1
 
 pub type Board {
@@ -11,6 +15,7 @@ pub type Board {
   pub readonly known: List<Departure> = [],
   pub readonly boundary: Rank? = none,  // This is none if the board knows its whole group.
   pub readonly refills: Size = 0,
+  changes_since_refill: Size = 0,
 }
   claim is_in_order(@known)
   claim every row in @known { is_inside(row.rank(), @boundary) }
@@ -43,6 +48,9 @@ pub fn Board.notices(self, change: RowChange) -> Bool {
 
 // Applies a change to one of the group's rows. This may leave the board needing a refill.
 pub fn Board.apply(edit self, change: RowChange) {
+  if not @notices(change) { return }
+  @changes_since_refill += 1
+
   if change.before is some(before) { remove_row(edit @known, before.rank()) }
 
   // A train that's now past the boundary is forgotten, since unseen trains may be ahead of it.
@@ -71,15 +79,18 @@ fn insert_row(edit rows: List<Departure>, new_row: Departure) {
 }
 
 // A request for the group's first `count` departures whose rank is `from` or later.
-pub data Refill { from: Rank, count: Size }
+pub data Refill { from: Rank, count: Size, next_reserve_size: Size }
 
 // Returns none unless the board is short of rows to show, and the table may have more.
 pub fn Board.plan_refill(self) -> Refill? {
   from = try @boundary
   if @known.size >= @rows_shown { return none }
 
+  empties_often = @refills > 0 and @changes_since_refill <= often
+  next_reserve_size = if empties_often { max(2 * @reserve_size, 1) } else { @reserve_size }
+
   // It asks for one more row than it keeps. That row's rank is the next boundary.
-  Refill { from, count: @rows_shown + @reserve_size - @known.size + 1 }
+  Refill { from, count: @rows_shown + next_reserve_size - @known.size + 1, next_reserve_size }
 }
 
 // Takes the rows that the index gave for the planned refill.
@@ -89,7 +100,9 @@ pub fn Board.refill(edit self, take found: List<Departure>) {
 
   @boundary = if found.size == plan.count { found.pop()?.rank() } else { none }
   @known.append(found)
+  @reserve_size = plan.next_reserve_size
   @refills += 1
+  @changes_since_refill = 0
 }
 
 fn answers(plan: Refill, found: [Departure]) -> Bool {

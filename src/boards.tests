@@ -62,6 +62,27 @@ test "a board that knows its whole group never asks for a refill" {
   expect station.trains_shown().is_empty() and station.board.refills == 0
 }
 
+test "a reserve that empties often doubles, until it doesn't" {
+  var station = station_with(200), sizes = List<Int>()
+  for train in 1..=150 {
+    refills = station.board.refills
+    station.set(train, none)
+    if station.board.refills > refills { sizes.push(station.board.reserve_size) }
+  }
+
+  expect sizes == [1, 2, 4, 8, 16, 32, 32, 32, 32]
+}
+
+test "a reserve grows if it empties at the 32nd change, and not at the 33rd" {
+  (changes, reserve_size) = each((32, 2), (33, 1))
+  var station = station_with(20)
+  for train in 1..=2 { station.set(train, none) }
+  for count in 0..changes - 2 { station.set(3, departure(3, 30, delay: 1 + count % 2)) }
+  for train in 10..=20 { station.set(train, none) }  // These are past the boundary, so don't count.
+  for train in 3..=4 { station.set(train, none) }
+  expect station.board.refills == 2 and station.board.reserve_size == reserve_size
+}
+
 type Few = Int where 0 <= it <= 3
 type SomeTrain = Int where 0 <= it <= 11
 type Step = set(SomeTrain, Few, Few) | remove(SomeTrain)
