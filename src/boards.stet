@@ -3,6 +3,8 @@
 import bytes { Bytes }
 import ./departures { Departure, Rank, RowChange }
 
+part exactness
+
 // A board that needs a refill within this many changes of its last one doubles its reserve. A
 // reserve of this size can't empty that soon, so it stops growing there.
 const often = 32
@@ -48,6 +50,22 @@ pub fn Board.notices(self, change: RowChange) -> Bool {
 
 // Applies a change to one of the group's rows. This may leave the board needing a refill.
 pub fn Board.apply(edit self, change: RowChange) {
+  claim @rows_shown == old @rows_shown and @reserve_size == old @reserve_size
+
+  // The boundary never moves out, so the board never vouches for trains that it hasn't seen.
+  claim every rank: Rank {
+    if is_inside(rank, @boundary) { is_inside(rank, old @boundary) }
+  }
+
+  // Before the boundary, the change is made and nothing else is touched.
+  claim every row: Departure {
+    @known.has(row)
+      == (is_inside(row.rank(), @boundary) and is_left_by(change, row, (old @known).has(row)))
+  }
+
+  // A row is only dropped for lack of room.
+  claim @boundary == old @boundary or @known.size == @rows_shown + @reserve_size
+
   if not @notices(change) { return }
   @changes_since_refill += 1
 
@@ -58,6 +76,8 @@ pub fn Board.apply(edit self, change: RowChange) {
     insert_row(edit @known, after)
   }
 
+  proof all_pairs_in_order(@known)
+
   // When the reserve overflows, the boundary moves in to the row that's dropped.
   if @known.size - @rows_shown > @reserve_size {
     dropped = @known.pop() else panic("an overfull board has a row")
@@ -65,11 +85,35 @@ pub fn Board.apply(edit self, change: RowChange) {
   }
 }
 
+// Says whether a row is in the group after a change, given whether it was before.
+spec fn is_left_by(change: RowChange, row: Departure, was_there: Bool) -> Bool {
+  change.after == row
+    or (was_there
+      and not has_rank(change.before, row.rank())
+      and not has_rank(change.after, row.rank()))
+}
+
+spec fn has_rank(row: Departure?, rank: Rank) -> Bool { row is some(it) and it.rank() == rank }
+
 fn remove_row(edit rows: List<Departure>, rank: Rank) {
+  proved require is_in_order(rows)
+  claim is_in_order(rows) and rows.size <= old rows.size
+  claim every row: Departure {
+    rows.has(row) == ((old rows).has(row) and row.rank() != rank)
+  }
+
+  proof all_pairs_in_order(rows)
   if rows.find_where(row => row.rank() == rank) is some(at) { _ = rows.remove(at) }
 }
 
 fn insert_row(edit rows: List<Departure>, new_row: Departure) {
+  proved require is_in_order(rows)
+  claim is_in_order(rows) and rows.size <= old rows.size + 1
+  claim every row: Departure {
+    rows.has(row) == (row == new_row or ((old rows).has(row) and row.rank() != new_row.rank()))
+  }
+
+  proof all_pairs_in_order(rows)
   at = rows.find_where(row => row.rank() >= new_row.rank()) else rows.size
   if at < rows.size and rows[at].rank() == new_row.rank() {
     rows[at] = new_row
@@ -83,6 +127,8 @@ pub data Refill { from: Rank, count: Size, next_reserve_size: Size }
 
 // Returns none unless the board is short of rows to show, and the table may have more.
 pub fn Board.plan_refill(self) -> Refill? {
+  claim (result is not none) == (@known.size < @rows_shown and @boundary is not none)
+
   from = try @boundary
   if @known.size >= @rows_shown { return none }
 
@@ -95,6 +141,11 @@ pub fn Board.plan_refill(self) -> Refill? {
 
 // Takes the rows that the index gave for the planned refill.
 pub fn Board.refill(edit self, take found: List<Departure>) {
+  claim @rows_shown == old @rows_shown and @reserve_size >= old @reserve_size
+
+  // One refill is always enough, and it fills the reserve too unless the group runs out.
+  claim @boundary is none or @known.size == @rows_shown + @reserve_size
+
   plan = @plan_refill() else panic("only a board that has planned a refill gets one")
   if not answers(plan, found) { panic("the index's answer doesn't fit the plan") }
 
