@@ -1,0 +1,152 @@
+// A run is a file of entries in order of key, which never changes once it's written. It holds
+// sealed blocks of entries, and then a sealed index with each block's last key and end.
+//
+// An entry is its key, a byte that says whether it has a value, and then any value. Keys and values
+// are prefixed with their lengths. An entry with no value hides its key in older runs.
+import bytes { Bytes }
+import cursor
+import io
+import ./sealing { Damaged, seal, unseal }
+
+const block_size = 4096
+
+// What's needed to open a run.
+pub data RunInfo { number: Size, index_at: Size, size: Size } where index_at <= size
+
+data Block { last_key: List<u8>, end: Size }
+data Index { blocks: List<Block> }
+
+Index is Bytes { is_saved = true }
+
+pub type Run { pub readonly info: RunInfo, file: io.File, blocks: List<Block> }
+
+pub fn file_name(number: Size) -> Text { "{number}.run" }
+
+fn seed(number: Size, at: Size) -> u32 { u32.wrap(number) *% 0x9e37_79b1 +% u32.wrap(at) }
+
+// Writes a durable run of the entries that `fill` passes on, which have to be in order of key.
+pub fn write(
+  folder: Path,
+  number: Size,
+  fill: fn(fn([u8], [u8]?) fails io.Error) fails io.Error | Damaged,
+) -> RunInfo {
+  var writer = Writer { number }, index_at = 0
+  io.save_with("{folder}/{file_name(number)}", add => {
+    fill((key, value) => {
+      writer.add_entry(key, value)
+      if writer.pending.size >= block_size { add(writer.finish_block()) }
+    })
+
+    if not writer.pending.is_empty() { add(writer.finish_block()) }
+    index_at = writer.size
+    add(writer.finish_index())
+  })
+
+  RunInfo { number, index_at, size: writer.size }
+}
+
+type Writer {
+  number: Size,
+  size: Size = 0,
+  blocks: List<Block> = [],
+  pending: List<u8> = [],
+  last_key: List<u8> = [],
+}
+
+fn Writer.add_entry(edit self, key: [u8], value: [u8]?) {
+  cursor.put_length_prefixed(edit @pending, key)
+  @pending.push(u8(Int(value is not none)))
+  if value is some(contents) { cursor.put_length_prefixed(edit @pending, contents) }
+  @last_key.clear()
+  @last_key.extend(key)
+}
+
+fn Writer.finish_block(edit self) -> List<u8> {
+  block = @sealed(replace(edit @pending, []))
+  @blocks.push(Block { last_key: @last_key, end: @size })
+  block
+}
+
+fn Writer.finish_index(edit self) -> List<u8> {
+  @sealed(bytes.encode(Index { blocks: replace(edit @blocks, []) }))
+}
+
+fn Writer.sealed(edit self, take contents: List<u8>) -> List<u8> {
+  seal(edit contents, seed(@number, @size))
+  @size += contents.size
+  contents
+}
+
+pub fn open(folder: Path, info: RunInfo) -> Run {
+  file = io.open("{folder}/{file_name(info.number)}")
+  var run = Run { info, file, blocks: [] }
+  index = bytes.try_decode<Index>(run.read_sealed(info.index_at, info.size)) else fail run.damaged()
+  run.blocks = index.blocks
+  run
+}
+
+fn Run.damaged(self) -> Damaged { Damaged { place: file_name(@info.number) } }
+
+fn Run.read_sealed(self, start: Size, end: Size) -> List<u8> {
+  sealed = @file.read_exact(start, end - start) else fail @damaged()
+  unseal(sealed, seed(@info.number, start)) else fail @damaged()
+}
+
+fn Run.read_block(self, position: Size) -> List<u8> {
+  start = if position == 0 { 0 } else { @blocks[position - 1].end }
+  @read_sealed(start, @blocks[position].end)
+}
+
+// Reads a run's entries in order, a block at a time. The offsets are those of the current entry.
+pub type Reader {
+  run: read Run,
+  next_block: Size,
+  block: List<u8> = [],
+  key_start: Size = 0,
+  key_end: Size = 0,
+  value_start: Size? = none,
+  entry_end: Size = 0,
+  pub readonly is_done: Bool = false,
+}
+
+// Returns a reader that's at the first entry whose key is `from` or later.
+pub fn Run.read_from(self, from: [u8]) -> Reader {
+  var reader = Reader {
+    run: self,
+    next_block: @blocks.partition_point(it => it.last_key[..] < from),
+  }
+
+  reader.advance()
+  while not reader.is_done and reader.key() < from { reader.advance() }
+  reader
+}
+
+pub fn Reader.key(self) -> [u8] { @block[@key_start..@key_end] }
+
+pub fn Reader.value(self) -> [u8]? { @block[try @value_start..@entry_end] }
+
+pub fn Reader.advance(edit self) {
+  if @entry_end == @block.size {
+    if @next_block == @run.blocks.size {
+      @is_done = true
+      return
+    }
+
+    @block = @run.read_block(@next_block)
+    @next_block += 1
+    @entry_end = 0
+  }
+
+  @parse_entry() catch cursor.Error(_) { fail @run.damaged() }
+}
+
+fn Reader.parse_entry(edit self) {
+  start = @entry_end
+  var fields = cursor.new(@block[start..])
+  key_size = fields.length_prefixed().size
+  @key_end = start + fields.position()
+  @key_start = @key_end - key_size
+  value_size: Size? = if fields.u8() == 0 { none } else { fields.length_prefixed().size }
+  @entry_end = start + fields.position()
+  @value_start = if value_size is some(size) { @entry_end - size } else { none }
+}
