@@ -20,7 +20,10 @@ Index is Bytes { is_saved = true }
 
 pub type Run { pub readonly info: RunInfo, file: io.File, blocks: List<Block> }
 
-pub fn file_name(number: Size) -> Text { "{number}.run" }
+fn file_name(number: Size) -> Text { "{number}.run" }
+
+// Returns the number of the run that has this file name, or none if it isn't a run's name.
+pub fn number_in(name: [u8]) -> u64? { (try name.strip_suffix(".run")).to_u64() }
 
 fn seed(number: Size, at: Size) -> u32 { u32.wrap(number) *% 0x9e37_79b1 +% u32.wrap(at) }
 

@@ -1,0 +1,216 @@
+// An ordered key-value store in a folder, as a log-structured merge tree.
+//
+// The file `manifest` lists the runs and holds the most recent entries. A transaction commits by
+// replacing it, so there's no log to replay and nothing to repair after a crash. Writers take
+// turns, and readers never wait.
+import bytes { Bytes }
+import file_trees
+import io
+import sorted { SortedMap }
+import ./runs { Run, RunInfo }
+import ./sealing { Damaged, seal, unseal }
+
+const manifest_name = "manifest"
+
+// Entries stay in the manifest until they take more than this, so a small commit saves one file.
+const max_recent_bytes = 32 * 1024
+
+data Entry { key: List<u8>, value: List<u8>? }
+data Manifest { runs: List<RunInfo> = [], recent: List<Entry> = [] }
+
+Manifest is Bytes { is_saved = true }
+
+// The store as of one commit, with any changes that a transaction has made since.
+pub type Store {
+  folder: Path,
+  runs: List<Run> = [],  // The newest is first.
+  recent: SortedMap<List<u8>, List<u8>?> = SortedMap.new(),
+  manifest: List<u8>? = none,  // The file that this state matches, or none during a transaction.
+}
+
+// Makes a store with one entry, in a folder that's missing or empty.
+pub fn create(folder: Path, key: [u8], value: [u8]) {
+  io.make_folders(folder)
+  _lock = io.lock("{folder}/")
+  if io.list_names(folder).any(name => not file_trees.is_unfinished(name)) {
+    fail io.error(folder, :not_empty)
+  }
+
+  var store = Store { folder }
+  store.put(key, value)
+  store.commit(max_recent_bytes)
+}
+
+// Returns the latest commit, which stays readable whatever is committed later.
+pub fn open(folder: Path) -> Store {
+  var store = Store { folder }
+  store.catch_up()
+  store
+}
+
+fn Store.catch_up(edit self) {
+  var manifest = read_manifest(@folder)
+  while @manifest != manifest {
+    // The writer may not have synced the new manifest's name yet, or may have been killed first.
+    // Nothing may be shown that a power cut could still take back.
+    io.sync(@folder)
+    self = load(@folder, manifest) catch io.Error { reason: :missing, path, .. } {
+      // A later commit may have merged that run away.
+      later = read_manifest(@folder)
+      if later == manifest { fail Damaged { place: path } }
+      manifest = later
+      continue
+    }
+  }
+}
+
+fn read_manifest(folder: Path) -> List<u8> { io.read("{folder}/{manifest_name}") }
+
+fn load(folder: Path, manifest: [u8]) -> Store {
+  contents = unseal(manifest, 0) else fail Damaged { place: manifest_name }
+  saved = bytes.try_decode<Manifest>(contents) else fail Damaged { place: manifest_name }
+  var store = Store { folder, manifest: copy manifest }
+  for info in saved.runs { store.runs.push(runs.open(folder, info)) }
+  for entry in saved.recent { _ = store.recent.put(entry.key, entry.value) }
+  store
+}
+
+pub fn Store.get(self, key: [u8]) -> List<u8>? {
+  if @recent.get(key) is some(value) { return value }
+  for run in @runs {
+    reader = run.read_from(key)
+    if not reader.is_done and reader.key() == key { return reader.value().map(value => copy value) }
+  }
+
+  none
+}
+
+// Visits the entries whose keys begin with `prefix` and are `from` or later, in order, for as long
+// as `visit` returns true.
+pub fn Store.scan<E>(
+  self,
+  prefix: [u8],
+  from: [u8],
+  visit: fn([u8], [u8]) -> Bool fails E | io.Error | Damaged,
+) {
+  require from.starts_with(prefix)
+
+  @merge(@runs.size, from, (key, value) => {
+    key.starts_with(prefix) and if value is some(contents) { visit(key, contents) } else { true }
+  })
+}
+
+// Visits each key from `from` on with its latest value, which is none if it was removed. It looks
+// at the recent entries and the newest `run_count` runs.
+fn Store.merge<E>(
+  self,
+  run_count: Size,
+  from: [u8],
+  visit: fn([u8], [u8]?) -> Bool fails E | io.Error | Damaged,
+) {
+  var readers = List<runs.Reader>(), key = List<u8>()
+  for run in @runs[..run_count] { readers.push(run.read_from(from)) }
+  var recent = @recent.iter().at_least(from), next_recent = recent.next()
+
+  loop {
+    readers.retain(reader => not reader.is_done)
+
+    // Of several readers at the least key, this is the first, and so the newest.
+    least = readers.find_min_by(reader => reader.key())
+    key.clear()
+    if next_recent is some(entry)
+        and (least is not some(at) or entry.key[..] <= readers[at].key()) {
+      key.extend(entry.key)
+      if not visit(key, entry.value) { return }
+      next_recent = recent.next()
+    } else {
+      at = least else return
+      key.extend(readers[at].key())
+      if not visit(key, readers[at].value()) { return }
+    }
+
+    for edit reader in readers {
+      if reader.key() == key { reader.advance() }
+    }
+  }
+}
+
+pub fn Store.put(edit self, take key: List<u8>, take value: List<u8>) {
+  _ = @recent.put(key, value)
+}
+
+pub fn Store.remove(edit self, take key: List<u8>) { _ = @recent.put(key, none) }
+
+// Waits for other writers, and runs `work` on the latest commit. All of its changes are durable if
+// this succeeds. If it fails or is killed, they're either all saved or all lost.
+pub fn Store.transact<T: Owned, E>(
+  edit self,
+  recent_limit: Size = max_recent_bytes,
+  work: fn(edit Store) -> T fails E | io.Error | Damaged,
+) -> T {
+  _lock = io.lock("{@folder}/")
+  @catch_up()
+  @manifest = none
+  outcome = work(edit self)
+  @commit(recent_limit)
+  outcome
+}
+
+fn Store.commit(edit self, recent_limit: Size) {
+  var recent_size = 0
+  for entry in @recent.iter() { recent_size += entry.key.size + (entry.value?.size else 0) }
+  writes_run = recent_size > recent_limit
+  if writes_run {
+    @write_run(runs_to_merge(@runs.map(run => run.info.size), recent_size))
+  }
+
+  var manifest = bytes.encode(Manifest {
+    runs: @runs.map(run => run.info),
+    recent: @recent.iter().map((key, value) => Entry { key, value }),
+  })
+
+  seal(edit manifest, 0)
+  io.save("{@folder}/{manifest_name}", manifest)
+  @manifest = manifest
+  if writes_run { @remove_unlisted_runs() }
+}
+
+// Returns how many of the newest runs to merge with the recent entries. Each run that's left is
+// larger than all that's newer, so there are only about log n of them.
+fn runs_to_merge(sizes: [Size], recent_size: Size) -> Size {
+  var count = 0, newer = recent_size
+  for position, size in sizes {
+    if size <= newer { count = position + 1 }
+    newer += size
+  }
+
+  count
+}
+
+expect runs_to_merge([20, 40], 10) == 0
+expect runs_to_merge([10, 100], 10) == 1
+expect runs_to_merge([20, 25, 100], 10) == 2
+
+// Replaces the recent entries and the newest `run_count` runs with one run.
+fn Store.write_run(edit self, run_count: Size) {
+  number = if @runs.first() is some(newest) { newest.info.number + 1 } else { 1 }
+  has_older_runs = run_count < @runs.size
+  info = runs.write(@folder, number, add => @merge(run_count, [], (key, value) => {
+    if value is not none or has_older_runs { add(key, value) }
+    true
+  }))
+
+  @runs.remove_range(0, run_count)
+  @runs.insert(0, runs.open(@folder, info))
+  @recent.clear()
+}
+
+// This also finds the runs that a crash left behind. A reader that has one open can go on with it.
+fn Store.remove_unlisted_runs(self) {
+  for name in io.list_names(@folder) {
+    number = runs.number_in(name) else continue
+    if not @runs.any(run => run.info.number == number) {
+      io.remove("{@folder}/{name}", durable: false)
+    }
+  }
+}

@@ -1,0 +1,129 @@
+import sim
+import system { FakeDisk }
+import tasks
+
+with Fs, Disk, FileInfo, FileControl = FakeDisk.new()
+
+type Pair = (List<u8>, List<u8>)
+
+fn new_store() -> Store {
+  create("db", [0], [0])
+  open("db")
+}
+
+fn Store.list(self, prefix: [u8] = [], from: [u8] = []) -> List<Pair> {
+  var found = List<Pair>()
+  @scan(prefix, from, (key, value) => {
+    found.push((key, value))
+    true
+  })
+
+  found
+}
+
+type Digit = u8 where it <= 2
+type Write = put(Digit, Digit, List<u8>) | remove(Digit, Digit)
+data Transaction { writes: List<Write>, writes_run: Bool, reopens: Bool }
+
+test "a store agrees with a map" (transactions: List<Transaction>, group: Digit, start: Digit) {
+  var store = new_store(), model = Map<List<u8>, List<u8>>()
+  model[[0]] = [0]
+  for transaction in transactions {
+    store.transact(if transaction.writes_run { 0 } else { 1000 }, (edit open_store) => {
+      for write in transaction.writes {
+        match write {
+          :put(a, b, value) => {
+            open_store.put([a, b], value)
+            model[[a, b]] = value
+          }
+          :remove(a, b) => {
+            open_store.remove([a, b])
+            _ = model.swap_remove([a, b])
+          }
+        }
+      }
+    })
+
+    if transaction.reopens { store = open("db") }
+    expected = model.map((key, value) => (key, value)).sorted()
+    expect store.list() == expected
+    expect store.list([group], [group, start])
+      == expected.filter(((key, _)) => key.size == 2 and key[0] == group and key[1] >= start)
+    expect store.get([group, start]) == model.get([group, start]).map(value => copy value)
+  }
+}
+
+// Adds 1 to the counter at key [0], and adds a key for the new count. Every commit writes a run.
+fn Store.count_up(edit self) -> u8 {
+  @transact(0, (edit store) => {
+    count = store.count() + 1
+    store.put([0], [count])
+    store.put([count], [count])
+    count
+  })
+}
+
+fn Store.count(self) -> u8 { (@get([0]) else panic("the counter is always there"))[0] }
+
+fn Store.is_whole(self) -> Bool {
+  @list()[1..] == List<Pair>.filled_by(@count(), i => ([u8(i + 1)], [u8(i + 1)]))
+}
+
+test "runs are merged and their files removed, while an earlier reader goes on" {
+  var store = new_store()
+  for _ in 0..5 { _ = store.count_up() }
+  earlier = open("db")
+  for _ in 0..200 { _ = store.count_up() }
+  expect store.runs.size <= 8 and io.list_names("db").size == store.runs.size + 1
+  expect open("db").count() == 205 and open("db").is_whole()
+  expect earlier.count() == 5 and earlier.is_whole()
+}
+
+test "a transaction that fails changes nothing" {
+  var store = new_store()
+  expect store.transact(work: (edit open_store) => {
+    open_store.put([0], [9])
+    fail Damaged { place: "on purpose" }
+  }) fails Damaged { place: "on purpose" }
+
+  expect store.count_up() == 1
+}
+
+test "a missing run or a changed manifest is reported" {
+  var store = new_store()
+  _ = store.count_up()
+  _ = Fs.files.swap_remove("db/1.run")
+  expect open("db") fails Damaged { place: "db/1.run" }
+  Fs.files["db/manifest"][3] ^= 1
+  expect open("db") fails Damaged { place: "manifest" }
+}
+
+test "writers at the same time lose nothing, and readers see whole commits" {
+  _ = new_store()
+  simulate(only: [], () => {
+    _ = tasks.map_index(3, task => {
+      for _ in 0..3 {
+        var store = open("db")
+        if task == 0 { expect store.is_whole() } else { _ = store.count_up() }
+      }
+    })
+  })
+
+  expect open("db").count() == 6 and open("db").is_whole()
+}
+
+test "a power cut at any step keeps every commit that succeeded, and no part of another" {
+  var store = new_store(), committed = 0
+  Disk.power_loss_after = each(0..70)
+  for _ in 0..4 {
+    committed = store.count_up() catch io.Error(_) { break }
+  }
+
+  _ = take store
+  Disk.restart(each(0..6))
+
+  var recovered = open("db")
+  expect committed <= recovered.count() <= committed + 1 and recovered.is_whole()
+  _ = recovered.count_up()
+  expect open("db").is_whole() and io.list_names("db").size == recovered.runs.size + 1
+}
