@@ -1,0 +1,43 @@
+import ./samples { departure }
+
+const train_7 = `"station":"東京","train":7,"scheduled":"2027-01-07T08:15"`
+
+fn action(fields: Str) -> Action { parse("\{{train_7},{fields}}").action.value }
+
+fn row_after(fields: Str, before: Departure?) -> Departure? {
+  change = action(fields).change_to(before) else panic("the update was refused")
+  change.after
+}
+
+const schedule = `"op":"schedule","platform":"1","direction":"down","destination":"新大阪"`
+
+test "each kind of update" {
+  late = departure(7, 15, delay: 4)
+  expect row_after(schedule, none) == departure(7, 15)
+  expect row_after(schedule, late) == departure(7, 15)
+  expect row_after(`"op":"delay","minutes":9`, late) == departure(7, 15, delay: 9)
+  expect row_after(`"op":"move","platform":"2"`, late) == departure(7, 15, delay: 4, platform: "2")
+  expect row_after(`"op":"cancel"`, late) is none
+  expect row_after(`"op":"depart"`, late) is none
+}
+
+test "only schedule works on a departure that isn't there" {
+  fields = each(`"op":"delay","minutes":9`, `"op":"move","platform":"2"`, `"op":"cancel"`)
+  expect action(fields).change_to(none) is none
+}
+
+test "a mistaken update is refused" {
+  fields = each(
+    `"op":"teleport"`,
+    `"op":"delay"`,
+    `"op":"delay","minutes":-1`,
+    `"op":"delay","minutes":5000000000`,
+    `"op":"delay","minutes":1,"minutes":2`,
+    `"op":"move","platform":""`,
+    `"op":"cancel","seq":0`,
+    `"op":"cancel","sequence":1`,
+    "{schedule},\"delay\":5000000000",
+    "{schedule},\"dealy\":5",
+  )
+  expect action(fields) fails json.Error { .. }
+}
