@@ -1,0 +1,73 @@
+// Applies updates to the table, and keeps the boards that they affect up to date.
+import bytes
+import ./boards { Board, RowCount }
+import ./departures { BoardId, RowChange }
+import ./keys
+import ./records { Summary }
+import ./storage/store as storage { Store }
+import ./updates { Update }
+
+pub type Engine { store: Store }
+
+pub fn create(folder: Path, rows_shown: RowCount, reserve_size: Size) {
+  storage.create(folder, keys.summary(), bytes.encode(Summary { rows_shown, reserve_size }))
+}
+
+// What's read from an engine is all from one commit: the latest when it was opened, or its own
+// last.
+pub fn open(folder: Path) -> Engine { Engine { store: storage.open(folder) } }
+
+pub fn Engine.summary(self) -> Summary { records.read_summary(@store) }
+
+pub fn Engine.board(self, id: BoardId) -> Board { records.read_board(@store, @summary(), id) }
+
+pub type Outcome = applied | no_such_departure
+
+// Applies the updates in order, in one transaction, and returns an outcome for each.
+pub fn Engine.apply(edit self, updates: [Update]) -> List<Outcome> {
+  @store.transact(work: (edit store) => {
+    var batch = Batch { summary: records.read_summary(store) }, outcomes = List<Outcome>()
+    for update in updates { outcomes.push(batch.apply(edit store, update)) }
+    batch.write(edit store)
+    outcomes
+  })
+}
+
+// The records that many updates in a transaction may change, which are read and written just once.
+type Batch { summary: Summary, boards: Map<BoardId, OpenBoard> = Map() }
+type OpenBoard { board: Board, is_changed: Bool = false }
+
+fn Batch.apply(edit self, edit store: Store, update: Update) -> Outcome {
+  action = update.action.value
+  before = records.read_row(store, action.target())
+  change = action.change_to(before) else return :no_such_departure
+  if change.before == change.after { return :applied }
+
+  // The table comes first, since a refill has to find the row as it now is.
+  records.write_row(edit store, change)
+  @summary.departures += Int(change.after is not none) - Int(change.before is not none)
+  for id in change.affected_boards() { @maintain_board(store, id, change.seen_by(id)) }
+  :applied
+}
+
+fn Batch.maintain_board(edit self, store: Store, id: BoardId, change: RowChange) {
+  if not @boards.has(id) {
+    @boards[id] = OpenBoard { board: records.read_board(store, @summary, id) }
+  }
+
+  edit entry = @boards[id]
+  if not entry.board.notices(change) { return }
+  entry.is_changed = true
+
+  entry.board.apply(change)
+  if entry.board.plan_refill() is some(plan) {
+    entry.board.refill(records.read_for_refill(store, id, plan))
+  }
+}
+
+fn Batch.write(self, edit store: Store) {
+  records.write_summary(edit store, @summary)
+  for id, entry in @boards {
+    if entry.is_changed { records.write_board(edit store, id, entry.board) }
+  }
+}

@@ -1,0 +1,39 @@
+import random
+import system { FakeDisk }
+import ./model { Railway, all_boards }
+
+with Fs, Disk, FileInfo, FileControl = FakeDisk.new()
+
+// Returns a batch of random updates. The timetable grows for ten rounds, and then drains.
+fn next_batch(edit railway: Railway, edit rng: random.Rng, round: Int) -> List<Update> {
+  var batch = List<Update>()
+  for _ in 0..1 + rng.below(25) {
+    batch.push(updates.parse(railway.change(edit rng, growth: if round < 10 { 70 } else { 5 })))
+  }
+
+  batch
+}
+
+test "every board matches a fresh query, after every batch" {
+  (rows, reserve_size) = (each(1, 3), each(0, 1, 4))
+  var rng = random.new(each(0..3)), railway = Railway {}
+  create("db", rows, reserve_size)
+  var engine = open("db")
+  for round in 0..30 {
+    outcomes = engine.apply(next_batch(edit railway, edit rng, round))
+    expect outcomes.all(outcome => outcome is :applied)
+
+    reader = open("db")
+    expect reader.summary().departures == railway.departures.size
+    for id in all_boards() { expect reader.board(id).shown() == railway.query(id, rows) }
+  }
+
+  expect all_boards().any(id => engine.board(id).refills > 0)
+}
+
+test "an update for an unknown departure is refused" {
+  create("db", 2, 1)
+  var engine = open("db")
+  update = updates.parse(`{"op":"cancel","station":"a","train":1,"scheduled":"2027-01-07T08:00"}`)
+  expect engine.apply([update]) == [Outcome.no_such_departure]
+}

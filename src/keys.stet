@@ -1,0 +1,65 @@
+// Where each kind of record is in the store. A key's first byte says which kind it is.
+import ./departures { BoardId, DepartureId, Name, Rank }
+
+pub fn summary() -> List<u8> { ['s'] }
+
+// A station's departures are together in the table.
+pub fn row(id: DepartureId) -> List<u8> {
+  var key: List<u8> = ['t']
+  put_name(edit key, id.station)
+  put_number(edit key, id.scheduled.minutes)
+  put_number(edit key, id.train)
+  key
+}
+
+pub fn board(id: BoardId) -> List<u8> { for_board('b', id) }
+
+// The index has an entry for each departure on each of its boards, in the board's order.
+pub fn index_prefix(id: BoardId) -> List<u8> { for_board('i', id) }
+
+pub fn index_entry(id: BoardId, rank: Rank) -> List<u8> {
+  var key = index_prefix(id)
+  put_number(edit key, rank.expected.minutes)
+  put_number(edit key, rank.train)
+  put_number(edit key, rank.scheduled.minutes)
+  key
+}
+
+fn for_board(kind: u8, id: BoardId) -> List<u8> {
+  var key: List<u8> = [kind]
+  put_name(edit key, id.station)
+  put_name(edit key, id.platform)
+  put_name(edit key, id.direction)
+  key
+}
+
+// A name is never empty, so a length of 0 means none.
+fn put_name(edit key: List<u8>, name: Name?) {
+  put_number(edit key, name?.size else 0)
+  if name is some(text) { key.extend(text) }
+}
+
+// Writes a count of bytes and then the bytes, highest first, so that keys sort as the numbers do.
+fn put_number(edit key: List<u8>, number: Int) {
+  digits = u64(number).be_bytes()
+  start = digits.find_where(digit => digit != 0) else digits.size
+  key.push(u8(digits.size - start))
+  key.extend(digits[start..])
+}
+
+test "the index is in order of rank" (id: BoardId, a: Rank, b: Rank, shared_fields: u8) {
+  var other = b
+  if shared_fields % 3 >= 1 { other.expected = a.expected }
+  if shared_fields % 3 == 2 { other.train = a.train }
+  expect (index_entry(id, a) < index_entry(id, other)) == (a < other)
+}
+
+test "a board's part of the index has no other board's entries" (a: BoardId, b: BoardId, at: Rank) {
+  expect index_entry(a, at).starts_with(index_prefix(b)) == (a == b)
+}
+
+test "names that run together, or that swap places, give different keys" {
+  expect board(BoardId { station: "a1" }) != board(BoardId { station: "a", platform: "1" })
+  expect board(BoardId { station: "a", platform: "1" })
+    != board(BoardId { station: "a", direction: "1" })
+}

@@ -1,0 +1,64 @@
+// The table, its index and the boards, as typed records in the store.
+import bytes { Bytes }
+import ./boards { Board, Refill, RowCount }
+import ./departures { BoardId, Departure, DepartureId, RowChange }
+import ./keys
+import ./storage/sealing { Damaged }
+import ./storage/store { Store }
+
+// The settings for new boards, and counts for the whole store.
+pub data Summary { rows_shown: RowCount, reserve_size: Size, departures: Size = 0 }
+
+pub Summary is Bytes { is_saved = true }
+
+pub fn read_summary(store: Store) -> Summary {
+  saved = store.get(keys.summary()) else fail Damaged { place: "summary" }
+  bytes.try_decode<Summary>(saved) else fail Damaged { place: "summary" }
+}
+
+pub fn write_summary(edit store: Store, summary: Summary) {
+  store.put(keys.summary(), bytes.encode(summary))
+}
+
+fn decode_row(saved: [u8]) -> Departure {
+  bytes.try_decode<Departure>(saved) else fail Damaged { place: "table" }
+}
+
+pub fn read_row(store: Store, id: DepartureId) -> Departure? {
+  decode_row(try store.get(keys.row(id)))
+}
+
+// Changes the table and the index together. An index entry's value is its row's key.
+pub fn write_row(edit store: Store, change: RowChange) {
+  if change.before is some(before) {
+    store.remove(keys.row(before.id()))
+    for board in before.boards() { store.remove(keys.index_entry(board, before.rank())) }
+  }
+
+  if change.after is some(after) {
+    row_key = keys.row(after.id())
+    store.put(row_key, bytes.encode(after))
+    for board in after.boards() { store.put(keys.index_entry(board, after.rank()), row_key) }
+  }
+}
+
+// Reads the rows that a refill asks for, and no others.
+pub fn read_for_refill(store: Store, id: BoardId, plan: Refill) -> List<Departure> {
+  var found = List<Departure>()
+  store.scan(keys.index_prefix(id), keys.index_entry(id, plan.from), (_, row_key) => {
+    found.push(decode_row(store.get(row_key) else fail Damaged { place: "index" }))
+    found.size < plan.count
+  })
+
+  found
+}
+
+// A board is first stored when its group gets a departure, so one that isn't there is empty.
+pub fn read_board(store: Store, summary: Summary, id: BoardId) -> Board {
+  saved = store.get(keys.board(id)) else return Board.new(summary.rows_shown, summary.reserve_size)
+  bytes.try_decode<Board>(saved) else fail Damaged { place: "boards" }
+}
+
+pub fn write_board(edit store: Store, id: BoardId, board: Board) {
+  store.put(keys.board(id), bytes.encode(board))
+}
