@@ -1,9 +1,12 @@
 // Applies updates to the table, and keeps the boards that they affect up to date.
 import bytes
+import io
 import ./boards { Board, RowCount }
 import ./departures { BoardId, RowChange }
+import ./feed { BoardChange }
 import ./keys
 import ./records { Summary }
+import ./storage/sealing { Damaged }
 import ./storage/store as storage { Store }
 import ./updates { Update }
 
@@ -21,9 +24,27 @@ pub fn Engine.summary(self) -> Summary { records.read_summary(@store) }
 
 pub fn Engine.board(self, id: BoardId) -> Board { records.read_board(@store, @summary(), id) }
 
-pub type Outcome = applied | no_such_departure
+// The caller has seen numbers that this store never gave, perhaps from before it was restored.
+pub data NoSuchChange { number: Size }
 
-// Applies the updates in order, in one transaction, and returns an outcome for each.
+pub NoSuchChange is Shown {
+  fn text(self) -> LogLine { "there's no change {@number} yet" }
+}
+
+// Visits the board changes whose numbers are above `after`, in order.
+pub fn Engine.for_each_change<E>(
+  self,
+  after: Size,
+  visit: fn(BoardChange) fails E | io.Error | Damaged | NoSuchChange,
+) {
+  if after > @summary().feed.last_number { fail NoSuchChange { number: after } }
+  records.for_each_board_change(@store, after, visit)
+}
+
+pub type Outcome = applied(List<BoardChange>) | no_such_departure
+
+// Applies the updates in order, in one transaction, and returns an outcome for each once it's
+// durable.
 pub fn Engine.apply(edit self, updates: [Update]) -> List<Outcome> {
   @store.transact(work: (edit store) => {
     var batch = Batch { summary: records.read_summary(store) }, outcomes = List<Outcome>()
@@ -41,28 +62,38 @@ fn Batch.apply(edit self, edit store: Store, update: Update) -> Outcome {
   action = update.action.value
   before = records.read_row(store, action.target())
   change = action.change_to(before) else return :no_such_departure
-  if change.before == change.after { return :applied }
+  if change.before == change.after { return :applied([]) }
 
   // The table comes first, since a refill has to find the row as it now is.
   records.write_row(edit store, change)
   @summary.departures += Int(change.after is not none) - Int(change.before is not none)
-  for id in change.affected_boards() { @maintain_board(store, id, change.seen_by(id)) }
-  :applied
+
+  var board_changes = List<BoardChange>()
+  for id in change.affected_boards() {
+    board_change = @maintain_board(store, id, change.seen_by(id)) else continue
+    records.write_board_change(edit store, board_change)
+    board_changes.push(board_change)
+  }
+
+  :applied(board_changes)
 }
 
-fn Batch.maintain_board(edit self, store: Store, id: BoardId, change: RowChange) {
+fn Batch.maintain_board(edit self, store: Store, id: BoardId, change: RowChange) -> BoardChange? {
   if not @boards.has(id) {
     @boards[id] = OpenBoard { board: records.read_board(store, @summary, id) }
   }
 
   edit entry = @boards[id]
-  if not entry.board.notices(change) { return }
+  if not entry.board.notices(change) { return none }
   entry.is_changed = true
 
+  shown_before = copy entry.board.shown()
   entry.board.apply(change)
   if entry.board.plan_refill() is some(plan) {
     entry.board.refill(records.read_for_refill(store, id, plan))
   }
+
+  @summary.feed.record(id, shown_before, entry.board.shown())
 }
 
 fn Batch.write(self, edit store: Store) {

@@ -1,6 +1,6 @@
 import random
 import system { FakeDisk }
-import ./model { Railway, all_boards }
+import ./model { Displays, Railway, all_boards }
 
 with Fs, Disk, FileInfo, FileControl = FakeDisk.new()
 
@@ -21,7 +21,7 @@ test "every board matches a fresh query, after every batch" {
   var engine = open("db")
   for round in 0..30 {
     outcomes = engine.apply(next_batch(edit railway, edit rng, round))
-    expect outcomes.all(outcome => outcome is :applied)
+    expect outcomes.all(outcome => outcome is :applied(_))
 
     reader = open("db")
     expect reader.summary().departures == railway.departures.size
@@ -36,4 +36,26 @@ test "an update for an unknown departure is refused" {
   var engine = open("db")
   update = updates.parse(`{"op":"cancel","station":"a","train":1,"scheduled":"2027-01-07T08:00"}`)
   expect engine.apply([update]) == [Outcome.no_such_departure]
+}
+
+test "displays that follow the numbered changes match a fresh query" {
+  var rng = random.new(each(0..5)), railway = Railway {}, displays = Displays {}
+  var emitted = List<BoardChange>()
+  create("db", 3, 1)
+  var engine = open("db")
+  for round in 0..30 {
+    for outcome in engine.apply(next_batch(edit railway, edit rng, round)) {
+      :applied(changes) = outcome else panic("every update is valid")
+      for change in changes { displays.follow(change) }
+      emitted.append(changes)
+    }
+
+    for id in all_boards() { expect displays.shown(id) == railway.query(id, 3) }
+  }
+
+  for after in [0, 1, 255, 256, emitted.size] {
+    var stored = List<BoardChange>()
+    open("db").for_each_change(after, change => stored.push(change))
+    expect stored == emitted[after..]
+  }
 }

@@ -25,6 +25,14 @@ pub fn index_entry(id: BoardId, rank: Rank) -> List<u8> {
   key
 }
 
+pub fn feed_prefix() -> List<u8> { ['c'] }
+
+pub fn board_change(number: Size) -> List<u8> {
+  var key = feed_prefix()
+  put_number(edit key, number)
+  key
+}
+
 fn for_board(kind: u8, id: BoardId) -> List<u8> {
   var key: List<u8> = [kind]
   put_name(edit key, id.station)

@@ -13,6 +13,7 @@ type Command =
   | init(dir: cli.File, InitOptions)                 // make a new store
   | apply(dir: cli.File, ApplyOptions)               // apply updates, each a line of JSON
   | show(dir: cli.File, station: Name, ShowOptions)  // print a board
+  | changes(dir: cli.File, ChangesOptions)           // print the numbered board changes again
 
 data InitOptions {
   rows: RowCount = 5,  // how many trains each board shows
@@ -26,6 +27,11 @@ data ApplyOptions {
 data ShowOptions {
   platform: Name?,   // only this platform's trains
   direction: Name?,  // only the trains in this direction
+  json: Bool,        // print JSON, with the number of the last change
+}
+
+data ChangesOptions {
+  after: Size = 0,  // start after this number
 }
 
 Command is cli.Cli
@@ -43,13 +49,27 @@ fn run(command: Command) -> u8 {
   match command {
     :init(dir, options) => engine.create(dir.path(), options.rows, options.reserve)
     :apply(dir, options) => return apply(dir.path(), options.file?.path())
-    :show(dir, station, options) => {
-      id = BoardId { station, platform: options.platform, direction: options.direction }
-      io.write_stdout(reports.board_table(engine.open(dir.path()).board(id)))
-    }
+    :show(dir, station, options) => show(engine.open(dir.path()), station, options)
+    :changes(dir, options) => print_changes(engine.open(dir.path()), options.after)
   }
 
   0
+}
+
+fn show(boards: Engine, station: Name, options: ShowOptions) {
+  id = BoardId { station, platform: options.platform, direction: options.direction }
+  board = boards.board(id)
+  io.write_stdout(
+    if options.json {
+      reports.board_json(id, board, boards.summary().feed.last_number)
+    } else {
+      reports.board_table(board)
+    }
+  )
+}
+
+fn print_changes(boards: Engine, after: Size) {
+  io.with_stdout(add => boards.for_each_change(after, change => add(reports.change_line(change))))
 }
 
 // This bounds a transaction's memory, and how long it keeps other writers waiting.
@@ -83,7 +103,8 @@ fn read_batch(edit input: io.Reader) -> List<List<u8>> {
   lines
 }
 
-// Returns the position of each line that was refused, with the reason.
+// Commits the lines, and then prints their board changes. Returns the position of each line that
+// was refused, with the reason.
 fn apply_lines(edit boards: Engine, lines: [List<u8>]) -> List<(Size, LogLine)> {
   var parsed = List<Update>(), positions = List<Size>(), refusals = List<(Size, LogLine)>()
   for position, line in lines {
@@ -97,13 +118,15 @@ fn apply_lines(edit boards: Engine, lines: [List<u8>]) -> List<(Size, LogLine)> 
     positions.push(position)
   }
 
+  var output = ""
   for at, outcome in boards.apply(parsed) {
     match outcome {
-      :applied => {}
+      :applied(changes) => for change in changes { output.add(reports.change_line(change)) }
       :no_such_departure => refusals.push((positions[at], "there's no such departure"))
     }
   }
 
+  io.write_stdout(output)
   refusals.sort_by(refusal => refusal.0)
   refusals
 }

@@ -59,6 +59,29 @@ test "each platform and direction has its board" with scenarios {
   })
 }
 
+test "board changes are numbered, printed and kept" with scenarios {
+  with_timetable(() => {
+    // The timetable made 8 changes. One to a train that no board shows makes none.
+    expect run_command("apply db", input: delay(3, 30, 1) + delay(5, 50, 1)) == CommandResult {}
+
+    printed = run_command("apply db", input: line("cancel", 1, 10)).stdout
+    place = `"platform":"14","direction":"down","destination":"新大阪"}`
+    first = `{"station":"東京","train":1,"scheduled":"2027-01-07T08:10","delay":0,` + place
+    second = `{"station":"東京","train":2,"scheduled":"2027-01-07T08:20","delay":0,` + place
+    third = `{"station":"東京","train":3,"scheduled":"2027-01-07T08:30","delay":1,` + place
+    expect printed.lines().size == 4
+    expect printed.lines()[0]
+      == `{"number":9,"board":{"station":"東京"},` + "\"removed\":[{first}],\"added\":[{third}]}"
+    expect run_command("show db 東京 --json").stdout
+      == `{"board":{"station":"東京"},"last_change":12,"rows":[` + "{second},{third}]}\n"
+
+    expect run_command("changes db --after 8") == CommandResult { stdout: printed }
+    expect run_command("changes db --after 12") == CommandResult {}
+    expect run_command("changes db --after 13")
+      == CommandResult { exit_code: 3, stderr: "boards: there's no change 13 yet\n" }
+  })
+}
+
 test "a refused line is reported, and the others are applied" with scenarios {
   with_timetable(() => {
     input = line("cancel", 9, 10) + "\n" + delay(1, 10, -1) + line("depart", 1, 10).trim()

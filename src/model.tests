@@ -1,18 +1,38 @@
 // A plain version of the spec for tests: a list of departures, which is sorted for every query.
 import random
 import ./departures { BoardId, Departure }
+import ./feed { BoardChange }
 import ./samples { at }
 
 pub type Railway { pub departures: List<Departure> = [] }
 
 pub fn Railway.query(self, id: BoardId, rows: Size) -> List<Departure> {
-  @departures
+  group = @departures
     .filter(row => row.station == id.station)
     .filter(row => (id.platform else row.platform) == row.platform)
     .filter(row => (id.direction else row.direction) == row.direction)
-    .sorted_by(row => (row.scheduled.minutes + row.delay, row.train, row.scheduled.minutes))
-    .first_items(rows)
+  in_order(group).first_items(rows)
 }
+
+fn in_order(rows: [Departure]) -> List<Departure> {
+  rows.sorted_by(row => (row.scheduled.minutes + row.delay, row.train, row.scheduled.minutes))
+}
+
+// Displays that know nothing but the numbered changes.
+pub type Displays { pub rows: Map<BoardId, List<Departure>> = Map(), pub last_number: Size = 0 }
+
+pub fn Displays.follow(edit self, change: BoardChange) {
+  expect change.number == @last_number + 1
+  @last_number = change.number
+
+  before = @shown(change.board)
+  expect change.removed.all(row => before.has(row))
+  after = in_order(before.filter(row => not change.removed.has(row)) + change.added)
+  expect after != before
+  @rows[change.board] = after
+}
+
+pub fn Displays.shown(self, id: BoardId) -> List<Departure> { @rows.get(id) else [] }
 
 // A platform and a direction share a name, and one station's name begins with the other's.
 const stations: List<Text> = ["東", "東京"]

@@ -1,13 +1,20 @@
-// The table, its index and the boards, as typed records in the store.
+// The table, its index, the boards and the feed, as typed records in the store.
 import bytes { Bytes }
+import io
 import ./boards { Board, Refill, RowCount }
 import ./departures { BoardId, Departure, DepartureId, RowChange }
+import ./feed { BoardChange, Feed }
 import ./keys
 import ./storage/sealing { Damaged }
 import ./storage/store { Store }
 
 // The settings for new boards, and counts for the whole store.
-pub data Summary { rows_shown: RowCount, reserve_size: Size, departures: Size = 0 }
+pub data Summary {
+  rows_shown: RowCount,
+  reserve_size: Size,
+  departures: Size = 0,
+  feed: Feed = Feed.new(),
+}
 
 pub Summary is Bytes { is_saved = true }
 
@@ -61,4 +68,19 @@ pub fn read_board(store: Store, summary: Summary, id: BoardId) -> Board {
 
 pub fn write_board(edit store: Store, id: BoardId, board: Board) {
   store.put(keys.board(id), bytes.encode(board))
+}
+
+pub fn write_board_change(edit store: Store, change: BoardChange) {
+  store.put(keys.board_change(change.number), bytes.encode(change))
+}
+
+pub fn for_each_board_change<E>(
+  store: Store,
+  after: Size,
+  visit: fn(BoardChange) fails E | io.Error | Damaged,
+) {
+  store.scan(keys.feed_prefix(), keys.board_change(after + 1), (_, saved) => {
+    visit(bytes.try_decode<BoardChange>(saved) else fail Damaged { place: "board changes" })
+    true
+  })
 }

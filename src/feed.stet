@@ -1,0 +1,50 @@
+// The numbered changes to what the boards show. All boards share one series of numbers.
+import bytes { Bytes }
+import json { Json }
+import ./departures { BoardId, Departure }
+
+// A display drops the `removed` rows, puts in the `added` ones, and sorts. A row that has changed
+// is in both lists, as it was and as it is.
+pub data BoardChange {
+  number: Size,
+  board: BoardId,
+  removed: List<Departure>,
+  added: List<Departure>,
+}
+
+pub BoardChange is Bytes { is_saved = true }
+pub BoardChange is Json
+
+pub type Feed { pub readonly last_number: Size = 0 }
+
+pub Feed is Bytes
+
+pub fn Feed.new() -> Feed { Feed {} }
+
+// Returns the next numbered change, or none if the board shows the same rows as before.
+pub fn Feed.record(
+  edit self,
+  board: BoardId,
+  before: [Departure],
+  after: [Departure],
+) -> BoardChange? {
+  claim (result is none) == (before == after)
+  claim @last_number == old @last_number + if result is none { 0 } else { 1 }
+  claim if result is some(change) { change.number == @last_number and change.board == board }
+
+  // A display that had the old rows ends up with the new ones.
+  claim if result is some(change) {
+    every row: Departure {
+      after.has(row) == (change.added.has(row) or (before.has(row) and not change.removed.has(row)))
+    }
+  }
+
+  if before == after { return none }
+  @last_number += 1
+  BoardChange {
+    number: @last_number,
+    board,
+    removed: before.filter(row => not after.has(row)),
+    added: after.filter(row => not before.has(row)),
+  }
+}
