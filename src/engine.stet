@@ -41,7 +41,7 @@ pub fn Engine.for_each_change<E>(
   records.for_each_board_change(@store, after, visit)
 }
 
-pub type Outcome = applied(List<BoardChange>) | no_such_departure
+pub type Outcome = applied(List<BoardChange>) | repeated | no_such_departure
 
 // Applies the updates in order, in one transaction, and returns an outcome for each once it's
 // durable.
@@ -59,9 +59,12 @@ type Batch { summary: Summary, boards: Map<BoardId, OpenBoard> = Map() }
 type OpenBoard { board: Board, is_changed: Bool = false }
 
 fn Batch.apply(edit self, edit store: Store, update: Update) -> Outcome {
+  if update.seq is some(seq) and seq <= @summary.last_seq { return :repeated }
+
   action = update.action.value
   before = records.read_row(store, action.target())
   change = action.change_to(before) else return :no_such_departure
+  if update.seq is some(seq) { @summary.last_seq = seq }
   if change.before == change.after { return :applied([]) }
 
   // The table comes first, since a refill has to find the row as it now is.

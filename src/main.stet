@@ -118,15 +118,20 @@ fn apply_lines(edit boards: Engine, lines: [List<u8>]) -> List<(Size, LogLine)> 
     positions.push(position)
   }
 
-  var output = ""
+  var output = "", repeats = 0
   for at, outcome in boards.apply(parsed) {
     match outcome {
       :applied(changes) => for change in changes { output.add(reports.change_line(change)) }
+      :repeated => repeats += 1
       :no_such_departure => refusals.push((positions[at], "there's no such departure"))
     }
   }
 
   io.write_stdout(output)
+  if repeats > 0 {
+    Log.line("boards: skipped {repeats} of the updates, as the store is already past their seq")
+  }
+
   refusals.sort_by(refusal => refusal.0)
   refusals
 }

@@ -96,6 +96,19 @@ test "a refused line is reported, and the others are applied" with scenarios {
   })
 }
 
+test "updates with a seq can be sent again" with scenarios {
+  with_timetable(() => {
+    sent = line("delay", 1, 10, `,"minutes":30,"seq":7`) + line("cancel", 1, 10, `,"seq":8`)
+    expect run_command("apply db", input: sent).exit_code == 0
+    expect run_command("apply db", input: sent) == CommandResult {
+      stderr: "boards: skipped 2 of the updates, as the store is already past their seq\n",
+    }
+
+    expect run_command("apply db", input: sent + line("cancel", 2, 20, `,"seq":9`)).exit_code == 0
+    expect trains_shown() == [3, 4]
+  })
+}
+
 test "an update shows at once, while its sender stays connected" with scenarios {
   with_timetable(() => {
     sender = start_command("apply db")

@@ -13,6 +13,7 @@ pub data Summary {
   rows_shown: RowCount,
   reserve_size: Size,
   departures: Size = 0,
+  last_seq: Int = 0,  // The highest `seq` of any update that was applied.
   feed: Feed = Feed.new(),
 }
 
