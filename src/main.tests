@@ -1,5 +1,8 @@
 // These tests run the real main on a simulated machine.
-import server/scenarios { CommandResult, becomes_true, run_command, start_command, write_file }
+import server/scenarios {
+  CommandResult, becomes_true, check_all_or_nothing, check_concurrent, power_loss, run_command,
+  start_command, write_file,
+}
 
 // Returns a line of input for the train that leaves 東京 at this minute past 8.
 fn line(op: Str, train: Int, minute: Int, fields: Str = "") -> Text {
@@ -137,5 +140,73 @@ test "a wrong command line or folder is refused" with scenarios {
     write_file("db/manifest", "junk!")
     expect run_command("show db 東京")
       == CommandResult { exit_code: 3, stderr: "boards: the store is damaged: manifest\n" }
+  })
+}
+
+// Returns updates with a seq from `first` on, each of which puts a train at the top of its boards.
+// Their long destination makes a few of them enough to write a run.
+fn bulky_updates(first: Int) -> Text {
+  place = `,"platform":"14","direction":"down","destination":"` + "遠".repeat(700)
+  List
+    .filled_by(3, i => line("schedule", 90 - first - i, 0, "{place}\",\"seq\":{first + i}"))
+    .join("")
+}
+
+// The small update only replaces the manifest. The bulky one also merges a run, and removes it.
+table Workload | input: Str {
+  small        | "small"
+  bulky        | "bulky"
+}
+
+fn with_workloads(scene: fn()) {
+  with_timetable(() => {
+    expect run_command("apply db", input: bulky_updates(1)).exit_code == 0
+    write_file("small", line("cancel", 89, 0, `,"seq":4`) + line("cancel", 88, 0, `,"seq":5`))
+    write_file("bulky", bulky_updates(6))
+    scene()
+  })
+}
+
+const reads: List<Text> = ["show db 東京 --json", "changes db --after 8"]
+
+test "the bulky workload merges a run" with scenarios {
+  with_workloads(() => {
+    expect scenarios.read_file_bytes("db/1.run") is not none
+    expect run_command("apply db bulky").exit_code == 0
+    expect scenarios.read_file_bytes("db/1.run") is none
+  })
+}
+
+test "whatever fails, a batch is saved whole or not at all" with scenarios {
+  workload = each(Workload.all)
+  with_workloads(() => check_all_or_nothing("apply db {workload.input}", reads: reads))
+}
+
+test "whatever fails, a change that anyone saw keeps its number" with scenarios {
+  workload = each(Workload.all)
+  with_workloads(() => {
+    (printed, read_back) = simulate(() => {
+      printed = run_command("apply db {workload.input}").stdout
+      (printed, run_command("changes db --after 20").stdout)
+    })
+
+    power_loss()
+    kept = run_command("changes db --after 20")
+    expect kept.exit_code == 0
+    expect kept.stdout.starts_with(printed) and kept.stdout.starts_with(read_back)
+  })
+}
+
+test "a command beside a writer acts as if one ran after the other" with scenarios {
+  other = each("apply db small", "show db 東京 --json", "changes db")
+  (first, second) = each(("apply db bulky", other), (other, "apply db bulky"))
+  with_workloads(() => check_concurrent(first, second, reads: reads))
+}
+
+test "whatever fails, init can be run again" with scenarios {
+  scenarios.run(main, autostart: false, () => {
+    simulate(() => { _ = run_command("init db") })
+    _ = run_command("init db")
+    expect run_command("show db 東京") == CommandResult { stdout: "No departures\n" }
   })
 }

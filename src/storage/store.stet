@@ -33,6 +33,8 @@ pub fn create(folder: Path, key: [u8], value: [u8]) {
   io.make_folders(folder)
   _lock = io.lock("{folder}/")
   if io.list_names(folder).any(name => not file_trees.is_unfinished(name)) {
+    // An earlier try may have failed just before its last sync, and the caller will now use it.
+    io.sync(folder)
     fail io.error(folder, :not_empty)
   }
 
@@ -159,8 +161,7 @@ pub fn Store.transact<T: Owned, E>(
 fn Store.commit(edit self, recent_limit: Size) {
   var recent_size = 0
   for entry in @recent.iter() { recent_size += entry.key.size + (entry.value?.size else 0) }
-  writes_run = recent_size > recent_limit
-  if writes_run {
+  if recent_size > recent_limit {
     @write_run(runs_to_merge(@runs.map(run => run.info.size), recent_size))
   }
 
@@ -172,7 +173,7 @@ fn Store.commit(edit self, recent_limit: Size) {
   seal(edit manifest, 0)
   io.save("{@folder}/{manifest_name}", manifest)
   @manifest = manifest
-  if writes_run { @remove_unlisted_runs() }
+  @remove_unlisted_runs()
 }
 
 // Returns how many of the newest runs to merge with the recent entries. Each run that's left is
@@ -209,8 +210,6 @@ fn Store.write_run(edit self, run_count: Size) {
 fn Store.remove_unlisted_runs(self) {
   for name in io.list_names(@folder) {
     number = runs.number_in(name) else continue
-    if not @runs.any(run => run.info.number == number) {
-      io.remove("{@folder}/{name}", durable: false)
-    }
+    if not @runs.any(run => run.info.number == number) { io.remove("{@folder}/{name}") }
   }
 }
