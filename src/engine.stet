@@ -46,6 +46,13 @@ pub type Outcome = applied(List<BoardChange>) | repeated | no_such_departure
 // Applies the updates in order, in one transaction, and returns an outcome for each once it's
 // durable.
 pub fn Engine.apply(edit self, updates: [Update]) -> List<Outcome> {
+  // The index is only read for a board that can't fill itself, and then only as it planned.
+  claim before records.read_for_refill(_, _, plan) {
+    last Board.plan_refill returned some(planned) and planned == plan
+  }
+
+  claim never uses Store.scan except [records.read_for_refill]
+
   @store.transact(work: (edit store) => {
     var batch = Batch { summary: records.read_summary(store) }, outcomes = List<Outcome>()
     for update in updates { outcomes.push(batch.apply(edit store, update)) }
@@ -93,7 +100,10 @@ fn Batch.maintain_board(edit self, store: Store, id: BoardId, change: RowChange)
   shown_before = copy entry.board.shown()
   entry.board.apply(change)
   if entry.board.plan_refill() is some(plan) {
-    entry.board.refill(records.read_for_refill(store, id, plan))
+    found = records.read_for_refill(store, id, plan)
+    @summary.refills += 1
+    @summary.rows_reread += found.size
+    entry.board.refill(found)
   }
 
   @summary.feed.record(id, shown_before, entry.board.shown())

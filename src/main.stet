@@ -14,6 +14,8 @@ type Command =
   | apply(dir: cli.File, ApplyOptions)               // apply updates, each a line of JSON
   | show(dir: cli.File, station: Name, ShowOptions)  // print a board
   | changes(dir: cli.File, ChangesOptions)           // print the numbered board changes again
+  | inspect(dir: cli.File, station: Name, Group)     // print a board's reserve and boundary
+  | status(dir: cli.File)                            // print the store's counts
 
 data InitOptions {
   rows: RowCount = 5,  // how many trains each board shows
@@ -28,6 +30,11 @@ data ShowOptions {
   platform: Name?,   // only this platform's trains
   direction: Name?,  // only the trains in this direction
   json: Bool,        // print JSON, with the number of the last change
+}
+
+data Group {
+  platform: Name?,   // the board for this platform
+  direction: Name?,  // the board for this direction
 }
 
 data ChangesOptions {
@@ -51,6 +58,11 @@ fn run(command: Command) -> u8 {
     :apply(dir, options) => return apply(dir.path(), options.file?.path())
     :show(dir, station, options) => show(engine.open(dir.path()), station, options)
     :changes(dir, options) => print_changes(engine.open(dir.path()), options.after)
+    :inspect(dir, station, group) => {
+      id = BoardId { station, platform: group.platform, direction: group.direction }
+      io.write_stdout(reports.board_details(id, engine.open(dir.path()).board(id)))
+    }
+    :status(dir) => io.write_stdout(reports.status(engine.open(dir.path()).summary()))
   }
 
   0

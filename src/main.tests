@@ -85,6 +85,30 @@ test "board changes are numbered, printed and kept" with scenarios {
   })
 }
 
+test "the table is reread only once the reserve is used up" with scenarios {
+  with_timetable(() => {
+    // Train 1 goes past the boundary, and the reserve takes its place.
+    _ = run_command("apply db", input: delay(1, 10, 45))
+    expect run_command("status db").stdout
+      == `{"rows":2,"departures":5,"last_seq":0,"last_change":12,"refills":0,"rows_reread":0}`
+        + "\n"
+    expect run_command("inspect db 東京").stdout.ends_with(
+      `"reserve":[],"boundary":{"expected":"2027-01-07T08:40","train":4,`
+        + `"scheduled":"2027-01-07T08:40"},"reserve_size":1,"refills":0}`
+        + "\n"
+    )
+
+    // Each of the four boards now reads trains 4 and 5, and train 1 for its boundary.
+    _ = run_command("apply db", input: line("cancel", 2, 20, `,"seq":3`))
+    expect trains_shown() == [3, 4]
+    expect run_command("status db").stdout
+      == `{"rows":2,"departures":4,"last_seq":3,"last_change":16,"refills":4,"rows_reread":12}`
+        + "\n"
+    expect run_command("inspect db 東京 --platform 14").stdout
+      .contains(`"boundary":{"expected":"2027-01-07T08:55","train":1,`)
+  })
+}
+
 test "a refused line is reported, and the others are applied" with scenarios {
   with_timetable(() => {
     input = line("cancel", 9, 10) + "\n" + delay(1, 10, -1) + line("depart", 1, 10).trim()

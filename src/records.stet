@@ -14,6 +14,8 @@ pub data Summary {
   reserve_size: Size,
   departures: Size = 0,
   last_seq: Int = 0,  // The highest `seq` of any update that was applied.
+  refills: Size = 0,
+  rows_reread: Size = 0,  // How many rows those refills have read from the table.
   feed: Feed = Feed.new(),
 }
 

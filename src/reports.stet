@@ -2,8 +2,9 @@
 import json { Json }
 import unicode
 import ./boards { Board }
-import ./departures { BoardId, Departure }
+import ./departures { BoardId, Departure, Rank }
 import ./feed { BoardChange }
+import ./records { Summary }
 
 pub fn change_line(change: BoardChange) -> Text { json.encode(change) + "\n" }
 
@@ -31,4 +32,50 @@ pub fn board_table(board: Board) -> Text {
   }
 
   unicode.format_table(rows, [:left, :right, :right])
+}
+
+data BoardDetails {
+  board: BoardId,
+  rows: List<Departure>,
+  reserve: List<Departure>,
+  boundary: Rank?,
+  reserve_size: Size,
+  refills: Size,
+}
+
+BoardDetails is Json { writes_null = true }
+
+pub fn board_details(id: BoardId, board: Board) -> Text {
+  details = BoardDetails {
+    board: id,
+    rows: board.shown(),
+    reserve: board.reserve(),
+    boundary: board.boundary,
+    reserve_size: board.reserve_size,
+    refills: board.refills,
+  }
+
+  json.encode(details) + "\n"
+}
+
+data Status is Json {
+  rows: Size,
+  departures: Size,
+  last_seq: Int,
+  last_change: Size,
+  refills: Size,
+  rows_reread: Size,
+}
+
+pub fn status(summary: Summary) -> Text {
+  counts = Status {
+    rows: summary.rows_shown,
+    departures: summary.departures,
+    last_seq: summary.last_seq,
+    last_change: summary.feed.last_number,
+    refills: summary.refills,
+    rows_reread: summary.rows_reread,
+  }
+
+  json.encode(counts) + "\n"
 }
