@@ -24,11 +24,17 @@ pub fn Engine.summary(self) -> Summary { records.read_summary(@store) }
 
 pub fn Engine.board(self, id: BoardId) -> Board { records.read_board(@store, @summary(), id) }
 
-// The caller has seen numbers that this store never gave, perhaps from before it was restored.
-pub data NoSuchChange { number: Size }
+// A follower that gets either of these has to start again from the boards. It may be ahead of the
+// store because the store was restored from a backup.
+pub type NoSuchChange = not_yet(Size) | trimmed(Size)
 
 pub NoSuchChange is Shown {
-  fn text(self) -> LogLine { "there's no change {@number} yet" }
+  fn text(self) -> LogLine {
+    match self {
+      :not_yet(number) => "there's no change {number} yet"
+      :trimmed(number) => "the changes up to {number} have been trimmed"
+    }
+  }
 }
 
 // Visits the board changes whose numbers are above `after`, in order.
@@ -37,8 +43,29 @@ pub fn Engine.for_each_change<E>(
   after: Size,
   visit: fn(BoardChange) fails E | io.Error | Damaged | NoSuchChange,
 ) {
-  if after > @summary().feed.last_number { fail NoSuchChange { number: after } }
+  summary = @summary()
+  if after > summary.feed.last_number { fail NoSuchChange.not_yet(after) }
+  if after < summary.trimmed_through { fail NoSuchChange.trimmed(summary.trimmed_through) }
   records.for_each_board_change(@store, after, visit)
+}
+
+// Deletes the board changes up to this number, oldest first. It takes them a step at a time, so
+// that updates can be applied in between.
+pub fn Engine.trim(edit self, through: Size, step: Size = 100_000) {
+  if through > @summary().feed.last_number { fail NoSuchChange.not_yet(through) }
+
+  while @summary().trimmed_through < through {
+    @store.transact(work: (edit store) => {
+      var summary = records.read_summary(store)
+      end = min(through, summary.trimmed_through + step)
+      while summary.trimmed_through < end {
+        summary.trimmed_through += 1
+        records.remove_board_change(edit store, summary.trimmed_through)
+      }
+
+      records.write_summary(edit store, summary)
+    })
+  }
 }
 
 pub type Outcome = applied(List<BoardChange>) | repeated | no_such_departure

@@ -59,3 +59,16 @@ test "displays that follow the numbered changes match a fresh query" {
     expect stored == emitted[after..]
   }
 }
+
+test "a trim deletes just the changes up to its number, in any size of step" {
+  var rng = random.new(1), railway = Railway {}
+  create("db", 3, 1)
+  var engine = open("db")
+  for round in 0..5 { _ = engine.apply(next_batch(edit railway, edit rng, round)) }
+  engine.trim(20, step: each(1, 7, 20, 99))
+  engine.trim(10)
+
+  var numbers = List<Size>()
+  records.for_each_board_change(open("db").store, 0, change => numbers.push(change.number))
+  expect numbers == List<Size>.filled_by(engine.summary().feed.last_number - 20, i => 21 + i)
+}

@@ -14,6 +14,7 @@ type Command =
   | apply(dir: cli.File, ApplyOptions)               // apply updates, each a line of JSON
   | show(dir: cli.File, station: Name, ShowOptions)  // print a board
   | changes(dir: cli.File, ChangesOptions)           // print the numbered board changes again
+  | trim(dir: cli.File, TrimOptions)                 // delete the board changes that all have seen
   | inspect(dir: cli.File, station: Name, Group)     // print a board's reserve and boundary
   | status(dir: cli.File)                            // print the store's counts
 
@@ -41,6 +42,10 @@ data ChangesOptions {
   after: Size = 0,  // start after this number
 }
 
+data TrimOptions {
+  through: Size,  // the last number to delete
+}
+
 Command is cli.Cli
 ApplyOptions is cli.Cli { file as "FILE" }
 
@@ -58,6 +63,10 @@ fn run(command: Command) -> u8 {
     :apply(dir, options) => return apply(dir.path(), options.file?.path())
     :show(dir, station, options) => show(engine.open(dir.path()), station, options)
     :changes(dir, options) => print_changes(engine.open(dir.path()), options.after)
+    :trim(dir, options) => {
+      var boards = engine.open(dir.path())
+      boards.trim(options.through)
+    }
     :inspect(dir, station, group) => {
       id = BoardId { station, platform: group.platform, direction: group.direction }
       io.write_stdout(reports.board_details(id, engine.open(dir.path()).board(id)))

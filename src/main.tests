@@ -85,12 +85,28 @@ test "board changes are numbered, printed and kept" with scenarios {
   })
 }
 
+test "a follower is told if it has missed trimmed changes" with scenarios {
+  with_timetable(() => {
+    kept = run_command("changes db --after 6")
+    expect run_command("trim db --through 6") == CommandResult {}
+    expect run_command("changes db --after 6") == kept
+    expect run_command("changes db --after 5")
+      == CommandResult { exit_code: 3, stderr: "boards: the changes up to 6 have been trimmed\n" }
+    expect run_command("trim db --through 9").exit_code == 3
+
+    // The numbers go on, even when none is kept.
+    expect run_command("trim db --through 8") == CommandResult {}
+    expect run_command("apply db", input: line("cancel", 1, 10)).stdout.starts_with(`{"number":9,`)
+  })
+}
+
 test "the table is reread only once the reserve is used up" with scenarios {
   with_timetable(() => {
     // Train 1 goes past the boundary, and the reserve takes its place.
     _ = run_command("apply db", input: delay(1, 10, 45))
     expect run_command("status db").stdout
-      == `{"rows":2,"departures":5,"last_seq":0,"last_change":12,"refills":0,"rows_reread":0}`
+      == `{"rows":2,"departures":5,"last_seq":0,"last_change":12,"trimmed_through":0,`
+        + `"refills":0,"rows_reread":0}`
         + "\n"
     expect run_command("inspect db 東京").stdout.ends_with(
       `"reserve":[],"boundary":{"expected":"2027-01-07T08:40","train":4,`
@@ -102,7 +118,8 @@ test "the table is reread only once the reserve is used up" with scenarios {
     _ = run_command("apply db", input: line("cancel", 2, 20, `,"seq":3`))
     expect trains_shown() == [3, 4]
     expect run_command("status db").stdout
-      == `{"rows":2,"departures":4,"last_seq":3,"last_change":16,"refills":4,"rows_reread":12}`
+      == `{"rows":2,"departures":4,"last_seq":3,"last_change":16,"trimmed_through":0,`
+        + `"refills":4,"rows_reread":12}`
         + "\n"
     expect run_command("inspect db 東京 --platform 14").stdout
       .contains(`"boundary":{"expected":"2027-01-07T08:55","train":1,`)

@@ -17,6 +17,7 @@ pub data Summary {
   refills: Size = 0,
   rows_reread: Size = 0,  // How many rows those refills have read from the table.
   feed: Feed = Feed.new(),
+  trimmed_through: Size = 0,  // The board changes up to this number have been deleted.
 }
 
 pub Summary is Bytes { is_saved = true }
@@ -75,6 +76,10 @@ pub fn write_board(edit store: Store, id: BoardId, board: Board) {
 
 pub fn write_board_change(edit store: Store, change: BoardChange) {
   store.put(keys.board_change(change.number), bytes.encode(change))
+}
+
+pub fn remove_board_change(edit store: Store, number: Size) {
+  store.remove(keys.board_change(number))
 }
 
 pub fn for_each_board_change<E>(

@@ -63,6 +63,7 @@ data Status is Json {
   departures: Size,
   last_seq: Int,
   last_change: Size,
+  trimmed_through: Size,
   refills: Size,
   rows_reread: Size,
 }
@@ -73,6 +74,7 @@ pub fn status(summary: Summary) -> Text {
     departures: summary.departures,
     last_seq: summary.last_seq,
     last_change: summary.feed.last_number,
+    trimmed_through: summary.trimmed_through,
     refills: summary.refills,
     rows_reread: summary.rows_reread,
   }
