@@ -1,6 +1,7 @@
 // Applies updates to the table, and keeps the boards that they affect up to date.
 import bytes
 import io
+import ./audit
 import ./boards { Board, RowCount }
 import ./departures { BoardId, RowChange }
 import ./feed { BoardChange }
@@ -23,6 +24,8 @@ pub fn open(folder: Path) -> Engine { Engine { store: storage.open(folder) } }
 pub fn Engine.summary(self) -> Summary { records.read_summary(@store) }
 
 pub fn Engine.board(self, id: BoardId) -> Board { records.read_board(@store, @summary(), id) }
+
+pub fn Engine.verify(self) -> audit.Totals { audit.check(@store) }
 
 // A follower that gets either of these has to start again from the boards. It may be ahead of the
 // store because the store was restored from a backup.

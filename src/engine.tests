@@ -24,7 +24,7 @@ test "every board matches a fresh query, after every batch" {
     expect outcomes.all(outcome => outcome is :applied(_))
 
     reader = open("db")
-    expect reader.summary().departures == railway.departures.size
+    expect reader.verify().departures == railway.departures.size
     for id in all_boards() { expect reader.board(id).shown() == railway.query(id, rows) }
   }
 

@@ -3,19 +3,24 @@ import ./departures { BoardId, DepartureId, Name, Rank }
 
 pub fn summary() -> List<u8> { ['s'] }
 
+pub fn whole_table() -> List<u8> { ['t'] }
+pub fn all_boards() -> List<u8> { ['b'] }
+pub fn whole_index() -> List<u8> { ['i'] }
+pub fn whole_feed() -> List<u8> { ['c'] }
+
 // A station's departures are together in the table.
 pub fn row(id: DepartureId) -> List<u8> {
-  var key: List<u8> = ['t']
+  var key = whole_table()
   put_name(edit key, id.station)
   put_number(edit key, id.scheduled.minutes)
   put_number(edit key, id.train)
   key
 }
 
-pub fn board(id: BoardId) -> List<u8> { for_board('b', id) }
+pub fn board(id: BoardId) -> List<u8> { for_board(all_boards(), id) }
 
 // The index has an entry for each departure on each of its boards, in the board's order.
-pub fn index_prefix(id: BoardId) -> List<u8> { for_board('i', id) }
+pub fn index_prefix(id: BoardId) -> List<u8> { for_board(whole_index(), id) }
 
 pub fn index_entry(id: BoardId, rank: Rank) -> List<u8> {
   var key = index_prefix(id)
@@ -25,16 +30,13 @@ pub fn index_entry(id: BoardId, rank: Rank) -> List<u8> {
   key
 }
 
-pub fn feed_prefix() -> List<u8> { ['c'] }
-
 pub fn board_change(number: Size) -> List<u8> {
-  var key = feed_prefix()
+  var key = whole_feed()
   put_number(edit key, number)
   key
 }
 
-fn for_board(kind: u8, id: BoardId) -> List<u8> {
-  var key: List<u8> = [kind]
+fn for_board(take key: List<u8>, id: BoardId) -> List<u8> {
   put_name(edit key, id.station)
   put_name(edit key, id.platform)
   put_name(edit key, id.direction)

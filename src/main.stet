@@ -17,6 +17,7 @@ type Command =
   | trim(dir: cli.File, TrimOptions)                 // delete the board changes that all have seen
   | inspect(dir: cli.File, station: Name, Group)     // print a board's reserve and boundary
   | status(dir: cli.File)                            // print the store's counts
+  | verify(dir: cli.File)                            // check every board against a fresh query
 
 data InitOptions {
   rows: RowCount = 5,  // how many trains each board shows
@@ -72,6 +73,10 @@ fn run(command: Command) -> u8 {
       io.write_stdout(reports.board_details(id, engine.open(dir.path()).board(id)))
     }
     :status(dir) => io.write_stdout(reports.status(engine.open(dir.path()).summary()))
+    :verify(dir) => {
+      totals = engine.open(dir.path()).verify()
+      io.write_stdout("ok: {totals.departures} departures on {totals.boards} boards\n")
+    }
   }
 
   0

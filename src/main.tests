@@ -208,7 +208,7 @@ fn with_workloads(scene: fn()) {
   })
 }
 
-const reads: List<Text> = ["show db 東京 --json", "changes db --after 8"]
+const reads: List<Text> = ["show db 東京 --json", "changes db --after 8", "verify db"]
 
 test "the bulky workload merges a run" with scenarios {
   with_workloads(() => {
@@ -249,5 +249,24 @@ test "whatever fails, init can be run again" with scenarios {
     simulate(() => { _ = run_command("init db") })
     _ = run_command("init db")
     expect run_command("show db 東京") == CommandResult { stdout: "No departures\n" }
+  })
+}
+
+test "verify finds a changed byte in any file, and no command shows a wrong answer" with scenarios {
+  (name, percent) = (each("db/manifest", "db/1.run"), each(0, 5, 50, 95, 100))
+  with_workloads(() => {
+    expect run_command("verify db").stdout == "ok: 8 departures on 4 boards\n"
+    answers = reads.map(command => run_command(command))
+    var contents = scenarios.read_file_bytes(name) else panic("the file is there")
+    at = (contents.size - 1) * percent / 100
+    contents[at] ^= 1
+    write_file(name, contents)
+
+    expect run_command("verify db").stderr.starts_with("boards: the store is damaged: ")
+    for position, command in reads {
+      outcome = run_command(command)
+      expect outcome == answers[position]
+        or (outcome.exit_code == 3 and answers[position].stdout.starts_with(outcome.stdout))
+    }
   })
 }

@@ -39,6 +39,14 @@ pub fn read_row(store: Store, id: DepartureId) -> Departure? {
   decode_row(try store.get(keys.row(id)))
 }
 
+// Visits each station's rows together.
+pub fn for_each_row<E>(store: Store, visit: fn(Departure) fails E | io.Error | Damaged) {
+  store.scan(keys.whole_table(), keys.whole_table(), (_, saved) => {
+    visit(decode_row(saved))
+    true
+  })
+}
+
 // Changes the table and the index together. An index entry's value is its row's key.
 pub fn write_row(edit store: Store, change: RowChange) {
   if change.before is some(before) {
@@ -67,7 +75,18 @@ pub fn read_for_refill(store: Store, id: BoardId, plan: Refill) -> List<Departur
 // A board is first stored when its group gets a departure, so one that isn't there is empty.
 pub fn read_board(store: Store, summary: Summary, id: BoardId) -> Board {
   saved = store.get(keys.board(id)) else return Board.new(summary.rows_shown, summary.reserve_size)
+  decode_board(saved)
+}
+
+fn decode_board(saved: [u8]) -> Board {
   bytes.try_decode<Board>(saved) else fail Damaged { place: "boards" }
+}
+
+pub fn for_each_board(store: Store, visit: fn(Board)) {
+  store.scan(keys.all_boards(), keys.all_boards(), (_, saved) => {
+    visit(decode_board(saved))
+    true
+  })
 }
 
 pub fn write_board(edit store: Store, id: BoardId, board: Board) {
@@ -87,7 +106,7 @@ pub fn for_each_board_change<E>(
   after: Size,
   visit: fn(BoardChange) fails E | io.Error | Damaged,
 ) {
-  store.scan(keys.feed_prefix(), keys.board_change(after + 1), (_, saved) => {
+  store.scan(keys.whole_feed(), keys.board_change(after + 1), (_, saved) => {
     visit(bytes.try_decode<BoardChange>(saved) else fail Damaged { place: "board changes" })
     true
   })

@@ -1,0 +1,58 @@
+import format
+import system { FakeDisk }
+import ./boards { Board }
+import ./departures { RowChange }
+import ./engine
+import ./samples { departure }
+import ./storage/store as storage
+import ./updates { Action, Update }
+
+with Fs, Disk, FileInfo, FileControl = FakeDisk.new()
+
+// Each board shows trains 1 and 2, has 3 in reserve, and doesn't know 4 and 5.
+fn sound_store() -> Store {
+  engine.create("db", 2, 1)
+  var boards = engine.open("db")
+  _ = boards.apply(List.filled_by(5, i => {
+    Update { seq: none, action: format.Flat(Action.schedule(departure(i + 1, 10 * i))) }
+  }))
+
+  storage.open("db")
+}
+
+test "a sound store passes" {
+  expect check(sound_store())
+    == Totals { departures: 5, boards: 4, index_entries: 20, known_rows: 12 }
+}
+
+test "a board that missed a change to its rows or its reserve is found" {
+  var store = sound_store()
+  train = each(1, 3)
+  records.write_row(edit store, RowChange {
+    before: departure(train, 10 * (train - 1)),
+    after: none,
+  })
+
+  expect check(store) fails Damaged { place: "boards of 東京" }
+}
+
+test "a board with a train that isn't in the table is found" {
+  var store = sound_store(), board = Board.new(2, 1)
+  board.apply(RowChange { before: none, after: departure(9, 0) })
+  records.write_board(edit store, BoardId { station: "品川" }, board)
+  expect check(store) fails Damaged { place: "boards" }
+}
+
+test "a missing or stray index entry is found" {
+  var store = sound_store()
+  store.put(keys.index_entry(BoardId { station: "品川" }, departure(5, 40).rank()), [])
+  expect check(store) fails Damaged { place: "index" }
+  store.remove(keys.index_entry(BoardId { station: "東京" }, departure(5, 40).rank()))
+  expect check(store) fails Damaged { place: "index of 東京" }
+}
+
+test "a gap in the numbers is found" {
+  var store = sound_store()
+  records.remove_board_change(edit store, each(1, 4, 8))
+  expect check(store) fails Damaged { place: "board changes" }
+}
