@@ -1,0 +1,134 @@
+#!/usr/bin/env python3
+"""Runs a day of a railway through the built program, $PROGRAM, and kills it as it works.
+
+Displays that follow the numbered changes have to end up with what a sorted list gives. The number
+of stations is the optional argument, and each has 500 departures.
+"""
+import collections
+import json
+import os
+import random
+import subprocess
+import sys
+import time
+
+PROGRAM = os.environ["PROGRAM"]
+STATIONS = int(sys.argv[1]) if len(sys.argv) > 1 else 100
+DEPARTURES_PER_STATION = 500
+ROWS = 5
+KILLS = 6
+rng = random.Random(1)
+
+
+def clock(minute):
+    return f"2027-01-07T{minute // 60:02}:{minute % 60:02}"
+
+
+def rank(row):
+    hour, minute = row["scheduled"][-5:].split(":")
+    return (int(hour) * 60 + int(minute) + row["delay"], row["train"])
+
+
+def identity(row):
+    return {name: row[name] for name in ("station", "train", "scheduled")}
+
+
+def day(table):
+    """Yields the timetable and then the morning's updates, and keeps `table` up to date."""
+    for train in rng.sample(range(1, 9999), DEPARTURES_PER_STATION):
+        for station in range(STATIONS):
+            row = {
+                "station": f"駅{station}",
+                "train": train,
+                "scheduled": clock(rng.randrange(300, 1440)),
+                "delay": 0,
+                "platform": str(rng.randint(1, 4)),
+                "direction": rng.choice(["上り", "下り"]),
+                "destination": f"駅{rng.randrange(STATIONS)}",
+            }
+            table[row["station"]].append(row)
+            yield {"op": "schedule", **row}
+
+    for rows in table.values():
+        rows.sort(key=rank)
+    for _ in range(STATIONS * DEPARTURES_PER_STATION):
+        rows = table[f"駅{rng.randrange(STATIONS)}"]
+        position = min(int(rng.expovariate(1 / 15)), len(rows) - 1)
+        kind = rng.choices(["delay", "move", "cancel", "depart"], [55, 5, 10, 30])[0]
+        if kind == "delay":
+            rows[position]["delay"] = rng.choice([0, 1, 2, 3, 5, 10, 30, 120])
+            yield {"op": kind, **identity(rows[position]), "minutes": rows[position]["delay"]}
+        elif kind == "move":
+            rows[position]["platform"] = str(rng.randint(1, 4))
+            yield {"op": kind, **identity(rows[position]), "platform": rows[position]["platform"]}
+        else:
+            yield {"op": kind, **identity(rows.pop(0 if kind == "depart" else position))}
+
+
+def run(*arguments):
+    return subprocess.run([PROGRAM, *arguments], check=True, stdout=subprocess.PIPE).stdout
+
+
+def apply_with_kills(updates):
+    """Returns the lines that were printed, by their numbers."""
+    printed = {}
+    for attempt in range(KILLS + 1):
+        process = subprocess.Popen([PROGRAM, "apply", "db", "updates"], stdout=open("out", "wb"))
+        if attempt < KILLS:
+            target = updates * (attempt + 1) // (KILLS + 2)
+            while process.poll() is None and json.loads(run("status", "db"))["last_seq"] < target:
+                time.sleep(0.01)
+            time.sleep(rng.random() * 0.1)
+            process.kill()
+        assert process.wait() == 0 or (attempt < KILLS and process.returncode == -9)
+
+        for line in open("out", "rb"):
+            if line.endswith(b"\n"):
+                number = int(line[len(b'{"number":'):line.index(b",")])
+                assert number not in printed, f"change {number} was printed twice"
+                printed[number] = hash(line)
+    return printed
+
+
+def follow_changes(printed):
+    displays = collections.defaultdict(list)
+    process = subprocess.Popen([PROGRAM, "changes", "db"], stdout=subprocess.PIPE)
+    for number, line in enumerate(process.stdout, 1):
+        change = json.loads(line)
+        assert change["number"] == number
+        assert printed.pop(number, hash(line)) == hash(line), f"change {number} was rewritten"
+        board = change["board"]
+        rows = displays[board["station"], board.get("platform"), board.get("direction")]
+        for row in change["removed"]:
+            rows.remove(row)
+        rows.extend(change["added"])
+    assert process.wait() == 0
+    assert not printed, "changes that were printed have been lost"
+    return {board: sorted(rows, key=rank) for board, rows in displays.items() if rows}
+
+
+def fresh_queries(table):
+    groups = collections.defaultdict(list)
+    for station, rows in table.items():
+        for row in rows:
+            for platform in (None, row["platform"]):
+                for direction in (None, row["direction"]):
+                    groups[station, platform, direction].append(row)
+    return {board: sorted(rows, key=rank)[:ROWS] for board, rows in groups.items()}
+
+
+def main():
+    table = collections.defaultdict(list)
+    with open("updates", "w", encoding="utf-8") as file:
+        for seq, update in enumerate(day(table), 1):
+            print(json.dumps({**update, "seq": seq}, ensure_ascii=False), file=file)
+
+    run("init", "db", "--rows", str(ROWS))
+    printed = apply_with_kills(seq)
+    expected = fresh_queries(table)
+    assert follow_changes(printed) == expected
+    assert json.loads(run("show", "db", "駅0", "--json"))["rows"] == expected["駅0", None, None]
+    print(run("verify", "db").decode(), run("status", "db").decode(), sep="", end="")
+
+
+main()
