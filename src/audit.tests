@@ -38,7 +38,7 @@ test "a board that missed a change to its rows or its reserve is found" {
 
 test "a board with a train that isn't in the table is found" {
   var store = sound_store(), board = Board.new(2, 1)
-  board.apply(RowChange { before: none, after: departure(9, 0) })
+  board.follow(RowChange { before: none, after: departure(9, 0) }, _ => [])
   records.write_board(edit store, BoardId { station: "品川" }, board)
   expect check(store) fails Damaged { place: "boards" }
 }

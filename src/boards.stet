@@ -48,8 +48,19 @@ pub fn Board.notices(self, change: RowChange) -> Bool {
     or (change.after is some(after) and is_inside(after.rank(), @boundary))
 }
 
+// Brings the board up to date with a change to one of its group's rows. `read_index` has to give
+// the group as it is after the change.
+pub fn Board.follow<E>(
+  edit self,
+  change: RowChange,
+  read_index: fn(Refill) -> List<Departure> fails E,
+) {
+  @apply(change)
+  if @plan_refill() is some(plan) { @refill(read_index(plan)) }
+}
+
 // Applies a change to one of the group's rows. This may leave the board needing a refill.
-pub fn Board.apply(edit self, change: RowChange) {
+fn Board.apply(edit self, change: RowChange) {
   claim @rows_shown == old @rows_shown and @reserve_size == old @reserve_size
 
   // The boundary never moves out, so the board never vouches for trains that it hasn't seen.
@@ -140,7 +151,7 @@ pub fn Board.plan_refill(self) -> Refill? {
 }
 
 // Takes the rows that the index gave for the planned refill.
-pub fn Board.refill(edit self, take found: List<Departure>) {
+fn Board.refill(edit self, take found: List<Departure>) {
   claim @rows_shown == old @rows_shown and @reserve_size >= old @reserve_size
 
   // One refill is always enough, and it fills the reserve too unless the group runs out.

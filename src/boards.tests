@@ -13,10 +13,10 @@ fn Station.set(edit self, train: Int, after: Departure?) {
   @table.retain(row => row.train != train)
   if after is some(row) { @table.push(row) }
 
-  @board.apply(RowChange { before, after })
-  if @board.plan_refill() is some(plan) {
-    @board.refill(@query().filter(row => row.rank() >= plan.from).first_items(plan.count))
-  }
+  query = @query()
+  @board.follow(RowChange { before, after }, plan => {
+    query.filter(row => row.rank() >= plan.from).first_items(plan.count)
+  })
 }
 
 fn Station.trains_shown(self) -> List<Int> { @board.shown().map(row => row.train) }

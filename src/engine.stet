@@ -128,13 +128,12 @@ fn Batch.maintain_board(edit self, store: Store, id: BoardId, change: RowChange)
   entry.is_changed = true
 
   shown_before = copy entry.board.shown()
-  entry.board.apply(change)
-  if entry.board.plan_refill() is some(plan) {
+  entry.board.follow(change, plan => {
     found = records.read_for_refill(store, id, plan)
     @summary.refills += 1
     @summary.rows_reread += found.size
-    entry.board.refill(found)
-  }
+    found
+  })
 
   @summary.feed.record(id, shown_before, entry.board.shown())
 }

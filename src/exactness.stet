@@ -13,8 +13,8 @@ pub proof fn new_board_agrees(rows_shown: RowCount, reserve_size: Size) {
   claim Board.new(rows_shown, reserve_size).agrees_with([])
 }
 
-// Takes the steps that the engine takes for one change, with the new query in place of the index.
-// Nothing calls it: it's here for its claims.
+// Has a board follow a change that turns the query `was` into `now`, which stands for the index.
+// Nothing calls this: it's here for its claims.
 pub fn follow_change(edit board: Board, change: RowChange, was: [Departure], now: [Departure]) {
   proved require is_in_order(was) and is_in_order(now)
   proved require every row: Departure { now.has(row) == is_left_by(change, row, was.has(row)) }
@@ -30,15 +30,21 @@ pub fn follow_change(edit board: Board, change: RowChange, was: [Departure], now
     board.known.has(row) == (was.has(row) and is_inside(row.rank(), board.boundary))
   }
 
-  board.apply(change)
-  proof known_rows_are_a_prefix(board.known, board.boundary, now)
+  // This says where the board stands before any refill.
+  spec applied = after_applying(board, change)
+  proof known_rows_are_a_prefix(applied.known, applied.boundary, now)
   proof all_pairs_in_order(now)
-  prove board.agrees_with(now)
-  if board.plan_refill() is some(plan) {
+
+  board.follow(change, plan => {
     start = now.find_where(row => row.rank() >= plan.from) else now.size
-    prove start == board.known.size
-    board.refill(now[start..].first_items(plan.count))
-  }
+    prove start == applied.known.size
+    now[start..].first_items(plan.count)
+  })
+}
+
+fn after_applying(take board: Board, change: RowChange) -> Board {
+  board.apply(change)
+  board
 }
 
 proof fn all_pairs_in_order(rows: [Departure]) {
