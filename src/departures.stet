@@ -50,6 +50,11 @@ pub proof fn ties_go_by_train_number(a: Departure, b: Departure) {
   }
 }
 
+// Two departures from one station never tie completely, so a board's order is never left to chance.
+pub proof fn ranks_are_unique(a: Departure, b: Departure) {
+  claim if a.station == b.station and a.rank() == b.rank() { a.id() == b.id() }
+}
+
 // Names a board. One with no platform or no direction shows the trains for all of them.
 pub data BoardId { station: Name, platform: Name? = none, direction: Name? = none }
 

@@ -168,6 +168,20 @@ test "an update shows at once, while its sender stays connected" with scenarios 
   })
 }
 
+test "the largest numbers and the last time work" with scenarios {
+  scenarios.run(main, autostart: false, () => {
+    largest = 1 << 56
+    expect run_command("init db --rows {largest} --reserve {largest}") == CommandResult {}
+    last = schedule(Int.max_value(), 59).replace("2027-01-07T08", "9999-12-31T23")
+    input = last.replace("}", ",\"seq\":{Int.max_value()}}") + schedule(0, 0)
+    expect run_command("apply db", input: input).exit_code == 0
+    expect trains_shown() == [0, Int.max_value()]
+    expect run_command("verify db").exit_code == 0
+    expect run_command("changes db --after {largest}").exit_code == 3
+    expect run_command("trim db --through {largest}").exit_code == 3
+  })
+}
+
 test "a wrong command line or folder is refused" with scenarios {
   with_timetable(() => {
     expect run_command("init other --rows 0").exit_code == 2
@@ -268,5 +282,18 @@ test "verify finds a changed byte in any file, and no command shows a wrong answ
       expect outcome == answers[position]
         or (outcome.exit_code == 3 and answers[position].stdout.starts_with(outcome.stdout))
     }
+  })
+}
+
+test "a damaged line is applied or refused, and the store stays sound" (
+  position: u16,
+  new_byte: u8?,
+) with scenarios {
+  var input = copy schedule(6, 15).bytes
+  at = Int(position) % input.size
+  if new_byte is some(byte) { input[at] = byte } else { input.truncate(at) }
+  with_timetable(() => {
+    expect run_command("apply db", input: input).exit_code is 0 | 1
+    expect run_command("verify db").exit_code == 0
   })
 }

@@ -53,16 +53,18 @@ pub fn open(folder: Path) -> Store {
 fn Store.catch_up(edit self) {
   var manifest = read_manifest(@folder)
   while @manifest != manifest {
-    // The writer may not have synced the new manifest's name yet, or may have been killed first.
-    // Nothing may be shown that a power cut could still take back.
-    io.sync(@folder)
-    self = load(@folder, manifest) catch io.Error { reason: :missing, path, .. } {
+    loaded = load(@folder, manifest) catch io.Error { reason: :missing, path, .. } {
       // A later commit may have merged that run away.
       later = read_manifest(@folder)
       if later == manifest { fail Damaged { place: path } }
       manifest = later
       continue
     }
+
+    // The writer may not have synced the new manifest's name yet, or may have been killed first.
+    // Nothing may be shown that a power cut could still take back.
+    io.sync(@folder)
+    self = loaded
   }
 }
 
@@ -159,6 +161,10 @@ pub fn Store.transact<T: Owned, E>(
 }
 
 fn Store.commit(edit self, recent_limit: Size) {
+  // It only succeeds once the manifest is durable, and removes no run before then.
+  claim if succeeds { io.save returned _ }
+  claim before io.remove(_, _) { io.save returned _ }
+
   var recent_size = 0
   for entry in @recent.iter() { recent_size += entry.key.size + (entry.value?.size else 0) }
   if recent_size > recent_limit {
