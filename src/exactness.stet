@@ -26,10 +26,6 @@ pub fn follow_change(edit board: Board, change: RowChange, was: [Departure], now
   // A board with even one row in reserve absorbs any change without reading the table.
   claim if old board.known.size > old board.rows_shown { board.refills == old board.refills }
 
-  prove every row: Departure {
-    board.known.has(row) == (was.has(row) and is_inside(row.rank(), board.boundary))
-  }
-
   // This says where the board stands before any refill.
   spec applied = after_applying(board, change)
   proof known_rows_are_a_prefix(applied.known, applied.boundary, now)
@@ -64,11 +60,6 @@ proof fn known_rows_are_a_prefix(known: [Departure], boundary: Rank?, query: [De
   claim known.size <= query.size and known == query[..known.size]
   claim every i in known.size..query.size { not is_inside(query[i].rank(), boundary) }
 
-  all_pairs_in_order(known)
-  all_pairs_in_order(query)
   end = query.find_where(row => not is_inside(row.rank(), boundary)) else query.size
-  prove every i in end..query.size { not is_inside(query[i].rank(), boundary) }
-  prove every row in known { query[..end].has(row) }
-  prove every row in query[..end] { known.has(row) }
   same_members_sorted(known, query[..end], (a, b) => a.rank() < b.rank())
 }
