@@ -23,3 +23,21 @@
 6. An update is saved whole or not at all: the table, the index, the boards and the numbered
    changes never disagree.
 7. A damaged file is reported, and never shown as a board.
+
+## Other rules
+- Names are compared byte for byte, so platform "１" isn't platform "1". A name can't be empty.
+- A board that has never had a train is empty. Asking for one isn't an error.
+- A delay can't be negative, or take a train past the year 9999.
+- A delay applies to one departure, and not to the train's later stops.
+- A `schedule` for an existing departure resets its delay, unless it gives one.
+- A line that's malformed, has an unknown field, or names a departure that isn't there is reported
+  with its line number and changes nothing. Later lines are still applied. Blank lines are ignored.
+- A store has one `seq` for all senders. It may have gaps, and only an applied update advances it.
+  Skipped updates are counted on standard error, and don't affect the exit code.
+- An update makes at most one change for each board, and none for a board whose shown rows stay the
+  same. The changes and their numbers don't depend on how updates fall into batches.
+- A reserve of 0 grows to 1. Only changes before a board's boundary count toward "often".
+- `changes` fails, and doesn't skip ahead, if changes that it should print have been trimmed. It and
+  `trim` fail for a number that hasn't been given yet.
+- Trimmed changes free their disk space at a later merge, and not at once.
+- `--rows` is fixed when the store is made.

@@ -72,3 +72,17 @@ test "a trim deletes just the changes up to its number, in any size of step" {
   records.for_each_board_change(open("db").store, 0, change => numbers.push(change.number))
   expect numbers == List<Size>.filled_by(engine.summary().feed.last_number - 20, i => 21 + i)
 }
+
+test "the changes don't depend on how updates fall into batches" {
+  var rng = random.new(2), railway = Railway {}, all_updates = List<Update>()
+  for round in 0..20 {
+    all_updates.append(next_batch(edit railway, edit rng, round))
+  }
+
+  create("together", 2, 0)
+  create("apart", 2, 0)
+  var together = open("together"), apart = open("apart"), outcomes = List<Outcome>()
+  for update in all_updates { outcomes.append(apart.apply([update])) }
+  expect together.apply(all_updates) == outcomes
+  expect together.summary().refills == apart.summary().refills
+}
