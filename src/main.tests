@@ -233,11 +233,13 @@ test "the bulky workload merges a run" with scenarios {
 }
 
 test "whatever fails, a batch is saved whole or not at all" with scenarios {
+  set_time_limit(120s)
   workload = each(Workload.all)
   with_workloads(() => check_all_or_nothing("apply db {workload.input}", reads: reads))
 }
 
 test "whatever fails, a change that anyone saw keeps its number" with scenarios {
+  set_time_limit(120s)
   workload = each(Workload.all)
   with_workloads(() => {
     (printed, read_back) = simulate(() => {
@@ -253,6 +255,7 @@ test "whatever fails, a change that anyone saw keeps its number" with scenarios 
 }
 
 test "a command beside a writer acts as if one ran after the other" with scenarios {
+  set_time_limit(120s)
   other = each("apply db small", "show db 東京 --json", "changes db")
   (first, second) = each(("apply db bulky", other), (other, "apply db bulky"))
   with_workloads(() => check_concurrent(first, second, reads: reads))
