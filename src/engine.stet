@@ -96,6 +96,21 @@ type Batch { summary: Summary, boards: Map<BoardId, OpenBoard> = Map() }
 type OpenBoard { board: Board, is_changed: Bool = false }
 
 fn Batch.apply(edit self, edit store: Store, update: Update) -> Outcome {
+  // An update is skipped just when the store is already past its seq.
+  claim if succeeds {
+    (result is :repeated) == (update.seq is some(seq) and seq <= old @summary.last_seq)
+  }
+
+  // Every update that's applied advances the seq, even one that leaves its row as it was.
+  claim if succeeds and result is :applied(_) {
+    @summary.last_seq == (update.seq else old @summary.last_seq)
+  }
+
+  // One that's skipped or refused changes nothing.
+  claim if succeeds and result is not :applied(_) {
+    identical(self, old self) and Store.put never called and Store.remove never called
+  }
+
   if update.seq is some(seq) and seq <= @summary.last_seq { return :repeated }
 
   action = update.action.value

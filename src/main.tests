@@ -153,6 +153,34 @@ test "updates with a seq can be sent again" with scenarios {
   })
 }
 
+test "an update that changes nothing still uses up its seq" with scenarios {
+  with_timetable(() => {
+    on_time = line("delay", 1, 10, `,"minutes":0,"seq":7`)
+    expect run_command("apply db", input: on_time) == CommandResult {}
+    expect run_command("status db").stdout.contains(`"last_seq":7,`)
+
+    // If it were applied again, it would wipe out this later delay.
+    expect run_command("apply db", input: delay(1, 10, 45)).exit_code == 0
+    expect run_command("apply db", input: on_time) == CommandResult {
+      stderr: "boards: skipped 1 of the updates, as the store is already past their seq\n",
+    }
+
+    expect trains_shown() == [2, 3]
+  })
+}
+
+test "a refused update leaves its seq free, and one with no seq is never skipped" with scenarios {
+  with_timetable(() => {
+    expect run_command("apply db", input: line("cancel", 9, 10, `,"seq":8`)).exit_code == 1
+    input =
+      line("cancel", 1, 10, `,"seq":7`) + line("cancel", 2, 20) + line("cancel", 3, 30, `,"seq":7`)
+    expect run_command("apply db", input: input).stderr
+      == "boards: skipped 1 of the updates, as the store is already past their seq\n"
+    expect trains_shown() == [3, 4]
+    expect run_command("status db").stdout.contains(`"last_seq":7,`)
+  })
+}
+
 test "an update shows at once, while its sender stays connected" with scenarios {
   with_timetable(() => {
     sender = start_command("apply db")
