@@ -140,6 +140,41 @@ test "a refused line is reported, and the others are applied" with scenarios {
   })
 }
 
+const unknown_train = "there's no such departure"
+
+test "refused lines keep their numbers, however many batches a sender's lines fall into"
+    with scenarios {
+  with_timetable(() => {
+    sender = start_command("apply db")
+    var expected = "", lines_sent = 0
+    for blank_lines in [2, 0, 4, 1] {
+      sender.type_text(" \r\n".repeat(blank_lines) + line("cancel", 9, 10) + delay(1, 10, -1))
+      lines_sent += blank_lines + 2
+      expected.add("boards: line {lines_sent - 1}: {unknown_train}\n")
+      expected.add("boards: line {lines_sent}: \"minutes\": must be 0 to 5259491999\n")
+      expect becomes_true(1s, () => sender.stderr() == expected)
+    }
+
+    // A last batch that's all good doesn't clear the exit code.
+    sender.type_text(line("cancel", 1, 10))
+    sender.close_input()
+    expect sender.wait_for_exit(1m) == 1
+    expect sender.stderr() == expected and trains_shown() == [2, 3]
+  })
+}
+
+test "a long file loses no line and misnumbers none where its batches meet" with scenarios {
+  size = max_batch_lines
+  numbers = [1, size, size + 1, 2 * size, 2 * size + 1, 3 * size + 1]
+  var lines = List<Text>.filled(3 * size + 1, "\n")
+  for number in numbers { lines[number - 1] = line("cancel", 9, 10) }
+  with_timetable(() => {
+    write_file("in", lines.join(""))
+    stderr = numbers.map(number => "boards: line {number}: {unknown_train}\n").join("")
+    expect run_command("apply db in") == CommandResult { exit_code: 1, stderr }
+  })
+}
+
 test "updates with a seq can be sent again" with scenarios {
   with_timetable(() => {
     sent = line("delay", 1, 10, `,"minutes":30,"seq":7`) + line("cancel", 1, 10, `,"seq":8`)
