@@ -1,6 +1,8 @@
 // Where each kind of record is in the store. A key's first byte says which kind it is.
 import ./departures { BoardId, DepartureId, Name, Rank }
 
+part key_order
+
 pub fn summary() -> List<u8> { ['s'] }
 
 pub fn whole_table() -> List<u8> { ['t'] }
@@ -10,6 +12,9 @@ pub fn whole_feed() -> List<u8> { ['c'] }
 
 // A station's departures are together in the table.
 pub fn row(id: DepartureId) -> List<u8> {
+  claim result
+    == ['t'] + name_bytes(id.station) + number_bytes(id.scheduled.minutes) + number_bytes(id.train)
+
   var key = whole_table()
   put_name(edit key, id.station)
   put_number(edit key, id.scheduled.minutes)
@@ -23,6 +28,8 @@ pub fn board(id: BoardId) -> List<u8> { for_board(all_boards(), id) }
 pub fn index_prefix(id: BoardId) -> List<u8> { for_board(whole_index(), id) }
 
 pub fn index_entry(id: BoardId, rank: Rank) -> List<u8> {
+  claim result == ['i'] + board_bytes(id) + rank_bytes(rank)
+
   var key = index_prefix(id)
   put_number(edit key, rank.expected.minutes)
   put_number(edit key, rank.train)
@@ -37,6 +44,8 @@ pub fn board_change(number: Size) -> List<u8> {
 }
 
 fn for_board(take key: List<u8>, id: BoardId) -> List<u8> {
+  claim result == old key + board_bytes(id)
+
   put_name(edit key, id.station)
   put_name(edit key, id.platform)
   put_name(edit key, id.direction)
@@ -45,14 +54,20 @@ fn for_board(take key: List<u8>, id: BoardId) -> List<u8> {
 
 // A name is never empty, so a length of 0 means none.
 fn put_name(edit key: List<u8>, name: Name?) {
+  claim key == old key + name_bytes(name)
+
   put_number(edit key, name?.size else 0)
   if name is some(text) { key.extend(text) }
 }
 
 // Writes a count of bytes and then the bytes, highest first, so that keys sort as the numbers do.
 fn put_number(edit key: List<u8>, number: Int) {
+  claim key == old key + number_bytes(number)
+
   digits = u64(number).be_bytes()
   start = digits.find_where(digit => digit != 0) else digits.size
+  prove big_endian(digits) == number
+  proof without_leading_zeros(digits, start)
   key.push(u8(digits.size - start))
   key.extend(digits[start..])
 }
