@@ -1,7 +1,7 @@
 // One board: the stored result of a query for the first few departures in a group, with a reserve
 // of later ones. The board knows every departure before its boundary, and none from there on.
 import bytes { Bytes }
-import ./departures { Departure, Rank, RowChange }
+import ./departures { BoardId, Departure, Rank, RowChange }
 
 part exactness
 

@@ -82,6 +82,11 @@ pub data RowChange { before: Departure?, after: Departure? }
 // Returns the change as one board sees it. A train that moves to another platform is removed from
 // one board, and is new to another.
 pub fn RowChange.seen_by(self, board: BoardId) -> RowChange {
+  claim every row: Departure {
+    (result.before == row) == (@before == row and board.covers(row))
+      and (result.after == row) == (@after == row and board.covers(row))
+  }
+
   RowChange { before: if_covered(@before, board), after: if_covered(@after, board) }
 }
 
@@ -95,6 +100,11 @@ pub fn RowChange.affected_boards(self) -> List<BoardId> {
     result.has(board)
       == ((@before is some(before) and board.covers(before))
         or (@after is some(after) and board.covers(after)))
+  }
+
+  // It reaches none twice.
+  claim every j in 0..result.size {
+    every i in 0..j { result[i] != result[j] }
   }
 
   var boards = List<BoardId>()
