@@ -30,7 +30,7 @@ pub fn Board.new(rows_shown: RowCount, reserve_size: Size) -> Board {
   Board { rows_shown, reserve_size }
 }
 
-spec fn is_in_order(rows: [Departure]) -> Bool {
+pub spec fn is_in_order(rows: [Departure]) -> Bool {
   every i in 1..rows.size { rows[i - 1].rank() < rows[i].rank() }
 }
 

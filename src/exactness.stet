@@ -111,7 +111,7 @@ fn after_applying(take board: Board, change: RowChange) -> Board {
   board
 }
 
-proof fn all_pairs_in_order(rows: [Departure]) {
+pub proof fn all_pairs_in_order(rows: [Departure]) {
   require is_in_order(rows)
   claim every j in 0..rows.size {
     every i in 0..j { rows[i].rank() < rows[j].rank() }

@@ -1,6 +1,7 @@
 // The numbered changes to what the boards show. All boards share one series of numbers.
 import bytes { Bytes }
 import json { Json }
+import ./boards { all_pairs_in_order, is_in_order }
 import ./departures { BoardId, Departure }
 
 // A display drops the `removed` rows, puts in the `added` ones, and sorts. A row that has changed
@@ -39,7 +40,32 @@ pub fn Feed.record(
     }
   }
 
+  // It's never told to drop a row that it lacks or should keep, or to add one that it has.
+  claim if result is some(change) {
+    every row: Departure {
+      change.removed.has(row) == (before.has(row) and not after.has(row))
+        and change.added.has(row) == (after.has(row) and not before.has(row))
+    }
+  }
+
+  // For rows as a board shows them, no change is empty, and none lists a row twice.
+  claim if result is some(change) and is_in_order(before) and is_in_order(after) {
+    is_in_order(change.removed)
+      and is_in_order(change.added)
+      and change.removed.size + change.added.size > 0
+  }
+
   if before == after { return none }
+  prove if is_in_order(before) and is_in_order(after) {
+    any row: Departure { before.has(row) != after.has(row) }
+  } by {
+    all_pairs_in_order(before)
+    all_pairs_in_order(after)
+    if every row: Departure { before.has(row) == after.has(row) } {
+      same_members_sorted(before, after, (a, b) => a.rank() < b.rank())
+    }
+  }
+
   @last_number += 1
   BoardChange {
     number: @last_number,

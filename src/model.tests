@@ -27,6 +27,7 @@ pub fn Displays.follow(edit self, change: BoardChange) {
 
   before = @shown(change.board)
   expect change.removed.all(row => before.has(row))
+  expect change.added.all(row => not before.has(row))
   after = in_order(before.filter(row => not change.removed.has(row)) + change.added)
   expect after != before
   @rows[change.board] = after
