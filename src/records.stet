@@ -49,15 +49,83 @@ pub fn for_each_row<E>(store: Store, visit: fn(Departure) fails E | io.Error | D
 
 // Changes the table and the index together. An index entry's value is its row's key.
 pub fn write_row(edit store: Store, change: RowChange) {
-  if change.before is some(before) {
-    store.remove(keys.row(before.id()))
-    for board in before.boards() { store.remove(keys.index_entry(board, before.rank())) }
+  // The new row is saved, with an entry for each board that covers it. The old row and its entries
+  // are removed, and nothing else is touched.
+  claim every key: List<u8> {
+    store.pending(key)
+      == if change.after is some(after) and key == keys.row(after.id()) {
+        :put(bytes.encode(after))
+      } else if change.after is some(after) and indexes(key, after) {
+        :put(keys.row(after.id()))
+      } else if change.before is some(before)
+          and (key == keys.row(before.id()) or indexes(key, before)) {
+            :removed
+          } else {
+            (old store).pending(key)
+          }
   }
 
-  if change.after is some(after) {
-    row_key = keys.row(after.id())
-    store.put(row_key, bytes.encode(after))
-    for board in after.boards() { store.put(keys.index_entry(board, after.rank()), row_key) }
+  if change.before is some(before) { remove_row(edit store, before) }
+  if change.after is some(after) { put_row(edit store, after) }
+}
+
+spec fn indexes(key: List<u8>, row: Departure) -> Bool {
+  any id: BoardId { id.covers(row) and key == keys.index_entry(id, row.rank()) }
+}
+
+fn remove_row(edit store: Store, row: Departure) {
+  claim every key: List<u8> {
+    store.pending(key)
+      == if key == keys.row(row.id()) or indexes(key, row) {
+        :removed
+      } else {
+        (old store).pending(key)
+      }
+  }
+
+  store.remove(keys.row(row.id()))
+  for at, board in row.boards() {
+    invariant every key: List<u8> {
+      store.pending(key)
+        == if key == keys.row(row.id())
+            or row.boards()[..at].any(id => key == keys.index_entry(id, row.rank())) {
+              :removed
+            } else {
+              (old store).pending(key)
+            }
+    }
+
+    store.remove(keys.index_entry(board, row.rank()))
+  }
+}
+
+fn put_row(edit store: Store, row: Departure) {
+  claim every key: List<u8> {
+    store.pending(key)
+      == if key == keys.row(row.id()) {
+        :put(bytes.encode(row))
+      } else if indexes(key, row) {
+        :put(keys.row(row.id()))
+      } else {
+        (old store).pending(key)
+      }
+  }
+
+  row_key = keys.row(row.id())
+  store.put(row_key, bytes.encode(row))
+  for at, board in row.boards() {
+    invariant every key: List<u8> {
+      store.pending(key)
+        == if key == row_key {
+          :put(bytes.encode(row))
+        } else if row.boards()[..at].any(id => key == keys.index_entry(id, row.rank())) {
+          :put(row_key)
+        } else {
+          (old store).pending(key)
+        }
+    }
+
+    store.put(keys.index_entry(board, row.rank()), row_key)
   }
 }
 

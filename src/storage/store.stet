@@ -27,6 +27,15 @@ pub type Store {
   recent: SortedMap<List<u8>, List<u8>?> = SortedMap.new(),
   manifest: List<u8>? = none,  // The file that this state matches, or none during a transaction.
 }
+  claim @recent.is_valid()
+
+// What the next commit will save for a key, if it's one that was recently put or removed.
+pub spec type Pending = untouched | removed | put([u8])
+
+pub spec fn Store.pending(self, key: List<u8>) -> Pending {
+  entry = @recent.get(key) else return :untouched
+  if entry is some(value) { :put(value) } else { :removed }
+}
 
 // Makes a store with one entry, in a folder that's missing or empty.
 pub fn create(folder: Path, key: [u8], value: [u8]) {
@@ -80,6 +89,10 @@ fn load(folder: Path, manifest: [u8]) -> Store {
 }
 
 pub fn Store.get(self, key: [u8]) -> List<u8>? {
+  // A transaction reads its own writes.
+  claim if @pending(key) is :put(value) { succeeds and result == value }
+  claim if @pending(key) is :removed { succeeds and result is none }
+
   if @recent.get(key) is some(value) { return value }
   for run in @runs {
     reader = run.read_from(key)
@@ -140,10 +153,20 @@ fn Store.merge<E>(
 }
 
 pub fn Store.put(edit self, take key: List<u8>, take value: List<u8>) {
+  claim every other: List<u8> {
+    @pending(other) == if other == key { :put(value) } else { (old self).pending(other) }
+  }
+
   _ = @recent.put(key, value)
 }
 
-pub fn Store.remove(edit self, take key: List<u8>) { _ = @recent.put(key, none) }
+pub fn Store.remove(edit self, take key: List<u8>) {
+  claim every other: List<u8> {
+    @pending(other) == if other == key { :removed } else { (old self).pending(other) }
+  }
+
+  _ = @recent.put(key, none)
+}
 
 // Waits for other writers, and runs `work` on the latest commit. All of its changes are durable if
 // this succeeds. If it fails or is killed, they're either all saved or all lost.
