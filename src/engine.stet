@@ -11,6 +11,8 @@ import ./storage/sealing { Damaged }
 import ./storage/store as storage { Store }
 import ./updates { Update }
 
+part saving
+
 pub type Engine { store: Store }
 
 pub fn create(folder: Path, rows_shown: RowCount, reserve_size: Size) {
@@ -83,17 +85,65 @@ pub fn Engine.apply(edit self, updates: [Update]) -> List<Outcome> {
 
   claim never uses Store.scan except [records.read_for_refill]
 
+  // The batch starts from the counts in its own transaction, and is committed just as it ends.
+  claim before Batch.run(batch, store, given) {
+    given == updates
+      and batch.boards.is_empty()
+      and any records.read_summary(source) returned summary {
+        identical(source, store) and summary == batch.summary
+      }
+  }
+
+  claim before Store.commit(store, _) {
+    any Batch.run(_, left, _) returned _ { identical(left, store) }
+  }
+
+  // There's just one commit, and no outcome is returned until it has succeeded.
+  claim Store.commit.calls.size <= 1
+  claim if succeeds { Store.commit returned _ and Batch.run returned result }
+
   @store.transact(work: (edit store) => {
-    var batch = Batch { summary: records.read_summary(store) }, outcomes = List<Outcome>()
-    for update in updates { outcomes.push(batch.apply(edit store, update)) }
-    batch.write(edit store)
-    outcomes
+    var batch = Batch { summary: records.read_summary(store) }
+    batch.run(edit store, updates)
   })
 }
 
 // The records that many updates in a transaction may change, which are read and written just once.
 type Batch { summary: Summary, boards: Map<BoardId, OpenBoard> = Map() }
 type OpenBoard { board: Board, is_changed: Bool = false }
+
+// Applies the updates, and puts all that they change in the transaction.
+fn Batch.run(edit self, edit store: Store, updates: [Update]) -> List<Outcome> {
+  // Every number that's taken belongs to a change that's both returned and saved. No earlier change
+  // is touched.
+  claim if succeeds {
+    changes = result.flat_map(outcome => outcome.changes())
+    @summary.feed.last_number == old @summary.feed.last_number + changes.size
+      and are_saved(changes, old @summary.feed.last_number, store)
+      and keeps_changes(old store, store, old @summary.feed.last_number)
+  }
+
+  // The last number and seq are saved with them, and so is each board that has changed.
+  claim if succeeds { result.size == updates.size and @is_saved_in(store) }
+
+  var outcomes = List<Outcome>()
+  for at, update in updates {
+    invariant outcomes.size == at
+    invariant @summary.feed.last_number
+      == old @summary.feed.last_number + outcomes.flat_map(outcome => outcome.changes()).size
+    invariant are_saved(
+      outcomes.flat_map(outcome => outcome.changes()),
+      old @summary.feed.last_number,
+      store,
+    )
+    invariant keeps_changes(old store, store, old @summary.feed.last_number)
+
+    outcomes.push(@apply(edit store, update))
+  }
+
+  @write(edit store)
+  outcomes
+}
 
 fn Batch.apply(edit self, edit store: Store, update: Update) -> Outcome {
   // An update is skipped just when the store is already past its seq.
@@ -111,6 +161,12 @@ fn Batch.apply(edit self, edit store: Store, update: Update) -> Outcome {
     identical(self, old self) and Store.put never called and Store.remove never called
   }
 
+  claim if succeeds {
+    @summary.feed.last_number == old @summary.feed.last_number + result.changes().size
+      and are_saved(result.changes(), old @summary.feed.last_number, store)
+      and keeps_changes(old store, store, old @summary.feed.last_number)
+  }
+
   if update.seq is some(seq) and seq <= @summary.last_seq { return :repeated }
 
   action = update.action.value
@@ -125,6 +181,10 @@ fn Batch.apply(edit self, edit store: Store, update: Update) -> Outcome {
 
   var board_changes = List<BoardChange>()
   for id in change.affected_boards() {
+    invariant @summary.feed.last_number == old @summary.feed.last_number + board_changes.size
+    invariant are_saved(board_changes, old @summary.feed.last_number, store)
+    invariant keeps_changes(old store, store, old @summary.feed.last_number)
+
     board_change = @maintain_board(store, id, change.seen_by(id)) else continue
     records.write_board_change(edit store, board_change)
     board_changes.push(board_change)
@@ -134,6 +194,12 @@ fn Batch.apply(edit self, edit store: Store, update: Update) -> Outcome {
 }
 
 fn Batch.maintain_board(edit self, store: Store, id: BoardId, change: RowChange) -> BoardChange? {
+  claim @summary.last_seq == old @summary.last_seq
+  claim if succeeds {
+    @summary.feed.last_number == old @summary.feed.last_number + Int(result is not none)
+      and (result is not some(made) or made.number == @summary.feed.last_number)
+  }
+
   if not @boards.has(id) {
     @boards[id] = OpenBoard { board: records.read_board(store, @summary, id) }
   }
@@ -154,8 +220,22 @@ fn Batch.maintain_board(edit self, store: Store, id: BoardId, change: RowChange)
 }
 
 fn Batch.write(self, edit store: Store) {
+  claim @is_saved_in(store) and keeps_changes(old store, store, Int.max_value())
+
   records.write_summary(edit store, @summary)
   for id, entry in @boards {
+    invariant store.pending(keys.summary()) == :put(bytes.encode(@summary))
+    invariant keeps_changes(old store, store, Int.max_value())
+    invariant every other, done in @boards {
+      if done.is_changed and not _rest.has(other) {
+        store.pending(keys.board(other)) == :put(bytes.encode(done.board))
+      }
+    }
+
+    prove every other: BoardId { (keys.board(other) == keys.board(id)) == (other == id) } by {
+      keys.boards_have_their_own_keys(other, id)
+    }
+
     if entry.is_changed { records.write_board(edit store, id, entry.board) }
   }
 }

@@ -38,6 +38,8 @@ pub fn index_entry(id: BoardId, rank: Rank) -> List<u8> {
 }
 
 pub fn board_change(number: Size) -> List<u8> {
+  claim result == ['c'] + number_bytes(number)
+
   var key = whole_feed()
   put_number(edit key, number)
   key

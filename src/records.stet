@@ -65,6 +65,10 @@ pub fn write_row(edit store: Store, change: RowChange) {
           }
   }
 
+  claim every number: Size {
+    store.pending(keys.board_change(number)) == (old store).pending(keys.board_change(number))
+  }
+
   if change.before is some(before) { remove_row(edit store, before) }
   if change.after is some(after) { put_row(edit store, after) }
 }
@@ -162,6 +166,19 @@ pub fn write_board(edit store: Store, id: BoardId, board: Board) {
 }
 
 pub fn write_board_change(edit store: Store, change: BoardChange) {
+  // It's saved under its own number, and over no other change.
+  claim every number: Size {
+    key = keys.board_change(number)
+    store.pending(key)
+      == if number == change.number { :put(bytes.encode(change)) } else { (old store).pending(key) }
+  }
+
+  prove every number: Size {
+    (keys.board_change(number) == keys.board_change(change.number)) == (number == change.number)
+  } by {
+    keys.changes_are_in_number_order(number, change.number)
+  }
+
   store.put(keys.board_change(change.number), bytes.encode(change))
 }
 

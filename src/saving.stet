@@ -1,0 +1,33 @@
+// The terms that the engine's claims use, to say what a transaction will save.
+part of engine
+
+spec fn Outcome.changes(self) -> [BoardChange] {
+  if self is :applied(changes) { changes } else { [] }
+}
+
+// The changes have the numbers that follow `last_number`, and each is in the transaction.
+spec fn are_saved(changes: [BoardChange], last_number: Int, store: Store) -> Bool {
+  every at, change in changes {
+    change.number == last_number + at + 1
+      and store.pending(keys.board_change(change.number)) == :put(bytes.encode(change))
+  }
+}
+
+// No change with a number up to `through` has been replaced or removed.
+spec fn keeps_changes(was: Store, now: Store, through: Int) -> Bool {
+  every number: Size {
+    if number <= through {
+      now.pending(keys.board_change(number)) == was.pending(keys.board_change(number))
+    }
+  }
+}
+
+spec fn Batch.is_saved_in(self, store: Store) -> Bool {
+  boards_are_saved = every id, entry in @boards {
+    if entry.is_changed {
+      store.pending(keys.board(id)) == :put(bytes.encode(entry.board))
+    }
+  }
+
+  boards_are_saved and store.pending(keys.summary()) == :put(bytes.encode(@summary))
+}
