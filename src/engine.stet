@@ -9,7 +9,7 @@ import ./keys
 import ./records { Summary }
 import ./storage/sealing { Damaged }
 import ./storage/store as storage { Store }
-import ./updates { Update }
+import ./updates { Action, Update }
 
 part saving
 
@@ -167,6 +167,29 @@ fn Batch.apply(edit self, edit store: Store, update: Update) -> Outcome {
       and keeps_changes(old store, store, old @summary.feed.last_number)
   }
 
+  // The update acts on its own row. The table is written first, and then every board that's
+  // affected gets the change as its group sees it, as `route_change` supposes.
+  claim before Action.change_to(action, before) {
+    action == update.action.value and records.read_row(id: action.target()) returned before
+  }
+
+  claim before Batch.maintain_board(_, _, id, seen) {
+    last Action.change_to returned some(change)
+      and records.write_row(change: change) returned _
+      and seen == change.seen_by(id)
+  }
+
+  claim if succeeds {
+    after Action.change_to returned some(change) {
+      change.before == change.after
+        or every id in change.affected_boards() { Batch.maintain_board(id: id) returned _ }
+    }
+  }
+
+  claim if succeeds {
+    (result is :applied(_)) == (Action.change_to returned some(_))
+  }
+
   if update.seq is some(seq) and seq <= @summary.last_seq { return :repeated }
 
   action = update.action.value
@@ -180,7 +203,11 @@ fn Batch.apply(edit self, edit store: Store, update: Update) -> Outcome {
   @summary.departures += Int(change.after is not none) - Int(change.before is not none)
 
   var board_changes = List<BoardChange>()
-  for id in change.affected_boards() {
+  for at, id in change.affected_boards() {
+    invariant after Action.change_to returned some(_) {
+      every done in change.affected_boards()[..at] { Batch.maintain_board(id: done) returned _ }
+    }
+
     invariant @summary.feed.last_number == old @summary.feed.last_number + board_changes.size
     invariant are_saved(board_changes, old @summary.feed.last_number, store)
     invariant keeps_changes(old store, store, old @summary.feed.last_number)
@@ -193,7 +220,27 @@ fn Batch.apply(edit self, edit store: Store, update: Update) -> Outcome {
   :applied(board_changes)
 }
 
+// Reads a board from the store when the batch first needs it.
 fn Batch.maintain_board(edit self, store: Store, id: BoardId, change: RowChange) -> BoardChange? {
+  // The change goes to this board, as the batch left it or else as it's stored, and to no other.
+  claim before OpenBoard.follow(entry, _, _, followed_id, followed) {
+    followed_id == id
+      and followed == change
+      and if (old @boards).get(id) is some(earlier) {
+        entry == earlier
+      } else {
+        records.read_board(id: id) returned entry.board
+      }
+  }
+
+  claim if succeeds {
+    any OpenBoard.follow(entry) returned made { made == result and @boards.get(id) == entry }
+  }
+
+  claim every other: BoardId {
+    other == id or @boards.get(other) == (old @boards).get(other)
+  }
+
   claim @summary.last_seq == old @summary.last_seq
   claim if succeeds {
     @summary.feed.last_number == old @summary.feed.last_number + Int(result is not none)
@@ -204,19 +251,57 @@ fn Batch.maintain_board(edit self, store: Store, id: BoardId, change: RowChange)
     @boards[id] = OpenBoard { board: records.read_board(store, @summary, id) }
   }
 
-  edit entry = @boards[id]
-  if not entry.board.notices(change) { return none }
-  entry.is_changed = true
+  @boards[id].follow(edit @summary, store, id, change)
+}
 
-  shown_before = copy entry.board.shown()
-  entry.board.follow(change, plan => {
+fn OpenBoard.follow(
+  edit self,
+  edit summary: Summary,
+  store: Store,
+  id: BoardId,
+  change: RowChange,
+) -> BoardChange? {
+  // The board follows any change that it notices, refills from its own part of the index, and is
+  // then marked to be saved.
+  claim if succeeds {
+    if (old @board).notices(change) {
+      Board.follow(change: change) returned _ and @is_changed
+    } else {
+      self == old self
+    }
+  }
+
+  claim before records.read_for_refill(_, asked, _) { asked == id }
+
+  // A numbered change is made just when the rows shown differ, and says how they do.
+  claim if succeeds {
+    if result is some(made) {
+      made.board == id
+        and made.number == summary.feed.last_number
+        and made.is_between((old @board).shown(), @board.shown())
+    } else {
+      @board.shown() == (old @board).shown()
+    }
+  }
+
+  claim if succeeds {
+    summary.feed.last_number == old summary.feed.last_number + Int(result is not none)
+  }
+
+  claim summary.last_seq == old summary.last_seq
+
+  if not @board.notices(change) { return none }
+  @is_changed = true
+
+  shown_before = copy @board.shown()
+  @board.follow(change, plan => {
     found = records.read_for_refill(store, id, plan)
-    @summary.refills += 1
-    @summary.rows_reread += found.size
+    summary.refills += 1
+    summary.rows_reread += found.size
     found
   })
 
-  @summary.feed.record(id, shown_before, entry.board.shown())
+  summary.feed.record(id, shown_before, @board.shown())
 }
 
 fn Batch.write(self, edit store: Store) {

@@ -16,6 +16,14 @@ pub data BoardChange {
 pub BoardChange is Bytes { is_saved = true }
 pub BoardChange is Json
 
+// A display is never told to drop a row that it lacks or should keep, or to add one that it has.
+pub spec fn BoardChange.is_between(self, before: [Departure], after: [Departure]) -> Bool {
+  before != after and every row: Departure {
+    @removed.has(row) == (before.has(row) and not after.has(row))
+      and @added.has(row) == (after.has(row) and not before.has(row))
+  }
+}
+
 pub type Feed { pub readonly last_number: Size = 0 }
 
 pub Feed is Bytes
@@ -40,13 +48,7 @@ pub fn Feed.record(
     }
   }
 
-  // It's never told to drop a row that it lacks or should keep, or to add one that it has.
-  claim if result is some(change) {
-    every row: Departure {
-      change.removed.has(row) == (before.has(row) and not after.has(row))
-        and change.added.has(row) == (after.has(row) and not before.has(row))
-    }
-  }
+  claim if result is some(change) { change.is_between(before, after) }
 
   // For rows as a board shows them, no change is empty, and none lists a row twice.
   claim if result is some(change) and is_in_order(before) and is_in_order(after) {
