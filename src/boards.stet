@@ -75,7 +75,12 @@ fn Board.apply(edit self, change: RowChange) {
   }
 
   // A row is only dropped for lack of room.
+  claim @known.size >= old @known.size - 1
   claim @boundary == old @boundary or @known.size == @rows_shown + @reserve_size
+
+  // Only a change before the boundary counts toward "often".
+  claim @refills == old @refills
+  claim @changes_since_refill == old @changes_since_refill + Int((old self).notices(change))
 
   if not @notices(change) { return }
   @changes_since_refill += 1
@@ -108,7 +113,7 @@ spec fn has_rank(row: Departure?, rank: Rank) -> Bool { row is some(it) and it.r
 
 fn remove_row(edit rows: List<Departure>, rank: Rank) {
   proved require is_in_order(rows)
-  claim is_in_order(rows) and rows.size <= old rows.size
+  claim is_in_order(rows) and old rows.size - 1 <= rows.size <= old rows.size
   claim every row: Departure {
     rows.has(row) == ((old rows).has(row) and row.rank() != rank)
   }
@@ -119,7 +124,7 @@ fn remove_row(edit rows: List<Departure>, rank: Rank) {
 
 fn insert_row(edit rows: List<Departure>, new_row: Departure) {
   proved require is_in_order(rows)
-  claim is_in_order(rows) and rows.size <= old rows.size + 1
+  claim is_in_order(rows) and old rows.size <= rows.size <= old rows.size + 1
   claim every row: Departure {
     rows.has(row) == (row == new_row or ((old rows).has(row) and row.rank() != new_row.rank()))
   }
@@ -140,6 +145,22 @@ pub data Refill { from: Rank, count: Size, next_reserve_size: Size }
 pub fn Board.plan_refill(self) -> Refill? {
   claim (result is not none) == (@known.size < @rows_shown and @boundary is not none)
 
+  // A reserve doubles if it has emptied within 32 changes of a refill, and otherwise stays as it
+  // is.
+  claim if result is some(plan) {
+    if @refills > 0 and @changes_since_refill <= 32 {
+      plan.next_reserve_size == max(2 * @reserve_size, 1)
+    } else {
+      plan.next_reserve_size == @reserve_size
+    }
+  }
+
+  // It never rereads a row that it knows, or more than it has room for and one for the boundary.
+  claim if result is some(plan) {
+    @known.all(row => row.rank() < plan.from)
+      and @known.size + plan.count == @rows_shown + plan.next_reserve_size + 1
+  }
+
   from = try @boundary
   if @known.size >= @rows_shown { return none }
 
@@ -156,6 +177,10 @@ fn Board.refill(edit self, take found: List<Departure>) {
 
   // One refill is always enough, and it fills the reserve too unless the group runs out.
   claim @boundary is none or @known.size == @rows_shown + @reserve_size
+
+  // The reserve grows as planned, and the count toward "often" starts again.
+  claim if (old self).plan_refill() returns some(plan) { @reserve_size == plan.next_reserve_size }
+  claim @refills == old @refills + 1 and @changes_since_refill == 0
 
   plan = @plan_refill() else panic("only a board that has planned a refill gets one")
   if not answers(plan, found) { panic("the index's answer doesn't fit the plan") }

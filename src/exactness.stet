@@ -18,6 +18,7 @@ spec fn Board.matches(self, query: [Departure]) -> Bool {
 
 pub proof fn new_board_agrees(rows_shown: RowCount, reserve_size: Size) {
   claim Board.new(rows_shown, reserve_size).matches([])
+  claim Board.new(rows_shown, reserve_size).drains_slowly()
 }
 
 // A table, with the result of one board's query of it.
@@ -104,6 +105,23 @@ pub fn follow_change(edit board: Board, change: RowChange, was: [Departure], now
     prove start == applied.known.size
     now[start..].first_items(plan.count)
   })
+}
+
+// Each change since the last refill has cost the board at most one row of its reserve.
+spec fn Board.drains_slowly(self) -> Bool {
+  @refills == 0
+    or @boundary is none
+    or @known.size + @changes_since_refill >= @rows_shown + @reserve_size
+}
+
+// However changes come, a reserve never grows without limit. Nothing calls this either.
+pub fn follow_any_change(edit board: Board, change: RowChange, found: [Departure]) {
+  proved require board.drains_slowly()
+
+  claim board.drains_slowly()
+  claim old board.reserve_size <= board.reserve_size <= max(old board.reserve_size, 62)
+
+  board.follow(change, _ => copy found)
 }
 
 fn after_applying(take board: Board, change: RowChange) -> Board {

@@ -47,6 +47,23 @@ pub fn Action.change_to(self, before: Departure?) -> RowChange? {
     change.before == before and (change.after is not some(row) or row.id() == @target())
   }
 
+  // Only a cancellation or a departure takes a train off the boards.
+  claim if result is some(change) { (change.after is none) == (self is :cancel(_) | :depart(_)) }
+
+  // A delay or a move sets its one field, and the train keeps the rest.
+  claim if result is some(change) and change.after is some(row) {
+    match self {
+      :schedule(departure) => row == departure
+      :delay(it) => row.delay == it.minutes
+        and before is some(was)
+        and Departure { ..row, delay: was.delay } == was
+      :move(it) => row.platform == it.platform
+        and before is some(was)
+        and Departure { ..row, platform: was.platform } == was
+      else => false
+    }
+  }
+
   after: Departure? = match self {
     :schedule(departure) => departure
     :delay(delay) => Departure { ..try before, delay: delay.minutes }
