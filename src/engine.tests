@@ -1,5 +1,7 @@
 import random
+import sim
 import system { FakeDisk }
+import tasks
 import ./model { Displays, Railway, all_boards }
 
 with Fs, Disk, FileInfo, FileControl = FakeDisk.new()
@@ -85,4 +87,87 @@ test "the changes don't depend on how updates fall into batches" {
   for update in all_updates { outcomes.append(apart.apply([update])) }
   expect together.apply(all_updates) == outcomes
   expect together.summary().refills == apart.summary().refills
+}
+
+fn changes_in(outcomes: [Outcome]) -> List<BoardChange> {
+  outcomes.flat_map(outcome => if outcome is :applied(changes) { changes } else { [] })
+}
+
+fn Engine.changes_after(self, after: Size) -> List<BoardChange> {
+  var changes = List<BoardChange>()
+  @for_each_change(after, change => changes.push(change))
+  changes
+}
+
+// Makes a store in which the next commit has to merge a run and remove its file. Returns the
+// store's changes.
+fn store_due_for_merge(edit railway: Railway, edit rng: random.Rng) -> List<BoardChange> {
+  create("db", 2, 1)
+  var engine = open("db")
+  changes = changes_in(engine.apply(next_batch(edit railway, edit rng, 0)))
+  engine.store.transact(0, (edit _) => {})
+  engine.store.transact(1 << 20, (edit store) => store.put(['x'], List.filled(40_000, u8(0))))
+  expect changes.size > 20 and io.exists("db/1.run")
+  changes
+}
+
+test "a trim that's stopped at any step loses no later change, and can be finished" {
+  set_time_limit(120s)
+  var rng = random.new(1), railway = Railway {}
+  changes = store_due_for_merge(edit railway, edit rng)
+  var engine = open("db")
+
+  (is_power_cut, fault_at) = (each(true, false), each(0..30))
+  if is_power_cut { Disk.power_loss_after = fault_at } else { Fs.failing_changes = [fault_at] }
+  var has_succeeded = true
+  engine.trim(20, step: 7) catch io.Error(_) { has_succeeded = false }
+  _ = take engine
+  if is_power_cut { Disk.restart(each(0..4)) } else { Fs.failing_changes = [] }
+
+  // The faults begin at its first write, and go on past its last.
+  if fault_at == 0 { expect not has_succeeded }
+  if fault_at == 29 { expect has_succeeded and not io.exists("db/1.run") }
+
+  var recovered = open("db")
+  trimmed = recovered.summary().trimmed_through
+  expect trimmed == 20 or (trimmed is 0 | 7 | 14 and not has_succeeded)
+  expect recovered.changes_after(trimmed) == changes[trimmed..]
+  expect recovered.verify().departures == railway.departures.size
+
+  recovered.trim(20, step: 7)
+  expect open("db").changes_after(20) == changes[20..]
+  expect open("db").changes_after(19) fails :trimmed(20)
+}
+
+test "two trims, a sender and a follower at the same time lose no change" {
+  set_time_limit(120s)
+  var rng = random.new(1), railway = Railway {}
+  earlier = store_due_for_merge(edit railway, edit rng)
+  batches = List.filled_by(2, _ => next_batch(edit railway, edit rng, 0))
+
+  sent = simulate(only: [], () => tasks.map_index(4, task => {
+    var engine = open("db"), emitted = List<BoardChange>()
+    match task {
+      0 => engine.trim(20, step: 7)
+      1 => engine.trim(10, step: 4)
+      2 => for batch in batches { emitted.append(changes_in(engine.apply(batch))) }
+      else => for _ in 0..3 {
+        // It gets every change that it asks for, or is told that it can't.
+        seen = open("db").changes_after(8) catch NoSuchChange(reason) {
+          expect reason is :trimmed(through) and through > 8
+          continue
+        }
+
+        expect seen.first_items(earlier.size - 8) == earlier[8..]
+      }
+    }
+
+    emitted
+  }))
+
+  reader = open("db")
+  expect reader.summary().trimmed_through == 20
+  expect reader.changes_after(20) == earlier[20..] + sent[2] and not sent[2].is_empty()
+  expect reader.verify().departures == railway.departures.size
+  for id in all_boards() { expect reader.board(id).shown() == railway.query(id, 2) }
 }

@@ -324,6 +324,29 @@ test "a command beside a writer acts as if one ran after the other" with scenari
   with_workloads(() => check_concurrent(first, second, reads: reads))
 }
 
+// The trim takes changes from both the run and the manifest, and leaves some in the manifest.
+fn with_changes_to_trim(scene: fn()) {
+  with_workloads(() => {
+    expect run_command("apply db small").stdout.lines().size == 4
+    scene()
+  })
+}
+
+const trim = "trim db --through 22"
+const trim_reads: List<Text> = ["status db", "changes db --after 22", "verify db"]
+
+test "whatever fails, a trim is saved whole or not at all" with scenarios {
+  set_time_limit(120s)
+  with_changes_to_trim(() => check_all_or_nothing(trim, reads: trim_reads))
+}
+
+test "a command beside a trim acts as if one ran after the other" with scenarios {
+  set_time_limit(120s)
+  other = each("apply db bulky", "changes db --after 8", "trim db --through 12")
+  (first, second) = each((trim, other), (other, trim))
+  with_changes_to_trim(() => check_concurrent(first, second, reads: trim_reads))
+}
+
 test "whatever fails, init can be run again" with scenarios {
   scenarios.run(main, autostart: false, () => {
     simulate(() => { _ = run_command("init db") })
