@@ -1,8 +1,9 @@
 #!/usr/bin/env python3
 """Runs a day of a railway through the built program, $PROGRAM, and kills it as it works.
 
-Displays that follow the numbered changes have to end up with what a sorted list gives. The number
-of stations is the optional argument, and each has 500 departures.
+Displays that follow the numbered changes have to end up with what a sorted list gives. The changes
+are then trimmed, with more kills. The number of stations is the optional argument, and each has 500
+departures.
 """
 import collections
 import json
@@ -76,7 +77,7 @@ def apply_with_kills(updates):
         process = subprocess.Popen([PROGRAM, "apply", "db", "updates"], stdout=open("out", "wb"))
         if attempt < KILLS:
             target = updates * (attempt + 1) // (KILLS + 2)
-            while process.poll() is None and json.loads(run("status", "db"))["last_seq"] < target:
+            while process.poll() is None and status("last_seq") < target:
                 time.sleep(0.01)
             time.sleep(rng.random() * 0.1)
             process.kill()
@@ -107,6 +108,36 @@ def follow_changes(printed):
     return {board: sorted(rows, key=rank) for board, rows in displays.items() if rows}
 
 
+def status(name):
+    return json.loads(run("status", "db"))[name]
+
+
+def trim_with_kills():
+    """Trims all but the last changes, while a sender adds more and a follower reads them."""
+    through = status("last_change") - 1000
+    kept = run("changes", "db", "--after", str(through))
+    for attempt in range(KILLS + 1):
+        trim = subprocess.Popen([PROGRAM, "trim", "db", "--through", str(through)])
+        update = {
+            "op": "schedule", "station": "臨時", "train": KILLS - attempt, "scheduled": clock(0),
+            "platform": "1", "direction": "上り", "destination": "駅0",
+        }
+        sender = subprocess.Popen(
+            [PROGRAM, "apply", "db"], stdin=subprocess.PIPE, stdout=subprocess.PIPE
+        )
+        if attempt < KILLS:
+            time.sleep(0.01 * 1.6**attempt)
+            trim.kill()
+        printed, _ = sender.communicate(json.dumps(update).encode())
+        assert sender.returncode == 0 and printed.count(b"\n") == 4
+        kept += printed
+        assert run("changes", "db", "--after", str(through)) == kept
+        assert trim.wait() == 0 or (attempt < KILLS and trim.returncode == -9)
+        assert status("trimmed_through") <= through
+    assert status("trimmed_through") == through
+    run("verify", "db")
+
+
 def fresh_queries(table):
     groups = collections.defaultdict(list)
     for station, rows in table.items():
@@ -129,6 +160,7 @@ def main():
     assert follow_changes(printed) == expected
     assert json.loads(run("show", "db", "駅0", "--json"))["rows"] == expected["駅0", None, None]
     print(run("verify", "db").decode(), run("status", "db").decode(), sep="", end="")
+    trim_with_kills()
 
 
 main()
