@@ -6,7 +6,16 @@ import ./boards { RowCount }
 import ./departures { BoardId, Name }
 import ./engine { Engine }
 import ./reports
+import ./storage/runs { Run }
+import ./storage/store as storage { Store }
 import ./updates { Update }
+
+// No command changes a file except by a commit.
+claim never uses files except [files.read, io.make_folders, io.lock, io.sync, Store.commit]
+claim never uses Store.commit except [storage.create, Store.transact]
+
+// A run's bytes are only read by the function that tests their checksum.
+claim never uses io.File.read_exact except [Run.read_sealed]
 
 // Keeps departure boards up to date, in the folder DIR.
 type Command =
@@ -132,6 +141,9 @@ fn read_batch(edit input: io.Reader) -> List<List<u8>> {
 // Commits the lines, and then prints their board changes. Returns the position of each line that
 // was refused, with the reason.
 fn apply_lines(edit boards: Engine, lines: [List<u8>]) -> List<(Size, LogLine)> {
+  claim before io.write_stdout { Engine.apply returned _ }
+  claim never uses Stdout except [io.write_stdout]
+
   var parsed = List<Update>(), positions = List<Size>(), refusals = List<(Size, LogLine)>()
   for position, line in lines {
     if line.trim().is_empty() { continue }

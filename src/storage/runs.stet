@@ -91,6 +91,12 @@ pub fn open(folder: Path, info: RunInfo) -> Run {
 fn Run.damaged(self) -> Damaged { Damaged { place: file_name(@info.number) } }
 
 fn Run.read_sealed(self, start: Size, end: Size) -> List<u8> {
+  claim if succeeds {
+    any unseal(_, used) returned some(contents) {
+      used == seed(@info.number, start) and contents == result
+    }
+  }
+
   sealed = @file.read_exact(start, end - start) else fail @damaged()
   unseal(sealed, seed(@info.number, start)) else fail @damaged()
 }

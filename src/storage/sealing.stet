@@ -18,6 +18,12 @@ pub fn seal(edit contents: List<u8>, seed: u32) {
 
 // Returns the bytes without their checksum, or none if it's wrong.
 pub fn unseal(take sealed: List<u8>, seed: u32) -> List<u8>? {
+  claim if result is some(contents) {
+    contents.is_prefix_of(old sealed)
+      and contents.size == old sealed.size - 4
+      and (old sealed).le32(contents.size) == crc.crc32c(seed, contents)
+  }
+
   size = sealed.size - checksum_size
   checksum = try sealed.le32(size)
   sealed.truncate(size)

@@ -60,8 +60,16 @@ pub fn open(folder: Path) -> Store {
 }
 
 fn Store.catch_up(edit self) {
+  // A commit is made durable before it's used.
+  claim if succeeds {
+    after load returned _ { io.sync(old @folder) returned _ }
+  }
+
   var manifest = read_manifest(@folder)
   while @manifest != manifest {
+    invariant @folder == old @folder
+    invariant after load returned _ { io.sync(old @folder) returned _ }
+
     loaded = load(@folder, manifest) catch io.Error { reason: :missing, path, .. } {
       // A later commit may have merged that run away.
       later = read_manifest(@folder)
@@ -80,6 +88,8 @@ fn Store.catch_up(edit self) {
 fn read_manifest(folder: Path) -> List<u8> { io.read("{folder}/{manifest_name}") }
 
 fn load(folder: Path, manifest: [u8]) -> Store {
+  claim if succeeds { unseal(manifest, 0) is not none }
+
   contents = unseal(manifest, 0) else fail Damaged { place: manifest_name }
   saved = bytes.try_decode<Manifest>(contents) else fail Damaged { place: manifest_name }
   var store = Store { folder, manifest: copy manifest }
@@ -175,6 +185,9 @@ pub fn Store.transact<T: Owned, E>(
   recent_limit: Size = max_recent_bytes,
   work: fn(edit Store) -> T fails E | io.Error | Damaged,
 ) -> T {
+  claim before Store.catch_up { io.lock returned _ }
+  claim before Store.commit { Store.catch_up returned _ }
+
   _lock = io.lock("{@folder}/")
   @catch_up()
   @manifest = none
@@ -187,6 +200,10 @@ fn Store.commit(edit self, recent_limit: Size) {
   // It only succeeds once the manifest is durable, and removes no run before then.
   claim if succeeds { io.save returned _ }
   claim before io.remove(_, _) { io.save returned _ }
+
+  // Neither the manifest nor a new run is saved in the quick way that skips the syncs.
+  claim before io.save(_, _, durable) { durable }
+  claim before io.save_with(_, durable) { durable }
 
   var recent_size = 0
   for entry in @recent.iter() { recent_size += entry.key.size + (entry.value?.size else 0) }
