@@ -56,3 +56,27 @@ test "a gap in the numbers is found" {
   records.remove_board_change(edit store, each(1, 4, 8))
   expect check(store) fails Damaged { place: "board changes" }
 }
+
+test "a board that's short of rows, though all that it has are right, is found" {
+  var store = sound_store(), board = Board.new(1, 2)
+  for i in 0..5 {
+    board.follow(RowChange { before: none, after: departure(i + 1, 10 * i) }, _ => [])
+  }
+
+  records.write_board(edit store, BoardId { station: "東京" }, board)
+  expect check(store) fails Damaged { place: "boards of 東京" }
+}
+
+test "an index entry that leads to the wrong row is found" {
+  var store = sound_store()
+  entry = keys.index_entry(BoardId { station: "東京" }, departure(5, 40).rank())
+  store.put(entry, keys.row(departure(4, 30).id()))
+  expect check(store) fails Damaged { place: "index of 東京" }
+}
+
+test "a wrong count of departures is found" {
+  var store = sound_store()
+  summary = records.read_summary(store)
+  records.write_summary(edit store, Summary { ..summary, departures: 6 })
+  expect check(store) fails Damaged { place: "summary" }
+}

@@ -7,6 +7,7 @@ import ./departures { BoardId, Name }
 import ./engine { Engine }
 import ./reports
 import ./storage/runs { Run }
+import ./storage/sealing { met_no_damage }
 import ./storage/store as storage { Store }
 import ./updates { Update }
 
@@ -92,6 +93,8 @@ fn run(command: Command) -> u8 {
 }
 
 fn show(boards: Engine, station: Name, options: ShowOptions) {
+  claim before io.write_stdout { met_no_damage() }
+
   id = BoardId { station, platform: options.platform, direction: options.direction }
   board = boards.board(id)
   io.write_stdout(

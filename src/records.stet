@@ -5,7 +5,7 @@ import ./boards { Board, Refill, RowCount }
 import ./departures { BoardId, Departure, DepartureId, RowChange }
 import ./feed { BoardChange, Feed }
 import ./keys
-import ./storage/sealing { Damaged }
+import ./storage/sealing { Damaged, met_no_damage }
 import ./storage/store { Store }
 
 // The settings for new boards, and counts for the whole store.
@@ -36,6 +36,8 @@ fn decode_row(saved: [u8]) -> Departure {
 }
 
 pub fn read_row(store: Store, id: DepartureId) -> Departure? {
+  claim if succeeds { met_no_damage() }
+
   decode_row(try store.get(keys.row(id)))
 }
 
@@ -146,6 +148,8 @@ pub fn read_for_refill(store: Store, id: BoardId, plan: Refill) -> List<Departur
 
 // A board is first stored when its group gets a departure, so one that isn't there is empty.
 pub fn read_board(store: Store, summary: Summary, id: BoardId) -> Board {
+  claim if succeeds { met_no_damage() }
+
   saved = store.get(keys.board(id)) else return Board.new(summary.rows_shown, summary.reserve_size)
   decode_board(saved)
 }

@@ -5,6 +5,11 @@ import ./storage/store as storage
 
 with Fs, Disk, FileInfo, FileControl = FakeDisk.new()
 
+fn new_store() -> Store {
+  storage.create("db", keys.summary(), bytes.encode(Summary { rows_shown: 2, reserve_size: 1 }))
+  storage.open("db")
+}
+
 type Few = Int where 0 <= it <= 3
 
 // A departure is put in the table, or removed if it has no platform.
@@ -22,8 +27,7 @@ test "the index gives a refill just the rows that it asks for" (
   from: Step,
   more: Few,
 ) {
-  storage.create("db", keys.summary(), [])
-  var store = storage.open("db"), railway = Railway {}
+  var store = new_store(), railway = Railway {}
   for step in steps {
     row = step.row()
     before: Departure? = railway.departures.first_where(other => other.id() == row.id())
@@ -42,4 +46,30 @@ test "the index gives a refill just the rows that it asks for" (
     wanted = railway.query(id, steps.size).filter(row => row.rank() >= plan.from)
     expect read_for_refill(store, id, plan) == wanted.first_items(plan.count)
   }
+}
+
+test "a record that can't be decoded is reported, and not taken for a missing one" {
+  var store = new_store()
+  (row, id) = (departure(1, 0), BoardId { station: "東京" })
+  summary = read_summary(store)
+  for key in [keys.summary(), keys.row(row.id()), keys.board(id), keys.board_change(1)] {
+    store.put(key, [0xff])
+  }
+
+  expect read_summary(store) fails Damaged { place: "summary" }
+  expect read_row(store, row.id()) fails Damaged { place: "table" }
+  expect read_board(store, summary, id) fails Damaged { place: "boards" }
+  expect for_each_board_change(store, 0, _ => {}) fails Damaged { place: "board changes" }
+}
+
+test "a lost summary, or an index entry with no row, is reported" {
+  var store = new_store()
+  row = departure(1, 0)
+  write_row(edit store, RowChange { before: none, after: row })
+  store.remove(keys.row(row.id()))
+  store.remove(keys.summary())
+
+  plan = Refill { from: row.rank(), count: 1, next_reserve_size: 0 }
+  expect read_for_refill(store, BoardId { station: "東京" }, plan) fails Damaged { place: "index" }
+  expect read_summary(store) fails Damaged { place: "summary" }
 }

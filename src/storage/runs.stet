@@ -6,7 +6,7 @@
 import bytes { Bytes }
 import cursor
 import io
-import ./sealing { Damaged, seal, unseal }
+import ./sealing { Damaged, met_no_damage, seal, unseal }
 
 const block_size = 4096
 
@@ -120,6 +120,8 @@ pub type Reader {
 
 // Returns a reader that's at the first entry whose key is `from` or later.
 pub fn Run.read_from(self, from: [u8]) -> Reader {
+  claim if succeeds { met_no_damage() }
+
   var reader = Reader {
     run: self,
     next_block: @blocks.partition_point(it => it.last_key[..] < from),

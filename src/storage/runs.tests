@@ -44,3 +44,17 @@ test "a changed byte or a lost end is reported" (position: u16, is_cut: Bool) {
   if is_cut { Fs.files["db/7.run"].truncate(at) } else { Fs.files["db/7.run"][at] ^= 1 }
   expect read_entries(info, []) fails Damaged { place: "7.run" }
 }
+
+test "a sound block in the wrong place is reported" {
+  // Each entry fills a block, and the blocks are all the same size.
+  entries = List<Entry>.filled_by(2, i => ([u8(i)], some(List.filled(block_size, u8(0)))))
+  info = write_entries(entries)
+  file = copy Fs.files["db/7.run"]
+
+  Fs.files["db/8.run"] = file
+  expect read_entries(RunInfo { ..info, number: 8 }, []) fails Damaged { place: "8.run" }
+
+  size = info.index_at / 2
+  Fs.files["db/7.run"] = concat([file[size..2 * size], file[..size], file[2 * size..]])
+  expect read_entries(info, []) fails Damaged { place: "7.run" }
+}

@@ -30,6 +30,9 @@ pub fn unseal(take sealed: List<u8>, seed: u32) -> List<u8>? {
   if crc.crc32c(seed, sealed) == checksum { sealed } else { none }
 }
 
+// Every checksum that has been tested so far was right.
+pub spec fn met_no_damage() -> Bool { unseal never returned none }
+
 test "sealed bytes read back, only in their own place" (contents: List<u8>, seed: u32) {
   var sealed = copy contents
   seal(edit sealed, seed)

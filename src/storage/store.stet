@@ -8,7 +8,7 @@ import file_trees
 import io
 import sorted { SortedMap }
 import ./runs { Run, RunInfo }
-import ./sealing { Damaged, seal, unseal }
+import ./sealing { Damaged, met_no_damage, seal, unseal }
 
 const manifest_name = "manifest"
 
@@ -102,6 +102,9 @@ pub fn Store.get(self, key: [u8]) -> List<u8>? {
   // A transaction reads its own writes.
   claim if @pending(key) is :put(value) { succeeds and result == value }
   claim if @pending(key) is :removed { succeeds and result is none }
+
+  // A damaged run is never passed over for an older one.
+  claim if succeeds { met_no_damage() }
 
   if @recent.get(key) is some(value) { return value }
   for run in @runs {

@@ -98,6 +98,17 @@ test "a missing run or a changed manifest is reported" {
   expect open("db") fails Damaged { place: "manifest" }
 }
 
+test "a damaged run is reported, and an older one isn't read in its place" {
+  var store = new_store()
+  store.transact(0, (edit open_store) => open_store.put([1], List.filled(999, u8(1))))
+  store.transact(0, (edit open_store) => open_store.put([1], [2]))
+  expect store.runs.size == 2
+
+  Fs.files["db/2.run"][0] ^= 1
+  expect open("db").get([1]) fails Damaged { place: "2.run" }
+  expect open("db").list() fails Damaged { place: "2.run" }
+}
+
 test "writers at the same time lose nothing, and readers see whole commits" {
   _ = new_store()
   simulate(only: [], () => {
