@@ -386,3 +386,26 @@ test "a damaged line is applied or refused, and the store stays sound" (
     expect run_command("verify db").exit_code == 0
   })
 }
+
+// The first version wrote these files, with a lower max_recent_bytes to get a small run. It applied
+// demo/morning.jsonl with --rows 2 --reserve 1, trimmed through 3, and cancelled train 15 as seq 7.
+// Don't make them again: if this test fails, a change has cut users off from their stores.
+const first_store = embed "first_store/"
+
+test "a store from the first version still works" with scenarios {
+  scenarios.run(main, autostart: false, () => {
+    for (name, contents) in first_store { write_file("db/{name}", contents) }
+    expect run_command("verify db").stdout == "ok: 4 departures on 8 boards\n"
+    expect run_command("status db").stdout
+      == `{"rows":2,"departures":4,"last_seq":7,"last_change":22,"trimmed_through":3,`
+        + `"refills":0,"rows_reread":0}`
+        + "\n"
+    expect run_command("changes db --after 3").stdout.lines().size == 19
+    expect trains_shown() == [203, 633]
+
+    // This finds the row by its key, and refills from the index.
+    printed = run_command("apply db", input: line("depart", 203, 0)).stdout
+    expect printed.starts_with(`{"number":23,`) and trains_shown() == [633, 709]
+    expect run_command("verify db").exit_code == 0
+  })
+}
