@@ -132,6 +132,8 @@ fn apply(dir: Path, file: Path?) -> u8 {
 // Waits for a line, and then takes only those that have already arrived. So a lone update is
 // committed at once, and a flood shares its commits.
 fn read_batch(edit input: io.Reader) -> List<List<u8>> {
+  claim if succeeds { result.size <= max_batch_lines }
+
   var lines = List<List<u8>>()
   while lines.size < max_batch_lines {
     lines.push(input.read_line() else break)

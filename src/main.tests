@@ -126,6 +126,50 @@ test "the table is reread only once the reserve is used up" with scenarios {
   })
 }
 
+// A row as it's printed, for a train that `schedule` added with its defaults.
+fn row_json(train: Int, minute: Int) -> Text {
+  "\{\"station\":\"東京\",\"train\":{train},\"scheduled\":\"2027-01-07T08:{minute}\",\"delay\":0,"
+    + `"platform":"14","direction":"down","destination":"新大阪"}`
+}
+
+test "inspect shows a board's reserve, and that it doubled after two quick refills" with scenarios {
+  with_timetable(() => {
+    cancellations = List.filled_by(4, i => line("cancel", i + 1, 10 * (i + 1))).join("")
+    input = schedule(6, 51) + schedule(7, 52) + cancellations
+    expect run_command("apply db", input: input).exit_code == 0
+    expect run_command("inspect db 東京 --platform 14 --direction down").stdout
+      == `{"board":{"station":"東京","platform":"14","direction":"down"},`
+        + "\"rows\":[{row_json(5, 50)},{row_json(6, 51)}],\"reserve\":[{row_json(7, 52)}],"
+        + `"boundary":null,"reserve_size":2,"refills":2}`
+        + "\n"
+  })
+}
+
+test "a board shows five trains and keeps four more, and changes starts at the first"
+    with scenarios {
+  scenarios.run(main, autostart: false, () => {
+    expect run_command("init db") == CommandResult {}
+    input = List.filled_by(10, i => schedule(i + 1, 10 + i)).join("") + delay(1, 10, 1)
+    printed = run_command("apply db", input: input).stdout
+    expect run_command("changes db") == CommandResult { stdout: printed }
+    expect trains_shown() == [1, 2, 3, 4, 5]
+    expect run_command("show db 東京").stdout.contains("08:10     +1      1")
+    expect run_command("inspect db 東京").stdout
+      .contains(`"train":10,"scheduled":"2027-01-07T08:19"},"reserve_size":4,`)
+  })
+}
+
+test "a sender is told if changes couldn't be printed, and they're still kept" with scenarios {
+  with_timetable(() => {
+    sender = start_command("apply db")
+    sender.close_output()
+    sender.type_text(line("cancel", 1, 10))
+    sender.close_input()
+    expect sender.wait_for_exit(1m) == 3
+    expect run_command("changes db --after 8").stdout.lines().size == 4
+  })
+}
+
 test "a refused line is reported, and the others are applied" with scenarios {
   with_timetable(() => {
     input = line("cancel", 9, 10) + "\n" + delay(1, 10, -1) + line("depart", 1, 10).trim()
@@ -352,6 +396,12 @@ test "whatever fails, init can be run again" with scenarios {
     simulate(() => { _ = run_command("init db") })
     _ = run_command("init db")
     expect run_command("show db 東京") == CommandResult { stdout: "No departures\n" }
+  })
+}
+
+test "of two inits at once, just one makes the store" with scenarios {
+  scenarios.run(main, autostart: false, () => {
+    check_concurrent("init db --rows 2", "init db --rows 3", reads: ["status db"])
   })
 }
 

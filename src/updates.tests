@@ -21,6 +21,21 @@ test "each kind of update" {
   expect row_after(`"op":"depart"`, late) is none
 }
 
+test "an update reaches just the departure that it names" (row: Departure) {
+  id =
+    "\"station\":{json.encode(row.station)},\"train\":{row.train},\"scheduled\":\"{row.scheduled}\""
+  for fields in [
+    schedule,
+    `"op":"delay","minutes":0`,
+    `"op":"move","platform":"2"`,
+    `"op":"cancel"`,
+    `"op":"depart"`,
+  ] {
+    expect parse("\{{id},{fields}}").action.value.target()
+      == DepartureId { station: row.station, train: row.train, scheduled: row.scheduled }
+  }
+}
+
 test "only schedule works on a departure that isn't there" {
   fields = each(`"op":"delay","minutes":9`, `"op":"move","platform":"2"`, `"op":"cancel"`)
   expect action(fields).change_to(none) is none

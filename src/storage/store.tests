@@ -79,6 +79,28 @@ test "runs are merged and their files removed, while an earlier reader goes on" 
   expect earlier.count() == 5 and earlier.is_whole()
 }
 
+test "removed keys take no space once the oldest run is merged" {
+  var store = new_store()
+  store.transact(0, (edit open_store) => open_store.put([1], [1]))
+  store.transact(0, (edit open_store) => for key in 1..=200 { open_store.remove([u8(key)]) })
+
+  var keys = List<List<u8>>()
+  store.merge(store.runs.size, [], (key, _) => {
+    keys.push(key)
+    true
+  })
+
+  expect keys == [[0]]
+}
+
+test "a commit leaves alone the files that aren't runs" {
+  var store = new_store()
+  names = ["7.run~", "7.run.bak", "old7.run", "7", "notes"]
+  for name in names { Fs.files["db/{name}"] = [] }
+  _ = store.count_up()
+  expect names.all(name => Fs.files.has("db/{name}"))
+}
+
 test "a transaction that fails changes nothing" {
   var store = new_store()
   expect store.transact(work: (edit open_store) => {
