@@ -74,8 +74,10 @@ fn Board.apply(edit self, change: RowChange) {
       == (is_inside(row.rank(), @boundary) and is_left_by(change, row, (old @known).has(row)))
   }
 
-  // A row is only dropped for lack of room.
+  // A change costs the board at most one row.
   claim @known.size >= old @known.size - 1
+
+  // A row is only dropped for lack of room.
   claim @boundary == old @boundary or @known.size == @rows_shown + @reserve_size
 
   // Only a change before the boundary counts toward "often".

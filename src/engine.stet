@@ -142,6 +142,10 @@ type OpenBoard { board: Board, is_changed: Bool = false }
 
 // Applies the updates, and puts all that they change in the transaction.
 fn Batch.run(edit self, edit store: Store, updates: [Update]) -> List<Outcome> {
+  // Each update is applied once, in order.
+  claim before Batch.apply(_, _, update) { updates.get(Batch.apply.calls.size) == update }
+  claim if succeeds { Batch.apply.calls.size == updates.size }
+
   // Every number that's taken belongs to a change that's both returned and saved. No earlier change
   // is touched.
   claim if succeeds {
@@ -156,7 +160,7 @@ fn Batch.run(edit self, edit store: Store, updates: [Update]) -> List<Outcome> {
 
   var outcomes = List<Outcome>()
   for at, update in updates {
-    invariant outcomes.size == at
+    invariant outcomes.size == at and Batch.apply.calls.size == at
     invariant @summary.feed.last_number
       == old @summary.feed.last_number + outcomes.flat_map(outcome => outcome.changes()).size
     invariant are_saved(
@@ -189,6 +193,7 @@ fn Batch.apply(edit self, edit store: Store, update: Update) -> Outcome {
     identical(self, old self) and Store.put never called and Store.remove never called
   }
 
+  // Its board changes take the next numbers, and are saved.
   claim if succeeds {
     @summary.feed.last_number == old @summary.feed.last_number + result.changes().size
       and are_saved(result.changes(), old @summary.feed.last_number, store)

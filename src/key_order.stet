@@ -63,7 +63,7 @@ pub proof fn kinds_are_apart(departure: DepartureId, id: BoardId, rank: Rank, nu
   }
 }
 
-// These give the bytes that each part of a key is written as.
+// A number's digits in base 256, highest first, with no leading zero.
 spec fn digits_of(number: Int) -> [u8] {
   decreases number
   claim if number >= 0 { big_endian(result) == number }
