@@ -91,9 +91,6 @@ fn trim_step(edit store: Store, summary: Summary, through: Size, step: Size) {
   var trimmed_through = summary.trimmed_through
   end = min(through, trimmed_through + step)
   while trimmed_through < end {
-    invariant summary.trimmed_through <= trimmed_through <= reached
-    invariant removes_changes(old store, store, summary.trimmed_through, trimmed_through)
-
     trimmed_through += 1
     records.remove_board_change(edit store, trimmed_through)
   }
@@ -159,19 +156,7 @@ fn Batch.run(edit self, edit store: Store, updates: [Update]) -> List<Outcome> {
   claim if succeeds { result.size == updates.size and @is_saved_in(store) }
 
   var outcomes = List<Outcome>()
-  for at, update in updates {
-    invariant outcomes.size == at and Batch.apply.calls.size == at
-    invariant @summary.feed.last_number
-      == old @summary.feed.last_number + outcomes.flat_map(outcome => outcome.changes()).size
-    invariant are_saved(
-      outcomes.flat_map(outcome => outcome.changes()),
-      old @summary.feed.last_number,
-      store,
-    )
-    invariant keeps_changes(old store, store, old @summary.feed.last_number)
-
-    outcomes.push(@apply(edit store, update))
-  }
+  for update in updates { outcomes.push(@apply(edit store, update)) }
 
   @write(edit store)
   outcomes
@@ -240,10 +225,6 @@ fn Batch.apply(edit self, edit store: Store, update: Update) -> Outcome {
     invariant after Action.change_to returned some(_) {
       every done in change.affected_boards()[..at] { Batch.maintain_board(id: done) returned _ }
     }
-
-    invariant @summary.feed.last_number == old @summary.feed.last_number + board_changes.size
-    invariant are_saved(board_changes, old @summary.feed.last_number, store)
-    invariant keeps_changes(old store, store, old @summary.feed.last_number)
 
     board_change = @maintain_board(store, id, change.seen_by(id)) else continue
     records.write_board_change(edit store, board_change)

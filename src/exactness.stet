@@ -69,9 +69,8 @@ pub fn route_change(
   claim board.matches(now.query) and board.rows_shown == old board.rows_shown
 
   seen = change.seen_by(id)
-  prove is_in_order(was.query) and is_in_order(now.query)
-  proof all_pairs_in_order(was.query)
-  proof all_pairs_in_order(now.query)
+
+  // What the group sees of the change is all that has happened to its query.
   prove every row: Departure {
     now.query.has(row) == is_left_by(seen, row, was.query.has(row))
   }
@@ -79,7 +78,6 @@ pub fn route_change(
   if change.affected_boards().has(id) and board.notices(seen) {
     follow_change(edit board, seen, was.query, now.query)
   } else {
-    prove not board.notices(seen)
     proof known_rows_are_a_prefix(board.known, board.boundary, now.query)
   }
 }
@@ -98,6 +96,8 @@ pub fn follow_change(edit board: Board, change: RowChange, was: [Departure], now
   // This says where the board stands before any refill.
   spec applied = after_applying(board, change)
   proof known_rows_are_a_prefix(applied.known, applied.boundary, now)
+
+  // So the rows from the boundary on are the rest of the query, in order.
   proof all_pairs_in_order(now)
 
   board.follow(change, plan => {

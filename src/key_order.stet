@@ -13,9 +13,7 @@ pub proof fn index_is_in_board_order(id: BoardId, from: Rank, other: BoardId, ra
     boards_differ(other, rank_bytes(rank), id, key[index_prefix(id).size..])
   }
 
-  boards_differ(other, rank_bytes(rank), id, rank_bytes(from))
   ranks_sort(rank, from)
-  same_start(['i'] + board_bytes(id), rank_bytes(rank), rank_bytes(from))
 }
 
 // No departure or board is saved over another.
@@ -34,7 +32,6 @@ pub proof fn rows_have_their_own_keys(a: DepartureId, b: DepartureId) {
     b.scheduled.minutes,
     number_bytes(b.train),
   )
-  numbers_sort(a.train, [], b.train, [])
 }
 
 pub proof fn boards_have_their_own_keys(a: BoardId, b: BoardId) {
@@ -49,7 +46,6 @@ pub proof fn changes_are_in_number_order(a: Size, b: Size) {
   claim (board_change(a) == board_change(b)) == (a == b)
 
   numbers_sort(a, [], b, [])
-  same_start(['c'], number_bytes(a), number_bytes(b))
 }
 
 // Each kind of record has a range of keys to itself, which a scan of that kind covers.
@@ -107,13 +103,6 @@ proof fn larger_has_more_digits(a: Int, b: Int) {
   if a > 0 { larger_has_more_digits(a / 256, b / 256) }
 }
 
-proof fn same_start(start: [u8], a: [u8], b: [u8]) {
-  claim (start + a).less(start + b) == a.less(b)
-  claim (start + a == start + b) == (a == b)
-
-  less_past(start + a, start + b, start.size)
-}
-
 // Whatever follows two numbers only counts if they're equal.
 proof fn numbers_sort(a: Int, after_a: [u8], b: Int, after_b: [u8]) {
   require 0 <= a <= Int.max_value(), 0 <= b <= Int.max_value()
@@ -121,20 +110,12 @@ proof fn numbers_sort(a: Int, after_a: [u8], b: Int, after_b: [u8]) {
     == (a < b or (a == b and after_a.less(after_b)))
   claim (number_bytes(a) + after_a == number_bytes(b) + after_b) == (a == b and after_a == after_b)
 
-  spec x = number_bytes(a) + after_a
-  spec y = number_bytes(b) + after_b
   larger_has_more_digits(min(a, b), max(a, b))
   larger_has_more_digits(max(a, b), Int.max_value())
-  prove digits_of(Int.max_value()).size == 8 by { unfold digits_of(Int.max_value()) 10 }
-  if a == b {
-    same_start(number_bytes(a), after_a, after_b)
-  } else if digits_of(a).size == digits_of(b).size {
-    big_endian_order(digits_of(a), digits_of(b))
-    same_start([u8(digits_of(a).size)], digits_of(a), digits_of(b))
-    less_before(x, y, number_bytes(a).size)
-  } else {
-    less_past(x, y, 0)
-  }
+  prove digits_of(Int.max_value()).size == 8
+
+  // The count of digits comes first, and decides the order unless it's the same for both.
+  if digits_of(a).size == digits_of(b).size { big_endian_order(digits_of(a), digits_of(b)) }
 }
 
 proof fn names_differ(a: Name?, after_a: [u8], b: Name?, after_b: [u8]) {

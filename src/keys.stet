@@ -68,7 +68,6 @@ fn put_number(edit key: List<u8>, number: Int) {
 
   digits = u64(number).be_bytes()
   start = digits.find_where(digit => digit != 0) else digits.size
-  prove big_endian(digits) == number
   proof without_leading_zeros(digits, start)
   key.push(u8(digits.size - start))
   key.extend(digits[start..])

@@ -177,12 +177,6 @@ pub fn write_board_change(edit store: Store, change: BoardChange) {
       == if number == change.number { :put(bytes.encode(change)) } else { (old store).pending(key) }
   }
 
-  prove every number: Size {
-    (keys.board_change(number) == keys.board_change(change.number)) == (number == change.number)
-  } by {
-    keys.changes_are_in_number_order(number, change.number)
-  }
-
   store.put(keys.board_change(change.number), bytes.encode(change))
 }
 

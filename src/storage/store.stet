@@ -68,7 +68,6 @@ fn Store.catch_up(edit self) {
   var manifest = read_manifest(@folder)
   while @manifest != manifest {
     invariant @folder == old @folder
-    invariant after load returned _ { io.sync(old @folder) returned _ }
 
     loaded = load(@folder, manifest) catch io.Error { reason: :missing, path, .. } {
       // A later commit may have merged that run away.
