@@ -33,11 +33,14 @@
 - A line that's malformed, has an unknown field, or names a departure that isn't there is reported
   with its line number and changes nothing. Later lines are still applied. Blank lines are ignored.
 - A store has one `seq` for all senders. It may have gaps, and only an applied update advances it.
-  Skipped updates are counted on standard error, and don't affect the exit code.
+  An update that leaves its row as it was still counts as applied. Skipped updates are counted on
+  standard error, and don't affect the exit code.
 - An update makes at most one change for each board, and none for a board whose shown rows stay the
   same. The changes and their numbers don't depend on how updates fall into batches.
 - A reserve of 0 grows to 1. Only changes before a board's boundary count toward "often".
 - `changes` fails, and doesn't skip ahead, if changes that it should print have been trimmed. It and
   `trim` fail for a number that hasn't been given yet.
+- A long trim that's stopped may have deleted only the oldest of its changes. Running it again
+  finishes it.
 - Trimmed changes free their disk space at a later merge, and not at once.
 - `--rows` is fixed when the store is made.

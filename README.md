@@ -79,26 +79,58 @@ with the square of `--rows`.
 
 ## What's proved, and what's tested
 
-Proved:
-- After any change and any refill, a board shows exactly the first rows of its group's sorted query,
-  so a train that's delayed past the boundary can't keep its place over unseen trains. This assumes
-  that the board is given the change as its group sees it, and that the index returns the rows that
-  were asked for. Both of those are only tested.
+The proofs are about one transaction at a time. They take it that the store gives back what was
+committed to it, in order of key, and that is only tested.
+
+Proved, of the boards:
+- If a board matches a fresh sorted query of the table, it still does after a change to any row,
+  whether or not that change reaches it. So a train that's delayed past the boundary can't keep its
+  place over unseen trains. This supposes that a refill gets the rows that it asked for. It's proved
+  of `route_change`, which routes a change as the engine does and calls the same code for the board.
+- The engine writes the table first, and then gives every affected board the change as its group
+  sees it. Each board refills from its own part of the index.
 - The order is by expected time and then train number, and never leaves two departures tied.
-- The boards listed as affected by a change are exactly those that cover the train before or after.
 - A refill is planned just when a board is short of rows and has a boundary, so never for a change
   that a spare row can absorb. Applying updates scans the index only for a planned refill.
-- Each board change is given the next number, and its `removed` and `added` turn the board's old set
-  of rows into the new one.
-- A commit succeeds only once the manifest is saved, and deletes no run before then.
+- A reserve doubles just when it empties within 32 changes of a refill. It never shrinks, and never
+  grows to more than 62.
+
+Proved, of the table and the index:
+- Each update in a batch is taken once, in order. A delay or a move changes just its own field, and
+  only a cancellation or a departure removes a row.
+- An update is skipped just when its `seq` isn't above the last. Every one that's applied advances
+  the `seq`, even if it changes nothing. One that's skipped or refused writes nothing.
+- A row's change replaces that row and its index entries, and writes nothing else.
+- No two records share a key. A board's index keys are together, and sort in the board's order. The
+  scan that reads them for a refill is only tested.
+
+Proved, of the board changes:
+- A board makes a change just when its shown rows differ. `removed` has exactly the rows that left,
+  and `added` exactly those that came, each once.
+- The numbers go on from the last with no gaps. Each change that takes one goes into its batch's
+  commit, along with the changed boards, the last number and the `seq`. No earlier one is touched.
+- `apply` prints only once that commit has succeeded.
+- Each step of a trim deletes just the oldest changes, none above its number, and records how far it
+  got. It leaves the rows, the boards and the last number alone.
+
+Proved, of the files:
+- A file is only written or removed by a commit. A transaction takes the lock and catches up before
+  it commits. That it holds the lock throughout is only tested.
+- A commit succeeds only once the manifest is saved, deletes no run before then, and never asks for
+  a save without its syncs. A reader syncs the folder before it uses a commit.
+- Looking up a row or a board fails if it meets a wrong checksum, so `show` prints nothing. That a
+  scan stops at one is only tested.
 
 Checked as it runs: every block's checksum, that a stored board is in order and inside its
 boundary, and that a refill's rows are in order and begin no earlier than the boundary.
 
 Only tested:
-- Parsing, printing, the index, the store and the growth of reserves. The engine is compared with a
-  plain sorted list on random updates, and the store with a map.
-- That batches are atomic, and that changes keep their numbers through kills, power cuts, disk
-  errors and concurrent commands. These run on a simulated disk, and test/railway_day.py also kills
-  the real program. slow/national_day.sh does that with a million departures.
-- That damaged files are reported.
+- Parsing, printing, line numbers, exit codes and `verify`.
+- The store's scans, merges and files. The store is compared with a map, and the index and the whole
+  engine with a plain sorted list, on random updates. A store that the first version wrote, in
+  src/first_store/, has to go on working.
+- That batches and the steps of a trim are atomic, and that changes keep their numbers, through
+  kills, power cuts, disk errors and concurrent commands. These run on a simulated disk, and
+  test/railway_day.py also kills the real program as it applies and trims. slow/national_day.sh does
+  that with a million departures.
+- That damaged files are reported. An older copy of a whole store isn't damage that it can detect.
