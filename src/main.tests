@@ -186,6 +186,22 @@ test "a refused line is reported, and the others are applied" with scenarios {
 
 const unknown_train = "there's no such departure"
 
+const lost_output = "boards: \"standard output\": it's closed\n"
+
+test "a refused update is reported even if its batch's changes can't be printed" with scenarios {
+  with_timetable(() => {
+    sender = start_command("apply db")
+    sender.close_output()
+    sender.type_text(line("cancel", 9, 10, `,"seq":1`) + line("cancel", 1, 10, `,"seq":2`))
+    sender.close_input()
+    expect sender.wait_for_exit(1m) == 3
+
+    // Sending them again wouldn't tell the sender, since the store is now past both.
+    expect run_command("status db").stdout.contains(`"last_seq":2,`)
+    expect sender.stderr() == "boards: line 1: {unknown_train}\n" + lost_output
+  })
+}
+
 test "refused lines keep their numbers, however many batches a sender's lines fall into"
     with scenarios {
   with_timetable(() => {
