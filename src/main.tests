@@ -202,6 +202,37 @@ test "a refused update is reported even if its batch's changes can't be printed"
   })
 }
 
+type LineKind = good | blank | malformed | unknown
+type LineKinds = List<LineKind> where it.size <= 8
+
+test "every refused line is reported, whatever becomes of the output" (
+  kinds: LineKinds,
+  is_output_closed: Bool,
+) with scenarios {
+  var input = "", refusals = ""
+  for at, kind in kinds {
+    input.add(match kind {
+      :good => delay(1, 10, 1 + at)
+      :blank => "\n"
+      :malformed => "[]\n"
+      :unknown => line("cancel", 9, 10)
+    })
+
+    if kind is :malformed { refusals.add("boards: line {at + 1}: must be an object\n") }
+    if kind is :unknown { refusals.add("boards: line {at + 1}: {unknown_train}\n") }
+  }
+
+  input.add(line("depart", 1, 10))  // So there's always something to print.
+  with_timetable(() => {
+    sender = start_command("apply db")
+    if is_output_closed { sender.close_output() }
+    sender.type_text(input)
+    sender.close_input()
+    expect sender.wait_for_exit(1m) == if is_output_closed { 3 } else { Int(refusals != "") }
+    expect sender.stderr() == refusals + if is_output_closed { lost_output } else { "" }
+  })
+}
+
 test "refused lines keep their numbers, however many batches a sender's lines fall into"
     with scenarios {
   with_timetable(() => {
