@@ -32,6 +32,8 @@
 - A `schedule` for an existing departure resets its delay, unless it gives one.
 - A line that's malformed, has an unknown field, or names a departure that isn't there is reported
   with its line number and changes nothing. Later lines are still applied. Blank lines are ignored.
+- `apply` stops if it can't print a batch's changes. That batch is saved, and its refused lines are
+  still reported.
 - A store has one `seq` for all senders. It may have gaps, and only an applied update advances it.
   An update that leaves its row as it was still counts as applied. Skipped updates are counted on
   standard error, and don't affect the exit code.

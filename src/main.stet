@@ -121,10 +121,7 @@ fn apply(dir: Path, file: Path?) -> u8 {
     lines = read_batch(edit input)
     if lines.is_empty() { return exit_code }
 
-    for (position, reason) in apply_lines(edit boards, lines) {
-      exit_code = io.report(refused, "boards: line {lines_done + position + 1}: {reason}")
-    }
-
+    if apply_lines(edit boards, lines, lines_done + 1) > 0 { exit_code = refused }
     lines_done += lines.size
   }
 }
@@ -143,9 +140,9 @@ fn read_batch(edit input: io.Reader) -> List<List<u8>> {
   lines
 }
 
-// Commits the lines, and then prints their board changes. Returns the position of each line that
-// was refused, with the reason.
-fn apply_lines(edit boards: Engine, lines: [List<u8>]) -> List<(Size, LogLine)> {
+// Commits the lines, reports those that were refused, and prints the board changes. Returns how
+// many were refused.
+fn apply_lines(edit boards: Engine, lines: [List<u8>], first_line_number: Int) -> Size {
   claim before io.write_stdout { Engine.apply returned _ }
   claim never uses Stdout except [io.write_stdout]
 
@@ -170,11 +167,17 @@ fn apply_lines(edit boards: Engine, lines: [List<u8>]) -> List<(Size, LogLine)> 
     }
   }
 
-  io.write_stdout(output)
+  // These come first, in case the output fails. The changes can be printed again, but a refused
+  // update that's sent again may just be skipped.
+  refusals.sort_by(refusal => refusal.0)
+  for (position, reason) in refusals {
+    Log.line("boards: line {first_line_number + position}: {reason}")
+  }
+
   if repeats > 0 {
     Log.line("boards: skipped {repeats} of the updates, as the store is already past their seq")
   }
 
-  refusals.sort_by(refusal => refusal.0)
-  refusals
+  io.write_stdout(output)
+  refusals.size
 }
