@@ -1,4 +1,5 @@
 // These tests run the real main on a simulated machine.
+import system
 import server/scenarios {
   CommandResult, becomes_true, check_all_or_nothing, check_concurrent, power_loss, run_command,
   start_command, write_file,
@@ -59,6 +60,14 @@ test "each platform and direction has its board" with scenarios {
     expect trains_shown("--platform 15") == [1, 6]
     expect trains_shown("--direction down") == [1, 2]
     expect trains_shown("--platform 15 --direction up") == [6]
+  })
+}
+
+test "a name in Shift_JIS is refused, and isn't shown as a board with no trains" with scenarios {
+  tokyo = system.decode_file_name([0x93, 0x8c, 0x8b, 0x9e])
+  with_timetable(() => {
+    outcome = run_command("show db {tokyo}")
+    expect outcome.stdout == "" and outcome.exit_code == 2
   })
 }
 
