@@ -71,6 +71,44 @@ test "a name in Shift_JIS is refused, and isn't shown as a board with no trains"
   })
 }
 
+// The last is a private character, of those that the parser uses to escape a stray byte.
+type NamePiece = letter | kanji | stray(HighByte) | private
+type HighByte = u8 where it >= 0x80
+type NamePieces = List<NamePiece> where 1 <= it.size <= 4
+type NameField = station | platform | direction
+type Query = show | inspect
+
+test "a name on the command line means just what it does in an update" (
+  pieces: NamePieces,
+  field: NameField,
+  query: Query,
+) with scenarios {
+  name = pieces.flat_map(piece => match piece {
+    :letter => copy "a".bytes
+    :kanji => copy "駅".bytes
+    :stray(byte) => [byte]
+    :private => copy "\u{10fe93}".bytes
+  })
+
+  typed = system.decode_file_name(name)
+  (usual, arguments) = match field {
+    :station => ("東京", typed)
+    :platform => ("14", "東京 --platform {typed}")
+    :direction => ("down", "東京 --direction {typed}")
+  }
+
+  scenarios.run(main, autostart: false, () => {
+    expect run_command("init db") == CommandResult {}
+    sent = run_command("apply db", input: schedule(1, 10).bytes.replace(usual, name))
+    asked = run_command("{query.name} db {arguments}")
+    if name.utf8() is none {
+      expect sent.exit_code == 1 and asked.exit_code == 2 and asked.stdout == ""
+    } else {
+      expect sent.exit_code == 0 and asked.exit_code == 0 and asked.stdout.contains("新大阪")
+    }
+  })
+}
+
 test "board changes are numbered, printed and kept" with scenarios {
   with_timetable(() => {
     // The timetable made 8 changes. One to a train that no board shows makes none.
