@@ -25,7 +25,8 @@
 7. A damaged file is reported, and never shown as a board.
 
 ## Other rules
-- Names are compared byte for byte, so platform "１" isn't platform "1". A name can't be empty.
+- Names are compared byte for byte, so platform "１" isn't platform "1". A name can't be empty, and
+  has to be UTF-8, on the command line too.
 - A board that has never had a train is empty. Asking for one isn't an error.
 - A delay can't be negative, or take a train past the year 9999.
 - A delay applies to one departure, and not to the train's later stops.

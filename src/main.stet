@@ -2,6 +2,7 @@
 // 3 if the store, the input or the output failed.
 import cli
 import io
+import system
 import ./boards { RowCount }
 import ./departures { BoardId, Name }
 import ./engine { Engine }
@@ -20,14 +21,14 @@ claim never uses io.File.read_exact except [Run.read_sealed]
 
 // Keeps departure boards up to date, in the folder DIR.
 type Command =
-  | init(dir: cli.File, InitOptions)                 // make a new store
-  | apply(dir: cli.File, ApplyOptions)               // apply updates, each a line of JSON
-  | show(dir: cli.File, station: Name, ShowOptions)  // print a board
-  | changes(dir: cli.File, ChangesOptions)           // print the numbered board changes again
-  | trim(dir: cli.File, TrimOptions)                 // delete the board changes that all have seen
-  | inspect(dir: cli.File, station: Name, Group)     // print a board's reserve and boundary
-  | status(dir: cli.File)                            // print the store's counts
-  | verify(dir: cli.File)                            // check every board against a fresh query
+  | init(dir: cli.File, InitOptions)                      // make a new store
+  | apply(dir: cli.File, ApplyOptions)                    // apply updates, each a line of JSON
+  | show(dir: cli.File, station: TypedName, ShowOptions)  // print a board
+  | changes(dir: cli.File, ChangesOptions)                // print the numbered board changes again
+  | trim(dir: cli.File, TrimOptions)                      // delete the changes that all have seen
+  | inspect(dir: cli.File, station: TypedName, Group)     // print a board's reserve and boundary
+  | status(dir: cli.File)                                 // print the store's counts
+  | verify(dir: cli.File)                                 // check every board against a fresh query
 
 data InitOptions {
   rows: RowCount = 5,  // how many trains each board shows
@@ -39,14 +40,14 @@ data ApplyOptions {
 }
 
 data ShowOptions {
-  platform: Name?,   // only this platform's trains
-  direction: Name?,  // only the trains in this direction
-  json: Bool,        // print JSON, with the number of the last change
+  platform: TypedName?,   // only this platform's trains
+  direction: TypedName?,  // only the trains in this direction
+  json: Bool,             // print JSON, with the number of the last change
 }
 
 data Group {
-  platform: Name?,   // the board for this platform
-  direction: Name?,  // the board for this direction
+  platform: TypedName?,   // the board for this platform
+  direction: TypedName?,  // the board for this direction
 }
 
 data ChangesOptions {
@@ -59,6 +60,25 @@ data TrimOptions {
 
 Command is cli.Cli
 ApplyOptions is cli.Cli { file as "FILE" }
+
+// A name as it was typed. An argument comes with any bytes that aren't UTF-8 escaped, and a name
+// like that would find no board.
+data TypedName { name: Name }
+
+TypedName is Shown, FromText {
+  misfit = "must be a name in UTF-8"
+
+  fn text(self) -> Text { @name }
+
+  fn read(text: Str) -> TypedName? {
+    typed = system.raw_name_bytes(text)
+    TypedName { name: try Name.of(try typed.into_text()) }
+  }
+}
+
+fn board_named(station: TypedName, platform: TypedName?, direction: TypedName?) -> BoardId {
+  BoardId { station: station.name, platform: platform?.name, direction: direction?.name }
+}
 
 const refused: u8 = 1
 const failed: u8 = 3
@@ -79,7 +99,7 @@ fn run(command: Command) -> u8 {
       boards.trim(options.through)
     }
     :inspect(dir, station, group) => {
-      id = BoardId { station, platform: group.platform, direction: group.direction }
+      id = board_named(station, group.platform, group.direction)
       io.write_stdout(reports.board_details(id, engine.open(dir.path()).board(id)))
     }
     :status(dir) => io.write_stdout(reports.status(engine.open(dir.path()).summary()))
@@ -92,10 +112,10 @@ fn run(command: Command) -> u8 {
   0
 }
 
-fn show(boards: Engine, station: Name, options: ShowOptions) {
+fn show(boards: Engine, station: TypedName, options: ShowOptions) {
   claim before io.write_stdout { met_no_damage() }
 
-  id = BoardId { station, platform: options.platform, direction: options.direction }
+  id = board_named(station, options.platform, options.direction)
   board = boards.board(id)
   io.write_stdout(
     if options.json {
