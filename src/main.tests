@@ -231,6 +231,14 @@ test "a refused line is reported, and the others are applied" with scenarios {
   })
 }
 
+test "an unknown field is reported by its name, with just the one line number" with scenarios {
+  with_timetable(() => {
+    input = "\n\n\n" + line("delay", 1, 10, `,"minutes":5,"dealy":5`)
+    expect run_command("apply db", input: input)
+      == CommandResult { exit_code: 1, stderr: "boards: line 4: unknown field dealy\n" }
+  })
+}
+
 const unknown_train = "there's no such departure"
 
 const lost_output = "boards: \"standard output\": it's closed\n"
