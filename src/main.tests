@@ -526,7 +526,7 @@ test "verify finds a changed byte in any file, and no command shows a wrong answ
   })
 }
 
-test "a damaged line is applied or refused, and the store stays sound" (
+test "a damaged line is applied or refused with one line number, and the store stays sound" (
   position: u16,
   new_byte: u8?,
 ) with scenarios {
@@ -534,7 +534,9 @@ test "a damaged line is applied or refused, and the store stays sound" (
   at = Int(position) % input.size
   if new_byte is some(byte) { input[at] = byte } else { input.truncate(at) }
   with_timetable(() => {
-    expect run_command("apply db", input: input).exit_code is 0 | 1
+    outcome = run_command("apply db", input: input)
+    expect outcome.exit_code is 0 | 1
+    expect outcome.stderr.lines().all(report => report.count("line ") == 1)
     expect run_command("verify db").exit_code == 0
   })
 }
