@@ -170,7 +170,7 @@ fn apply_lines(edit boards: Engine, lines: [List<u8>], first_line_number: Int) -
   for position, line in lines {
     if line.trim().is_empty() { continue }
     update = updates.parse(line) catch e {
-      refusals.push((position, "{e}"))
+      refusals.push((position, updates.explain(e)))
       continue
     }
 

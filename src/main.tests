@@ -236,6 +236,8 @@ test "an unknown field is reported by its name, with just the one line number" w
     input = "\n\n\n" + line("delay", 1, 10, `,"minutes":5,"dealy":5`)
     expect run_command("apply db", input: input)
       == CommandResult { exit_code: 1, stderr: "boards: line 4: unknown field dealy\n" }
+    expect run_command("apply db", input: line("delay", 1, 10, `,"minuts":5`)).stderr
+      == "boards: line 1: unknown field minuts. Did you mean minutes?\n"
   })
 }
 

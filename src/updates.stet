@@ -1,6 +1,7 @@
 // The updates that a sender can give, each as a line of JSON, and what they do to a row.
 import format
 import json { Json }
+import system
 import ./departures { Departure, DepartureId, Name, RowChange, Train, is_possible_delay }
 import ./times { Minutes, Time }
 
@@ -26,6 +27,15 @@ Update is Json
 Action is Json { tag = :member("op") }
 
 pub fn parse(line: [u8]) -> Update { json.decode_strict<Update>(line) }
+
+// Says why a line couldn't be parsed. The library's own words for an unknown field have a line
+// number, which is always 1, and may end with a guess at what was meant.
+pub fn explain(error: json.Error) -> LogLine {
+  (_, some(guess)) = error.reason.cut_text("isn't allowed here") else return "{error}"
+  var message: LogLine = "unknown field {error.path}"
+  message.add(system.unquoted_line(guess))
+  message
+}
 
 pub fn Action.target(self) -> DepartureId {
   match self {
