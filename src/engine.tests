@@ -171,3 +171,21 @@ test "two trims, a sender and a follower at the same time lose no change" {
   expect reader.verify().departures == railway.departures.size
   for id in all_boards() { expect reader.board(id).shown() == railway.query(id, 2) }
 }
+
+test "an update that arrives during a long trim doesn't wait for its end" {
+  var rng = random.new(1), railway = Railway {}
+  _ = store_due_for_merge(edit railway, edit rng)
+  batch = next_batch(edit railway, edit rng, 0)
+
+  _ = tasks.map_index(2, task => {
+    var engine = open("db")
+    if task == 0 {
+      engine.trim(20, step: 1)
+    } else {
+      while open("db").summary().trimmed_through == 0 { _ = tasks.sleep(0s) }
+      expect open("db").summary().trimmed_through < 10
+      _ = engine.apply(batch)
+      expect engine.summary().trimmed_through < 20
+    }
+  })
+}
