@@ -189,3 +189,31 @@ test "an update that arrives during a long trim doesn't wait for its end" {
     }
   })
 }
+
+type Milliseconds = Int where 1 <= it <= 60_000
+
+// A writer tries the lock less often the longer it has waited, as it may have behind a large merge.
+test "however long an update has waited, a trim goes ahead of it by at most one step" (
+  waited: Milliseconds,
+) {
+  var rng = random.new(1), railway = Railway {}
+  _ = store_due_for_merge(edit railway, edit rng)
+  batch = next_batch(edit railway, edit rng, 0)
+
+  _ = tasks.map_index(3, task => {
+    if task == 0 {
+      _lock = io.lock("db/")
+      _ = tasks.sleep(Duration.from_ms(waited + 1))
+      return
+    }
+
+    _ = tasks.sleep(1ms)
+    var engine = open("db")
+    if task == 1 {
+      engine.trim(20, step: 7)
+    } else {
+      _ = engine.apply(batch)
+      expect engine.summary().trimmed_through <= 7
+    }
+  })
+}
