@@ -43,6 +43,7 @@
 - A reserve of 0 grows to 1. Only changes before a board's boundary count toward "often".
 - `changes` fails, and doesn't skip ahead, if changes that it should print have been trimmed. It and
   `trim` fail for a number that hasn't been given yet.
+- A long trim pauses after each 100,000 changes, so that updates can be applied.
 - A long trim that's stopped may have deleted only the oldest of its changes. Running it again
   finishes it.
 - Trimmed changes free their disk space at a later merge, and not at once.

@@ -1,6 +1,7 @@
 // Applies updates to the table, and keeps the boards that they affect up to date.
 import bytes
 import io
+import tasks
 import ./audit
 import ./boards { Board, RowCount }
 import ./departures { BoardId, RowChange }
@@ -54,6 +55,9 @@ pub fn Engine.for_each_change<E>(
   records.for_each_board_change(@store, after, visit)
 }
 
+// The lock has no queue, and a writer that's waiting for it may only try every 64 ms.
+const pause_for_other_writers = 100ms
+
 // Deletes the board changes up to this number, oldest first. It takes them a step at a time, so
 // that updates can be applied in between.
 pub fn Engine.trim(edit self, through: Size, step: Size = 100_000) {
@@ -74,6 +78,8 @@ pub fn Engine.trim(edit self, through: Size, step: Size = 100_000) {
       summary = records.read_summary(store)
       trim_step(edit store, summary, through, step)
     })
+
+    if @summary().trimmed_through < through { _ = tasks.sleep(pause_for_other_writers) }
   }
 }
 
