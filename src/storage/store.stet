@@ -54,6 +54,9 @@ pub fn create(folder: Path, key: [u8], value: [u8]) {
 
 // Returns the latest commit, which stays readable whatever is committed later.
 pub fn open(folder: Path) -> Store {
+  claim if succeeds { Store.catch_up returned _ }
+  claim never uses load except [Store.catch_up]
+
   var store = Store { folder }
   store.catch_up()
   store
@@ -187,6 +190,7 @@ pub fn Store.transact<T: Owned, E>(
   recent_limit: Size = max_recent_bytes,
   work: fn(edit Store) -> T fails E | io.Error | Damaged,
 ) -> T {
+  claim before io.lock(_, _, is_shared) { not is_shared }
   claim before Store.catch_up { io.lock returned _ }
   claim before Store.commit { Store.catch_up returned _ }
 
@@ -256,6 +260,11 @@ fn Store.write_run(edit self, run_count: Size) {
 
 // This also finds the runs that a crash left behind. A reader that has one open can go on with it.
 fn Store.remove_unlisted_runs(self) {
+  // It never removes a run that the store still uses, or a file that isn't a run.
+  claim before io.remove(_, _) {
+    last runs.number_in returned some(found) and every run in @runs { run.info.number != found }
+  }
+
   for name in io.list_names(@folder) {
     number = runs.number_in(name) else continue
     if not @runs.any(run => run.info.number == number) { io.remove("{@folder}/{name}") }
