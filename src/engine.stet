@@ -49,6 +49,13 @@ pub fn Engine.for_each_change<E>(
   after: Size,
   visit: fn(BoardChange) fails E | io.Error | Damaged | NoSuchChange,
 ) {
+  // A follower is refused if it would miss a trimmed change, or is ahead of the store.
+  claim before records.for_each_board_change(_, start, _) {
+    start == after
+      and last Engine.summary returned latest
+      and latest.trimmed_through <= after <= latest.feed.last_number
+  }
+
   summary = @summary()
   if after > summary.feed.last_number { fail NoSuchChange.not_yet(after) }
   if after < summary.trimmed_through { fail NoSuchChange.trimmed(summary.trimmed_through) }
@@ -161,6 +168,9 @@ fn Batch.run(edit self, edit store: Store, updates: [Update]) -> List<Outcome> {
   // The last number and seq are saved with them, and so is each board that has changed.
   claim if succeeds { result.size == updates.size and @is_saved_in(store) }
 
+  // The store doesn't forget how many rows its boards show, or which changes have been trimmed.
+  claim keeps_settings(old @summary, @summary)
+
   var outcomes = List<Outcome>()
   for update in updates { outcomes.push(@apply(edit store, update)) }
 
@@ -178,6 +188,8 @@ fn Batch.apply(edit self, edit store: Store, update: Update) -> Outcome {
   claim if succeeds and result is :applied(_) {
     @summary.last_seq == (update.seq else old @summary.last_seq)
   }
+
+  claim keeps_settings(old @summary, @summary)
 
   // One that's skipped or refused changes nothing.
   claim if succeeds and result is not :applied(_) {
@@ -261,7 +273,7 @@ fn Batch.maintain_board(edit self, store: Store, id: BoardId, change: RowChange)
     other == id or @boards.get(other) == (old @boards).get(other)
   }
 
-  claim @summary.last_seq == old @summary.last_seq
+  claim @summary.last_seq == old @summary.last_seq and keeps_settings(old @summary, @summary)
   claim if succeeds {
     @summary.feed.last_number == old @summary.feed.last_number + Int(result is not none)
       and (result is not some(made) or made.number == @summary.feed.last_number)
@@ -308,7 +320,7 @@ fn OpenBoard.follow(
     summary.feed.last_number == old summary.feed.last_number + Int(result is not none)
   }
 
-  claim summary.last_seq == old summary.last_seq
+  claim summary.last_seq == old summary.last_seq and keeps_settings(old summary, summary)
 
   if not @board.notices(change) { return none }
   @is_changed = true

@@ -22,6 +22,13 @@ spec fn keeps_changes(was: Store, now: Store, through: Int) -> Bool {
   }
 }
 
+// These parts of the summary aren't an update's to change.
+spec fn keeps_settings(was: Summary, now: Summary) -> Bool {
+  now.rows_shown == was.rows_shown
+    and now.reserve_size == was.reserve_size
+    and now.trimmed_through == was.trimmed_through
+}
+
 // Apart from the summary, all that's done is to remove the changes above `after`, up to `through`.
 spec fn removes_changes(was: Store, now: Store, after: Int, through: Int) -> Bool {
   every key: List<u8> {
