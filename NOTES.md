@@ -10,6 +10,20 @@
   The engine never reads a clock, and a cancelled train isn't shown as cancelled.
 - **What is "often"?** A board that needs a refill within 32 changes to its rows of its last refill
   doubles its reserve. The spec doesn't speak of shrinking a reserve, so none ever shrinks.
+- **Can two senders both use `seq`?** Not unless they share one series. The one that's behind has
+  its updates skipped, with exit code 0, and one mistaken large `seq` does that to everyone for
+  good. The alternative is a `seq` for each named sender.
+- **Must a refusal survive a kill?** If `apply` is killed, or the disk fails, just after a batch is
+  saved, a line that named a missing departure goes unreported, and is skipped if it's sent again.
+  The alternative is to store refusals, as changes are stored.
+- **Will stores be restored from backups?** A restored store gives its numbers out again, so every
+  display has to start again from `show --json`, and nothing tells it to once the store has caught
+  up. A run from another copy, with the same name and layout, also passes `verify`. The alternative
+  is an identity for each history, in the files and in the changes.
+- **How long can a board be?** Any `--rows` is accepted, but boards are taken to be short. A day of
+  8,000 updates at one station takes 0.1 s with 5 rows, 0.7 s with 100, and 26 s with 1,000.
+- **Should a trim free disk space at once?** It frees it at a later merge, and takes a little more
+  until then, so it can't rescue a full disk. The alternative is to rewrite the store at each trim.
 
 ## Rules that must always hold
 1. Every board shows exactly what a fresh sorted query would: the first trains by expected time,
@@ -46,5 +60,4 @@
 - A long trim pauses after each 100,000 changes, so that updates can be applied.
 - A long trim that's stopped may have deleted only the oldest of its changes. Running it again
   finishes it.
-- Trimmed changes free their disk space at a later merge, and not at once.
 - `--rows` is fixed when the store is made.

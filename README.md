@@ -70,7 +70,8 @@ saving a change and printing it.
 
 The table, the index, the boards and the changes are all in one log-structured merge tree
 (src/storage/). The files `N.run` are sorted and never change. `manifest` lists them and holds the
-latest entries, and a batch of updates commits by replacing it. Everything has a checksum.
+latest entries, and a batch of updates commits by replacing it. Everything has a checksum. To copy
+a store that's in use, hold its lock, as in `flock data cp -r data backup`.
 
 With a million departures at 2,000 stations, one core applied about 10,000 updates a second in
 150 MB of memory, and `show` took 20 ms. A commit that merges the largest run delays updates by some
@@ -79,8 +80,8 @@ with the square of `--rows`.
 
 ## What's proved, and what's tested
 
-The proofs are about one transaction at a time. They take it that the store gives back what was
-committed to it, in order of key, and that is only tested.
+The proofs are about one transaction at a time. They take it that reading a row, a board or a change
+gives back the one that was committed, and that is only tested.
 
 Proved, of the boards:
 - If a board matches a fresh sorted query of the table, it still does after a change to any row,
@@ -111,13 +112,15 @@ Proved, of the board changes:
   commit, along with the changed boards, the last number and the `seq`. No earlier one is touched.
 - `apply` prints only once that commit has succeeded.
 - Each step of a trim deletes just the oldest changes, none above its number, and records how far it
-  got. It leaves the rows, the boards and the last number alone.
+  got. It leaves the rows, the boards and the last number alone. Updates keep that record, and
+  `changes` prints nothing for a follower that would miss a trimmed change.
 
 Proved, of the files:
-- A file is only written or removed by a commit. A transaction takes the lock and catches up before
-  it commits. That it holds the lock throughout is only tested.
+- A file is only written or removed by a commit. A transaction takes an exclusive lock and catches
+  up before it commits. That it holds the lock throughout is only tested.
 - A commit succeeds only once the manifest is saved, deletes no run before then, and never asks for
-  a save without its syncs. A reader syncs the folder before it uses a commit.
+  a save without its syncs. It only picks a run to delete if the store no longer uses it.
+- A reader syncs the folder before it uses a commit.
 - Looking up a row or a board fails if it meets a wrong checksum, so `show` prints nothing. That a
   scan stops at one is only tested.
 
@@ -125,7 +128,9 @@ Checked as it runs: every block's checksum, that a stored board is in order and 
 boundary, and that a refill's rows are in order and begin no earlier than the boundary.
 
 Only tested:
-- Parsing, printing, line numbers, exit codes and `verify`.
+- Parsing, printing, line numbers, exit codes and `verify`, and that `show` and `inspect` pick the
+  board that was named.
+- That `trim` refuses a number that hasn't been given yet, and lets updates in between its steps.
 - The store's scans, merges and files. The store is compared with a map, and the index and the whole
   engine with a plain sorted list, on random updates. A store that the first version wrote, in
   src/first_store/, has to go on working.
@@ -133,4 +138,5 @@ Only tested:
   kills, power cuts, disk errors and concurrent commands. These run on a simulated disk, and
   test/railway_day.py also kills the real program as it applies and trims. slow/national_day.sh does
   that with a million departures.
-- That damaged files are reported. An older copy of a whole store isn't damage that it can detect.
+- That damaged files are reported. It can't detect an older copy of a whole store, or a run that's
+  been swapped for one with the same name and layout from another store.
