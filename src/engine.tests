@@ -151,7 +151,9 @@ test "two trims, a sender and a follower at the same time lose no change" {
       0 => engine.trim(20, step: 7)
       1 => engine.trim(10, step: 4)
       2 => for batch in batches { emitted.append(changes_in(engine.apply(batch))) }
-      else => for _ in 0..3 {
+      else => for attempt in 0..6 {
+        if attempt >= 3 { _ = tasks.sleep(pause_for_other_writers) }
+
         // It gets every change that it asks for, or is told that it can't.
         seen = open("db").changes_after(8) catch NoSuchChange(reason) {
           expect reason is :trimmed(through) and through > 8
