@@ -75,8 +75,26 @@ a store that's in use, hold its lock, as in `flock data cp -r data backup`.
 
 With a million departures at 2,000 stations, one core applied about 10,000 updates a second in
 150 MB of memory, and `show` took 20 ms. A commit that merges the largest run delays updates by some
-seconds at that size, though not readers. Boards are meant to be short: the work for a change grows
-with the square of `--rows`.
+seconds at that size, though not readers.
+
+## Limits
+
+- A departure is on four boards: its station's, its platform's, its direction's, and the one for its
+  platform and direction. There are no other groupings.
+- A reserve doubles if its board refills twice within 32 changes. That number is fixed, and a
+  reserve never shrinks.
+- Train numbers are whole numbers. One such as 1234M is refused, so the sender has to map it.
+- The engine reads no clock. A train stays on its boards until an update cancels it or says that it
+  has departed.
+- If `apply` is killed, or the disk fails, just after a batch is saved, that batch's refused lines
+  may go unreported. They changed nothing, but one that's sent again is skipped if a later `seq` was
+  applied.
+- After restoring a backup, restart every display from `show --json`. The store gives its change
+  numbers out again, and doesn't detect that it was restored.
+- Boards are meant to be short, as the work for a change grows with the square of `--rows`. A day of
+  8,000 updates at one station takes 0.1 s with 5 rows, 0.7 s with 100, and 26 s with 1,000.
+- A trim frees disk space at a later merge, and takes a little more until then. It can't rescue a
+  full disk.
 
 ## What's proved, and what's tested
 
