@@ -364,6 +364,57 @@ test "a refused update leaves its seq free, and one with no seq is never skipped
   })
 }
 
+// Adds a sender and a seq to a line of input.
+fn sent_by(sender: Text?, seq: Int?, update: Str) -> Text {
+  var fields = "\{"
+  if sender is some(name) { fields.add("\"sender\":\"{name}\",") }
+  if seq is some(number) { fields.add("\"seq\":{number},") }
+  fields + update.trim_prefix("\{")
+}
+
+fn skipped(count: Int) -> Text {
+  "boards: skipped {count} of the updates, as the store is already past their seq\n"
+}
+
+test "the control room's cancellation isn't skipped for the timetable's seq" with scenarios {
+  scenarios.run(main, autostart: false, () => {
+    expect run_command("init db --rows 2") == CommandResult {}
+    first = sent_by("timetable", 1, schedule(203, 0))
+    second = sent_by("timetable", 2, schedule(15, 12, 17))
+    cancel = sent_by("control", 1, line("cancel", 203, 0))
+    outcome = run_command("apply db", input: first + second + cancel)
+    expect outcome.stderr == "" and outcome.exit_code == 0 and outcome.stdout.lines().size == 12
+    expect trains_shown() == [15]
+
+    // Each is skipped if it's sent again, and the unnamed series is still at 0.
+    expect run_command("apply db", input: first + cancel + sent_by(none, 1, delay(15, 12, 0)))
+      == CommandResult { stderr: skipped(2) }
+
+    // A mistaken large seq only holds up its own sender's numbered updates.
+    input = sent_by("control", 9_000_000, delay(15, 12, 0))
+      + sent_by("control", 2, line("cancel", 15, 12))
+      + sent_by("timetable", 3, delay(15, 12, 0))
+      + sent_by("control", none, delay(15, 12, 5))
+    delayed = run_command("apply db", input: input)
+    expect delayed.stderr == skipped(1) and delayed.exit_code == 0
+    expect delayed.stdout.lines().size == 4 and run_command("show db 東京").stdout.contains("+5")
+
+    // A sender's name follows the rules for names, and a refused update advances no series.
+    mistakes =
+      sent_by("", 5, line("cancel", 15, 12)) + sent_by("Control", 7, line("cancel", 203, 0))
+    expect run_command("apply db", input: mistakes) == CommandResult {
+      exit_code: 1,
+      stderr: "boards: line 1: \"sender\": can't be empty\nboards: line 2: {unknown_train}\n",
+    }
+
+    for (option, last_seq) in [("--sender control", 9_000_000), ("--sender Control", 0), ("", 1)] {
+      stdout = "\{\"rows\":2,\"departures\":1,\"last_seq\":{last_seq},\"last_change\":16,"
+        + "\"trimmed_through\":0,\"refills\":0,\"rows_reread\":0}\n"
+      expect run_command("status db {option}") == CommandResult { stdout }
+    }
+  })
+}
+
 test "an update shows at once, while its sender stays connected" with scenarios {
   with_timetable(() => {
     sender = start_command("apply db")
