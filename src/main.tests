@@ -415,6 +415,67 @@ test "the control room's cancellation isn't skipped for the timetable's seq" wit
   })
 }
 
+// One name begins with another, and one differs from it only in case.
+const senders: List<Text?> = [none, "a", "A", "a1"]
+
+fn last_seq_of(sender: Text?) -> Int? {
+  option = if sender is some(name) { "--sender {name}" } else { "" }
+  (_, rest) = run_command("status db {option}").stdout.cut_text(`"last_seq":`)
+  (try rest).cut(',').0.to_int()
+}
+
+table Seq | number: Int {
+  one     | 1
+  two     | 2
+  three   | 3
+  largest | Int.max_value()
+}
+
+// A bulky update is enough to write a run, and so to move the series out of the manifest.
+type Effect = adds_train | adds_bulky_train | is_refused
+type SenderIndex = Int where 0 <= it < 4
+data Sent { sender: SenderIndex, seq: Seq?, effect: Effect }
+type SentBatch = List<Sent> where it.size <= 6
+type SentBatches = List<SentBatch> where it.size <= 4
+
+test "each sender's updates fare as they would if it were the only sender" (batches: SentBatches)
+    with scenarios {
+  scenarios.run(main, autostart: false, () => {
+    expect run_command("init db --rows 99") == CommandResult {}
+    expect run_command("apply db", input: schedule(0, 0)).exit_code == 0
+
+    // Each update has a train of its own, so the board shows which were applied.
+    var applied = List.filled(senders.size, List<Int>()), trains: List<Int> = [0], train = 0
+    for batch in batches {
+      var input = "", refusals = "", repeats = 0
+      for at, sent in batch {
+        train += 1
+        input.add(sent_by(senders[sent.sender], sent.seq?.number, match sent.effect {
+          :adds_train => schedule(train, 0)
+          :adds_bulky_train => schedule(train, 0).replace("新大阪", "x".repeat(4000))
+          :is_refused => line("cancel", train, 0)
+        }))
+
+        if sent.seq is some(seq) and applied[sent.sender].any(earlier => earlier >= seq.number) {
+          repeats += 1
+        } else if sent.effect is :is_refused {
+          refusals.add("boards: line {at + 1}: {unknown_train}\n")
+        } else {
+          trains.push(train)
+          if sent.seq is some(seq) { applied[sent.sender].push(seq.number) }
+        }
+      }
+
+      outcome = run_command("apply db", input: input)
+      expect outcome.stderr == refusals + if repeats > 0 { skipped(repeats) } else { "" }
+      expect outcome.exit_code == Int(refusals != "")
+    }
+
+    expect trains_shown() == trains
+    for at, sender in senders { expect last_seq_of(sender) == (applied[at].max() else 0) }
+  })
+}
+
 test "an update shows at once, while its sender stays connected" with scenarios {
   with_timetable(() => {
     sender = start_command("apply db")
@@ -521,6 +582,40 @@ test "a command beside a writer acts as if one ran after the other" with scenari
   other = each("apply db small", "show db 東京 --json", "changes db")
   (first, second) = each(("apply db bulky", other), (other, "apply db bulky"))
   with_workloads(() => check_concurrent(first, second, reads: reads))
+}
+
+// Returns two delays from a sender, which would make more changes if they were applied again.
+fn two_delays(sender: Text?, train: Int) -> Text {
+  sent_by(sender, 1, delay(train, 10 * train, 1)) + sent_by(sender, 2, delay(train, 10 * train, 2))
+}
+
+test "whatever fails, senders that send again have each update applied just once" with scenarios {
+  set_time_limit(120s)
+  input = two_delays("a", 1) + two_delays("b", 2) + two_delays(none, 1)
+  with_timetable(() => {
+    simulate(() => { _ = run_command("apply db", input: input) })
+    power_loss()
+    expect run_command("apply db", input: input).exit_code == 0
+
+    // Each of the six delays changes four boards.
+    expect run_command("changes db --after 8").stdout.lines().size == 24
+    expect [last_seq_of("a"), last_seq_of("b"), last_seq_of(none)] == [2, 2, 2]
+  })
+}
+
+test "two senders at once keep their own series, and one that's run twice shares its own"
+    with scenarios {
+  set_time_limit(120s)
+  other = each("a", "b")
+  with_timetable(() => {
+    write_file("first", two_delays("a", 1))
+    write_file("second", two_delays(other, 2))
+    check_concurrent("apply db first", "apply db second", reads: [
+      "status db --sender a",
+      "status db --sender b",
+      "changes db --after 8",
+    ])
+  })
 }
 
 // The trim takes changes from both the run and the manifest, and leaves some in the manifest.

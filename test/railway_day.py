@@ -1,8 +1,9 @@
 #!/usr/bin/env python3
 """Runs a day of a railway through the built program, $PROGRAM, and kills it as it works.
 
-Displays that follow the numbered changes have to end up with what a sorted list gives. The changes
-are then trimmed, with more kills. The number of stations is the optional argument, and each has 500
+The updates come from three senders in turn, and all are sent again after each kill. Displays that
+follow the numbered changes have to end up with what a sorted list gives. The changes are then
+trimmed, with more kills. The number of stations is the optional argument, and each has 500
 departures.
 """
 import collections
@@ -18,6 +19,7 @@ STATIONS = int(sys.argv[1]) if len(sys.argv) > 1 else 100
 DEPARTURES_PER_STATION = 500
 ROWS = 5
 KILLS = 6
+SENDERS = [{}, {"sender": "時刻表"}, {"sender": "指令"}]
 rng = random.Random(1)
 
 
@@ -70,13 +72,13 @@ def run(*arguments):
     return subprocess.run([PROGRAM, *arguments], check=True, stdout=subprocess.PIPE).stdout
 
 
-def apply_with_kills(updates):
+def apply_with_kills(last_seq):
     """Returns the lines that were printed, by their numbers."""
     printed = {}
     for attempt in range(KILLS + 1):
         process = subprocess.Popen([PROGRAM, "apply", "db", "updates"], stdout=open("out", "wb"))
         if attempt < KILLS:
-            target = updates * (attempt + 1) // (KILLS + 2)
+            target = last_seq * (attempt + 1) // (KILLS + 2)
             while process.poll() is None and status("last_seq") < target:
                 time.sleep(0.01)
             time.sleep(rng.random() * 0.1)
@@ -151,8 +153,9 @@ def fresh_queries(table):
 def main():
     table = collections.defaultdict(list)
     with open("updates", "w", encoding="utf-8") as file:
-        for seq, update in enumerate(day(table), 1):
-            print(json.dumps({**update, "seq": seq}, ensure_ascii=False), file=file)
+        for position, update in enumerate(day(table)):
+            seq, sender = position // len(SENDERS) + 1, SENDERS[position % len(SENDERS)]
+            print(json.dumps({**update, **sender, "seq": seq}, ensure_ascii=False), file=file)
 
     run("init", "db", "--rows", str(ROWS))
     printed = apply_with_kills(seq)
