@@ -1,9 +1,6 @@
 # Notes
 
 ## Open questions about the spec
-- **Can two senders both use `seq`?** Not unless they share one series. The one that's behind has
-  its updates skipped, with exit code 0, and one mistaken large `seq` does that to everyone for
-  good. The alternative is a `seq` for each named sender.
 - **Should a run from another copy of the store be noticed?** One with the same name and layout is
   shown, and passes `verify`.
 
@@ -19,6 +16,9 @@
 6. An update is saved whole or not at all: the table, the index, the boards and the numbered
    changes never disagree.
 7. A damaged file is reported, and never shown as a board.
+8. One sender's numbers never cause another sender's update to be skipped.
+9. A sender's `seq` is saved together with its update, so sending again after a kill never applies
+   an update twice or loses one.
 
 ## Other rules
 - A departure is on four boards: its station's, its platform's, its direction's, and the one for its
@@ -37,9 +37,10 @@
 - `apply` stops if it can't print a batch's changes. That batch is saved, and its refused lines are
   still reported.
 - A refusal needn't survive a kill, since it changed nothing.
-- A store has one `seq` for all senders. It may have gaps, and only an applied update advances it.
-  An update that leaves its row as it was still counts as applied. Skipped updates are counted on
-  standard error, and don't affect the exit code.
+- A sender's series may have gaps, and only an applied update advances it. An update that leaves its
+  row as it was still counts as applied. Skipped updates are counted on standard error, for all
+  senders together, and don't affect the exit code.
+- A store never forgets a sender's last `seq`, even in a trim.
 - An update makes at most one change for each board, and none for a board whose shown rows stay the
   same. The changes and their numbers don't depend on how updates fall into batches.
 - A reserve empties "often" if its board needs a refill within 32 changes of its last one. Only

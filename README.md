@@ -36,7 +36,7 @@ Cancel train 15, and see the reserve take its place without a refill:
 | `changes DIR [--after N]` | Prints the stored board changes. |
 | `trim DIR --through N` | Deletes the board changes up to N. |
 | `inspect DIR STATION [--platform P] [--direction D]` | Prints a board with its reserve and boundary. |
-| `status DIR` | Prints counts, including the last `seq`, the last change and the refills. |
+| `status DIR [--sender NAME]` | Prints counts, including the last change and the refills. `last_seq` is that sender's, or 0 if it has none. With no `--sender`, it's the unnamed series'. |
 | `verify DIR` | Checks every board and the index against fresh queries, and reads every block. |
 
 Any of them may run while others do. The exit code is 1 if `apply` refused a line, 2 for a wrong
@@ -54,8 +54,13 @@ number) and `scheduled` (the station's local time).
 | `move` | `platform` | Changes the platform. |
 | `cancel`, `depart` | | Removes the departure. |
 
-Give updates a rising `seq`, from 1, to make them safe to send again after a kill. One whose `seq`
-isn't above the store's last is skipped.
+Give updates a rising `seq`, from 1, to make them safe to send again after a kill. Any update may
+also name its `sender`, and each sender has its own series. Those that name none share one. An
+update is skipped just when its `seq` isn't above its own sender's last, so one with no `seq` never
+is.
+
+A sender that has used too large a `seq` recovers by taking a new name. That starts a new series, so
+it should only send the updates that haven't been applied.
 
 ## Board changes
 
@@ -87,8 +92,8 @@ seconds at that size, though not readers.
 - The engine reads no clock. A train stays on its boards until an update cancels it or says that it
   has departed.
 - If `apply` is killed, or the disk fails, just after a batch is saved, that batch's refused lines
-  may go unreported. They changed nothing, but one that's sent again is skipped if a later `seq` was
-  applied.
+  may go unreported. They changed nothing, but one that's sent again is skipped if a later `seq`
+  from its sender was applied.
 - After restoring a backup, restart every display from `show --json`. The store gives its change
   numbers out again, and doesn't detect that it was restored.
 - Boards are meant to be short, as the work for a change grows with the square of `--rows`. A day of
@@ -98,8 +103,8 @@ seconds at that size, though not readers.
 
 ## What's proved, and what's tested
 
-The proofs are about one transaction at a time. They take it that reading a row, a board or a change
-gives back the one that was committed, and that is only tested.
+The proofs are about one transaction at a time. They take it that reading a row, a board, a change
+or a sender's `seq` gives back the one that was committed, and that is only tested.
 
 Proved, of the boards:
 - If a board matches a fresh sorted query of the table, it still does after a change to any row,
@@ -117,8 +122,9 @@ Proved, of the boards:
 Proved, of the table and the index:
 - Each update in a batch is taken once, in order. A delay or a move changes just its own field, and
   only a cancellation or a departure removes a row.
-- An update is skipped just when its `seq` isn't above the last. Every one that's applied advances
-  the `seq`, even if it changes nothing. One that's skipped or refused writes nothing.
+- An update is skipped just when its `seq` isn't above its own sender's last. Every one that's
+  applied with a `seq` advances that sender's series, even if it changes nothing, and advances no
+  other. One that's skipped or refused writes nothing.
 - A row's change replaces that row and its index entries, and writes nothing else.
 - No two records share a key. A board's index keys are together, and sort in the board's order. The
   scan that reads them for a refill is only tested.
@@ -127,11 +133,12 @@ Proved, of the board changes:
 - A board makes a change just when its shown rows differ. `removed` has exactly the rows that left,
   and `added` exactly those that came, each once.
 - The numbers go on from the last with no gaps. Each change that takes one goes into its batch's
-  commit, along with the changed boards, the last number and the `seq`. No earlier one is touched.
+  commit, along with the changed boards, the last number and each sender's last `seq`. No earlier
+  one is touched.
 - `apply` prints only once that commit has succeeded.
 - Each step of a trim deletes just the oldest changes, none above its number, and records how far it
-  got. It leaves the rows, the boards and the last number alone. Updates keep that record, and
-  `changes` prints nothing for a follower that would miss a trimmed change.
+  got. It leaves the rows, the boards, the senders and the last number alone. Updates keep that
+  record, and `changes` prints nothing for a follower that would miss a trimmed change.
 
 Proved, of the files:
 - A file is only written or removed by a commit. A transaction takes an exclusive lock and catches
@@ -146,15 +153,15 @@ Checked as it runs: every block's checksum, that a stored board is in order and 
 boundary, and that a refill's rows are in order and begin no earlier than the boundary.
 
 Only tested:
-- Parsing, printing, line numbers, exit codes and `verify`, and that `show` and `inspect` pick the
-  board that was named.
+- Parsing, printing, line numbers, exit codes and `verify`, and that `show`, `inspect` and `status`
+  pick the board or the sender that was named.
 - That `trim` refuses a number that hasn't been given yet, and lets updates in between its steps.
 - The store's scans, merges and files. The store is compared with a map, and the index and the whole
   engine with a plain sorted list, on random updates. A store that the first version wrote, in
   src/first_store/, has to go on working.
-- That batches and the steps of a trim are atomic, and that changes keep their numbers, through
-  kills, power cuts, disk errors and concurrent commands. These run on a simulated disk, and
-  test/railway_day.py also kills the real program as it applies and trims. slow/national_day.sh does
-  that with a million departures.
+- That batches and the steps of a trim are atomic, that changes keep their numbers, and that updates
+  that are sent again are applied just once, through kills, power cuts, disk errors and concurrent
+  commands. These run on a simulated disk, and test/railway_day.py also kills the real program as it
+  applies and trims. slow/national_day.sh does that with a million departures.
 - That damaged files are reported. It can't detect an older copy of a whole store, or a run that's
   been swapped for one with the same name and layout from another store.

@@ -38,6 +38,9 @@ pub fn check(store: Store) -> Totals {
   if summary.departures != totals.departures { fail Damaged { place: "summary" } }
 
   check_numbers(store, summary)
+
+  // There's nothing to compare these with, but reading them finds any damage.
+  records.for_each_sender(store, _ => {})
   totals
 }
 

@@ -74,6 +74,12 @@ test "an index entry that leads to the wrong row is found" {
   expect check(store) fails Damaged { place: "index of 東京" }
 }
 
+test "a sender's record that can't be read is found" {
+  var store = sound_store()
+  store.put(keys.sender("control"), [0xff])
+  expect check(store) fails Damaged { place: "senders" }
+}
+
 test "a wrong count of departures is found" {
   var store = sound_store()
   summary = records.read_summary(store)

@@ -4,7 +4,7 @@ import io
 import tasks
 import ./audit
 import ./boards { Board, RowCount }
-import ./departures { BoardId, RowChange }
+import ./departures { BoardId, Name, RowChange }
 import ./feed { BoardChange }
 import ./keys
 import ./records { Summary }
@@ -25,6 +25,10 @@ pub fn create(folder: Path, rows_shown: RowCount, reserve_size: Size) {
 pub fn open(folder: Path) -> Engine { Engine { store: storage.open(folder) } }
 
 pub fn Engine.summary(self) -> Summary { records.read_summary(@store) }
+
+pub fn Engine.last_seq(self, sender: Name?) -> Int {
+  records.read_last_seq(@store, @summary(), sender)
+}
 
 pub fn Engine.board(self, id: BoardId) -> Board { records.read_board(@store, @summary(), id) }
 
@@ -168,25 +172,54 @@ fn Batch.run(edit self, edit store: Store, updates: [Update]) -> List<Outcome> {
   // The last number and seq are saved with them, and so is each board that has changed.
   claim if succeeds { result.size == updates.size and @is_saved_in(store) }
 
+  // Each sender's series ends at the last seq that was applied from it, whatever the others sent.
+  claim if succeeds {
+    @summary.last_seq == (last_seq_taken(updates, result, none) else old @summary.last_seq)
+      and every name: Name {
+        saves_seq(old store, store, name, last_seq_taken(updates, result, name))
+      }
+  }
+
   // The store doesn't forget how many rows its boards show, or which changes have been trimmed.
   claim keeps_settings(old @summary, @summary)
 
   var outcomes = List<Outcome>()
-  for update in updates { outcomes.push(@apply(edit store, update)) }
+  for at, update in updates {
+    invariant outcomes.size == at
+    invariant @summary.last_seq
+      == (last_seq_taken(updates[..at], outcomes, none) else old @summary.last_seq)
+    invariant every name: Name {
+      saves_seq(old store, store, name, last_seq_taken(updates[..at], outcomes, name))
+    }
+
+    outcomes.push(@apply(edit store, update))
+  }
 
   @write(edit store)
   outcomes
 }
 
 fn Batch.apply(edit self, edit store: Store, update: Update) -> Outcome {
-  // An update is skipped just when the store is already past its seq.
-  claim if succeeds {
-    (result is :repeated) == (update.seq is some(seq) and seq <= old @summary.last_seq)
+  // An update is skipped just when its seq isn't above its own sender's last.
+  claim before records.read_last_seq(source, summary, sender) {
+    identical(source, old store) and summary == old @summary and sender == update.sender
   }
 
-  // Every update that's applied advances the seq, even one that leaves its row as it was.
-  claim if succeeds and result is :applied(_) {
-    @summary.last_seq == (update.seq else old @summary.last_seq)
+  claim if succeeds {
+    if update.seq is some(seq) {
+      any records.read_last_seq returned last_seq { (result is :repeated) == (seq <= last_seq) }
+    } else {
+      result is not :repeated
+    }
+  }
+
+  // Every update that's applied advances its own series, even one that leaves its row as it was.
+  // It advances no other.
+  claim if succeeds {
+    @summary.last_seq == (seq_taken(update, result, none) else old @summary.last_seq)
+      and every name: Name {
+        saves_seq(old store, store, name, seq_taken(update, result, name))
+      }
   }
 
   claim keeps_settings(old @summary, @summary)
@@ -226,12 +259,17 @@ fn Batch.apply(edit self, edit store: Store, update: Update) -> Outcome {
     (result is :applied(_)) == (Action.change_to returned some(_))
   }
 
-  if update.seq is some(seq) and seq <= @summary.last_seq { return :repeated }
+  if update.seq is some(seq) and seq <= records.read_last_seq(store, @summary, update.sender) {
+    return :repeated
+  }
 
   action = update.action.value
   before = records.read_row(store, action.target())
   change = action.change_to(before) else return :no_such_departure
-  if update.seq is some(seq) { @summary.last_seq = seq }
+  if update.seq is some(seq) {
+    records.write_last_seq(edit store, edit @summary, update.sender, seq)
+  }
+
   if change.before == change.after { return :applied([]) }
 
   // The table comes first, since a refill has to find the row as it now is.
@@ -242,6 +280,10 @@ fn Batch.apply(edit self, edit store: Store, update: Update) -> Outcome {
   for at, id in change.affected_boards() {
     invariant after Action.change_to returned some(_) {
       every done in change.affected_boards()[..at] { Batch.maintain_board(id: done) returned _ }
+    }
+
+    invariant every name: Name {
+      saves_seq(old store, store, name, if update.sender == name { update.seq } else { none })
     }
 
     board_change = @maintain_board(store, id, change.seen_by(id)) else continue
@@ -338,11 +380,13 @@ fn OpenBoard.follow(
 
 fn Batch.write(self, edit store: Store) {
   claim @is_saved_in(store) and keeps_changes(old store, store, Int.max_value())
+  claim every name: Name { saves_seq(old store, store, name, none) }
 
   records.write_summary(edit store, @summary)
   for id, entry in @boards {
     invariant store.pending(keys.summary()) == :put(bytes.encode(@summary))
     invariant keeps_changes(old store, store, Int.max_value())
+    invariant every name: Name { saves_seq(old store, store, name, none) }
     invariant every other, done in @boards {
       if done.is_changed and not _rest.has(other) {
         store.pending(keys.board(other)) == :put(bytes.encode(done.board))

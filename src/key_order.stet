@@ -40,6 +40,10 @@ pub proof fn boards_have_their_own_keys(a: BoardId, b: BoardId) {
   boards_differ(a, [], b, [])
 }
 
+pub proof fn senders_have_their_own_keys(a: Name, b: Name) {
+  claim (sender(a) == sender(b)) == (a == b)
+}
+
 // Board changes are stored in order of number, and none is saved over another.
 pub proof fn changes_are_in_number_order(a: Size, b: Size) {
   claim (board_change(a) < board_change(b)) == (a < b)
@@ -49,11 +53,25 @@ pub proof fn changes_are_in_number_order(a: Size, b: Size) {
 }
 
 // Each kind of record has a range of keys to itself, which a scan of that kind covers.
-pub proof fn kinds_are_apart(departure: DepartureId, id: BoardId, rank: Rank, number: Size) {
+pub proof fn kinds_are_apart(
+  departure: DepartureId,
+  id: BoardId,
+  rank: Rank,
+  number: Size,
+  name: Name,
+) {
   claim row(departure)[..1] == whole_table() and board(id)[..1] == all_boards()
   claim index_entry(id, rank)[..1] == whole_index() and board_change(number)[..1] == whole_feed()
+  claim sender(name)[..1] == all_senders()
 
-  spec kinds = [summary()[..1], whole_table(), all_boards(), whole_index(), whole_feed()]
+  spec kinds = [
+    summary()[..1],
+    whole_table(),
+    all_boards(),
+    whole_index(),
+    whole_feed(),
+    all_senders(),
+  ]
   claim every j in 0..kinds.size {
     every i in 0..j { kinds[i] != kinds[j] }
   }

@@ -9,6 +9,7 @@ pub fn whole_table() -> List<u8> { ['t'] }
 pub fn all_boards() -> List<u8> { ['b'] }
 pub fn whole_index() -> List<u8> { ['i'] }
 pub fn whole_feed() -> List<u8> { ['c'] }
+pub fn all_senders() -> List<u8> { ['q'] }
 
 // A station's departures are together in the table.
 pub fn row(id: DepartureId) -> List<u8> {
@@ -42,6 +43,14 @@ pub fn board_change(number: Size) -> List<u8> {
 
   var key = whole_feed()
   put_number(edit key, number)
+  key
+}
+
+pub fn sender(name: Name) -> List<u8> {
+  claim result == ['q'] + name.bytes
+
+  var key = all_senders()
+  key.extend(name)
   key
 }
 

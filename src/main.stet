@@ -27,7 +27,7 @@ type Command =
   | changes(dir: cli.File, ChangesOptions)                // print the numbered board changes again
   | trim(dir: cli.File, TrimOptions)                      // delete the changes that all have seen
   | inspect(dir: cli.File, station: TypedName, Group)     // print a board's reserve and boundary
-  | status(dir: cli.File)                                 // print the store's counts
+  | status(dir: cli.File, StatusOptions)                  // print the store's counts
   | verify(dir: cli.File)                                 // check every board against a fresh query
 
 data InitOptions {
@@ -56,6 +56,10 @@ data ChangesOptions {
 
 data TrimOptions {
   through: Size,  // the last number to delete
+}
+
+data StatusOptions {
+  sender: TypedName?,  // give this sender's last seq
 }
 
 Command is cli.Cli
@@ -102,7 +106,10 @@ fn run(command: Command) -> u8 {
       id = board_named(station, group.platform, group.direction)
       io.write_stdout(reports.board_details(id, engine.open(dir.path()).board(id)))
     }
-    :status(dir) => io.write_stdout(reports.status(engine.open(dir.path()).summary()))
+    :status(dir, options) => {
+      boards = engine.open(dir.path())
+      io.write_stdout(reports.status(boards.summary(), boards.last_seq(options.sender?.name)))
+    }
     :verify(dir) => {
       totals = engine.open(dir.path()).verify()
       io.write_stdout("ok: {totals.departures} departures on {totals.boards} boards\n")

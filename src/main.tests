@@ -466,7 +466,8 @@ test "each sender's updates fare as they would if it were the only sender" (batc
         }
       }
 
-      outcome = run_command("apply db", input: input)
+      write_file("in", input)
+      outcome = run_command("apply db in")
       expect outcome.stderr == refusals + if repeats > 0 { skipped(repeats) } else { "" }
       expect outcome.exit_code == Int(refusals != "")
     }
@@ -508,6 +509,7 @@ test "the largest numbers and the last time work" with scenarios {
 test "a wrong command line or folder is refused" with scenarios {
   with_timetable(() => {
     expect run_command("init other --rows 0").exit_code == 2
+    expect run_command("status db --sender {system.decode_file_name([0x93])}").exit_code == 2
     expect run_command("init db")
       == CommandResult { exit_code: 3, stderr: "boards: \"db\": the folder isn't empty\n" }
     expect run_command("show other 東京") == CommandResult {
@@ -704,6 +706,11 @@ test "a store from the first version still works" with scenarios {
         + "\n"
     expect run_command("changes db --after 3").stdout.lines().size == 19
     expect trains_shown() == [203, 633]
+
+    // Its seq is the unnamed series, and no named sender's.
+    input = sent_by(none, 7, delay(203, 0, 0)) + sent_by("a", 1, delay(203, 0, 12))
+    expect run_command("apply db", input: input) == CommandResult { stderr: skipped(1) }
+    expect [last_seq_of(none), last_seq_of("a")] == [7, 1]
 
     // This finds the row by its key, and refills from the index.
     printed = run_command("apply db", input: line("depart", 203, 0)).stdout

@@ -1,8 +1,8 @@
-// The table, its index, the boards and the feed, as typed records in the store.
+// The table, its index, the boards, the feed and the senders, as typed records in the store.
 import bytes { Bytes }
 import io
 import ./boards { Board, Refill, RowCount }
-import ./departures { BoardId, Departure, DepartureId, RowChange }
+import ./departures { BoardId, Departure, DepartureId, Name, RowChange }
 import ./feed { BoardChange, Feed }
 import ./keys
 import ./storage/sealing { Damaged, met_no_damage }
@@ -13,7 +13,7 @@ pub data Summary {
   rows_shown: RowCount,
   reserve_size: Size,
   departures: Size = 0,
-  last_seq: Int = 0,  // The highest `seq` of any update that was applied.
+  last_seq: Int = 0,  // The highest `seq` that was applied with no sender.
   refills: Size = 0,
   rows_reread: Size = 0,  // How many rows those refills have read from the table.
   feed: Feed = Feed.new(),
@@ -29,6 +29,51 @@ pub fn read_summary(store: Store) -> Summary {
 
 pub fn write_summary(edit store: Store, summary: Summary) {
   store.put(keys.summary(), bytes.encode(summary))
+}
+
+// Each named sender has a record of its own, since every command reads the whole summary.
+pub data Sender { last_seq: Int }
+
+pub Sender is Bytes { is_saved = true }
+
+// Returns the highest `seq` that was applied in this sender's series, or 0 if there's none.
+pub fn read_last_seq(store: Store, summary: Summary, sender: Name?) -> Int {
+  // The answer comes from the sender's own record, and from nothing that another has sent.
+  claim if sender is none { succeeds and result == summary.last_seq }
+  claim if succeeds and sender is some(own) {
+    any Store.get(_, key) returned record {
+      key == keys.sender(own)
+        and if record is some(encoded) {
+          bytes.try_decode<Sender>(encoded) == Sender { last_seq: result }
+        } else {
+          result == 0
+        }
+    }
+  }
+
+  name = sender else return summary.last_seq
+  saved = store.get(keys.sender(name)) else return 0
+  decode_sender(saved).last_seq
+}
+
+fn decode_sender(saved: [u8]) -> Sender {
+  bytes.try_decode<Sender>(saved) else fail Damaged { place: "senders" }
+}
+
+// The unnamed series is in the summary, which the caller has to write.
+pub fn write_last_seq(edit store: Store, edit summary: Summary, sender: Name?, seq: Int) {
+  if sender is some(name) {
+    store.put(keys.sender(name), bytes.encode(Sender { last_seq: seq }))
+  } else {
+    summary.last_seq = seq
+  }
+}
+
+pub fn for_each_sender(store: Store, visit: fn(Sender)) {
+  store.scan(keys.all_senders(), keys.all_senders(), (_, saved) => {
+    visit(decode_sender(saved))
+    true
+  })
 }
 
 fn decode_row(saved: [u8]) -> Departure {
@@ -69,6 +114,10 @@ pub fn write_row(edit store: Store, change: RowChange) {
 
   claim every number: Size {
     store.pending(keys.board_change(number)) == (old store).pending(keys.board_change(number))
+  }
+
+  claim every name: Name {
+    store.pending(keys.sender(name)) == (old store).pending(keys.sender(name))
   }
 
   if change.before is some(before) { remove_row(edit store, before) }
@@ -175,6 +224,10 @@ pub fn write_board_change(edit store: Store, change: BoardChange) {
     key = keys.board_change(number)
     store.pending(key)
       == if number == change.number { :put(bytes.encode(change)) } else { (old store).pending(key) }
+  }
+
+  claim every name: Name {
+    store.pending(keys.sender(name)) == (old store).pending(keys.sender(name))
   }
 
   store.put(keys.board_change(change.number), bytes.encode(change))

@@ -52,7 +52,13 @@ test "a record that can't be decoded is reported, and not taken for a missing on
   var store = new_store()
   (row, id) = (departure(1, 0), BoardId { station: "東京" })
   summary = read_summary(store)
-  for key in [keys.summary(), keys.row(row.id()), keys.board(id), keys.board_change(1)] {
+  for key in [
+    keys.summary(),
+    keys.row(row.id()),
+    keys.board(id),
+    keys.board_change(1),
+    keys.sender("a"),
+  ] {
     store.put(key, [0xff])
   }
 
@@ -60,6 +66,7 @@ test "a record that can't be decoded is reported, and not taken for a missing on
   expect read_row(store, row.id()) fails Damaged { place: "table" }
   expect read_board(store, summary, id) fails Damaged { place: "boards" }
   expect for_each_board_change(store, 0, _ => {}) fails Damaged { place: "board changes" }
+  expect read_last_seq(store, summary, "a") fails Damaged { place: "senders" }
 }
 
 test "a lost summary, or an index entry with no row, is reported" {

@@ -68,11 +68,11 @@ data Status is Json {
   rows_reread: Size,
 }
 
-pub fn status(summary: Summary) -> Text {
+pub fn status(summary: Summary, last_seq: Int) -> Text {
   counts = Status {
     rows: summary.rows_shown,
     departures: summary.departures,
-    last_seq: summary.last_seq,
+    last_seq,
     last_change: summary.feed.last_number,
     trimmed_through: summary.trimmed_through,
     refills: summary.refills,

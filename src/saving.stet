@@ -22,6 +22,33 @@ spec fn keeps_changes(was: Store, now: Store, through: Int) -> Bool {
   }
 }
 
+// The seq that an update with this outcome uses up in a sender's series, if it uses one.
+spec fn seq_taken(update: Update, outcome: Outcome, sender: Name?) -> Int? {
+  if outcome is :applied(_) and update.sender == sender and update.seq is some(seq) {
+    seq
+  } else {
+    none
+  }
+}
+
+spec fn last_seq_taken(updates: [Update], outcomes: [Outcome], sender: Name?) -> Int? {
+  update = try updates.last()
+  seq_taken(update, try outcomes.last(), sender)
+    else last_seq_taken(updates[..updates.size - 1], outcomes[..outcomes.size - 1], sender)
+}
+
+// The transaction now has this seq for a named sender. If there's none, it's left as it was.
+spec fn saves_seq(was: Store, now: Store, name: Name, seq: Int?) -> Bool {
+  if keys.sender(name) returns key {
+    now.pending(key)
+      == if seq is some(last_seq) {
+        :put(bytes.encode(records.Sender { last_seq }))
+      } else {
+        was.pending(key)
+      }
+  }
+}
+
 // These parts of the summary aren't an update's to change.
 spec fn keeps_settings(was: Summary, now: Summary) -> Bool {
   now.rows_shown == was.rows_shown

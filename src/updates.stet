@@ -7,8 +7,9 @@ import ./times { Minutes, Time }
 
 pub type Sequence = Int where it >= 1
 
-// A sender that numbers its updates with `seq` can safely send them again after a kill.
-pub data Update { seq: Sequence?, action: format.Flat<Action> }
+// A sender that numbers its updates with `seq` can safely send them again after a kill. Each
+// `sender` has its own series of numbers, and the updates that name none share one.
+pub data Update { sender: Name? = none, seq: Sequence?, action: format.Flat<Action> }
 
 pub type Action =
   | schedule(Departure)
