@@ -131,6 +131,38 @@ test "a damaged run is reported, and an older one isn't read in its place" {
   expect open("db").list() fails Damaged { place: "2.run" }
 }
 
+// Commits a run with this value at key [1].
+fn Store.save_in_run(edit self, value: u8) { @transact(0, (edit store) => store.put([1], [value])) }
+
+test "a run from a copy of the store is never read or merged, even if it comes after opening" {
+  var ours = new_store()
+  io.make_folders("copy")
+  io.copy_file("db/manifest", "copy/manifest")
+  var theirs = open("copy")
+  ours.save_in_run(14)
+  theirs.save_in_run(17)
+
+  // As with cp, the file is overwritten in place.
+  io.open_to_write("db/1.run").write_at(0, io.read("copy/1.run"))
+  expect open("db").get([1]) fails Damaged { place: "1.run" }
+  expect ours.get([1]) fails Damaged { place: "1.run" }
+  expect ours.list() fails Damaged { place: "1.run" }
+  expect ours.transact(0, (edit store) => store.put([2], List.filled(999, u8(0)))) fails Damaged {
+    place: "1.run",
+  }
+}
+
+test "a manifest from a copy of the store doesn't pass off this store's runs as its own" {
+  var ours = new_store()
+  create("copy", [0], [0])
+  var theirs = open("copy")
+  ours.save_in_run(14)
+  theirs.save_in_run(17)
+
+  io.copy_file("copy/manifest", "db/manifest")
+  expect open("db").get([1]) fails Damaged { place: "1.run" }
+}
+
 test "writers at the same time lose nothing, and readers see whole commits" {
   _ = new_store()
   simulate(only: [], () => {
