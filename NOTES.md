@@ -1,8 +1,12 @@
 # Notes
 
 ## Open questions about the spec
-- **Should a run from another copy of the store be noticed?** One with the same name and layout is
-  shown, and passes `verify`.
+- **Must `show` report a foreign block that it doesn't read?** It has to stay quick, so it reads
+  each run's index and just the blocks that it needs. If only other blocks have been swapped, it
+  prints the committed board and exits with 0. `verify` reports them.
+- **What if the manifest is the file that's from another copy?** It's the record of what was
+  committed, so any run that it lists and that differs is reported. If none differs, the folder is
+  taken for a restore of that copy, and the next commit removes the runs that aren't listed.
 
 ## Rules that must always hold
 1. Every board shows exactly what a fresh sorted query would: the first trains by expected time,
@@ -15,10 +19,12 @@
 5. A board change that anyone has been shown survives a kill or a power cut, with the same number.
 6. An update is saved whole or not at all: the table, the index, the boards and the numbered
    changes never disagree.
-7. A damaged file is reported, and never shown as a board.
+7. A file that's damaged, or isn't the one that the store committed, is reported and never shown as
+   a board. A run that an earlier version wrote may lack the second protection until it's rewritten.
 8. One sender's numbers never cause another sender's update to be skipped.
 9. A sender's `seq` is saved together with its update, so sending again after a kill never applies
    an update twice or loses one.
+10. A whole copy of a store opens anywhere, and so does a store that an earlier version wrote.
 
 ## Other rules
 - A departure is on four boards: its station's, its platform's, its direction's, and the one for its

@@ -75,8 +75,12 @@ saving a change and printing it.
 
 The table, the index, the boards and the changes are all in one log-structured merge tree
 (src/storage/). The files `N.run` are sorted and never change. `manifest` lists them and holds the
-latest entries, and a batch of updates commits by replacing it. Everything has a checksum. To copy
-a store that's in use, hold its lock, as in `flock data cp -r data backup`.
+latest entries, and a batch of updates commits by replacing it. Everything has a checksum. A run's
+checksums also depend on its *fingerprint*, a hash of what went into it, which the manifest keeps.
+So a run, or a part of one, from another copy of the store is reported as damage.
+
+A whole copy of a store opens anywhere. To copy one that's in use, hold its lock, as in
+`flock data cp -r data backup`.
 
 With a million departures at 2,000 stations, one core applied about 10,000 updates a second in
 150 MB of memory, and `show` took 20 ms. A commit that merges the largest run delays updates by some
@@ -100,6 +104,13 @@ seconds at that size, though not readers.
   8,000 updates at one station takes 0.1 s with 5 rows, 0.7 s with 100, and 26 s with 1,000.
 - A trim frees disk space at a later merge, and takes a little more until then. It can't rescue a
   full disk.
+- A command reports damage in the parts of a run that it reads, which always include the index. Only
+  `verify` reads them all. The checksums have 32 bits, and guard against accidents, not forgery.
+- A manifest from another copy is taken for a restore of that copy, if each run that it lists is
+  there and is that copy's.
+- Stores from earlier versions still work, but their old runs have no fingerprint. Until a merge
+  rewrites it, such a run can be swapped for another copy's without being noticed, and the largest
+  runs are seldom merged. Once this version has written to a store, earlier ones may call it damaged.
 
 ## What's proved, and what's tested
 
@@ -147,7 +158,7 @@ Proved, of the files:
   a save without its syncs. It only picks a run to delete if the store no longer uses it.
 - A reader syncs the folder before it uses a commit.
 - Looking up a row or a board fails if it meets a wrong checksum, so `show` prints nothing. That a
-  scan stops at one is only tested.
+  scan stops at one is only tested. Each checksum in a run is tested with that run's fingerprint.
 
 Checked as it runs: every block's checksum, that a stored board is in order and inside its
 boundary, and that a refill's rows are in order and begin no earlier than the boundary.
@@ -163,5 +174,5 @@ Only tested:
   that are sent again are applied just once, through kills, power cuts, disk errors and concurrent
   commands. These run on a simulated disk, and test/railway_day.py also kills the real program as it
   applies and trims. slow/national_day.sh does that with a million departures.
-- That damaged files are reported. It can't detect an older copy of a whole store, or a run that's
-  been swapped for one with the same name and layout from another store.
+- That damaged files are reported. That different runs get different fingerprints, so that a run
+  that's swapped or mixed with another copy's is reported too.

@@ -716,5 +716,11 @@ test "a store from the first version still works" with scenarios {
     printed = run_command("apply db", input: line("depart", 203, 0)).stdout
     expect printed.starts_with(`{"number":23,`) and trains_shown() == [633, 709]
     expect run_command("verify db").exit_code == 0
+
+    // Its run has no fingerprint, and can be merged into one that has.
+    expect run_command("apply db", input: bulky_updates(8)).exit_code == 0
+    expect scenarios.read_file_bytes("db/1.run") is none
+    expect run_command("verify db").stdout == "ok: 6 departures on 8 boards\n"
+    expect [last_seq_of(none), last_seq_of("a")] == [10, 1]
   })
 }

@@ -6,12 +6,15 @@
 import bytes { Bytes }
 import cursor
 import io
+import xxh
 import ./sealing { Damaged, met_no_damage, seal, unseal }
 
 const block_size = 4096
 
-// What's needed to open a run.
-pub data RunInfo { number: Size, index_at: Size, size: Size } where index_at <= size
+// What's needed to open a run. The fingerprint tells it from any other run with its number, as
+// another copy of the store may have. The runs that earlier versions wrote have none.
+pub data RunInfo { number: Size, index_at: Size, size: Size, fingerprint: u64? = none }
+  where index_at <= size
 
 data Block { last_key: List<u8>, end: Size }
 data Index { blocks: List<Block> }
@@ -25,15 +28,26 @@ fn file_name(number: Size) -> Text { "{number}.run" }
 // Returns the number of the run that has this file name, or none if it isn't a run's name.
 pub fn number_in(name: [u8]) -> u64? { (try name.strip_suffix(".run")).to_u64() }
 
-fn seed(number: Size, at: Size) -> u32 { u32.wrap(number) *% 0x9e37_79b1 +% u32.wrap(at) }
+// Every checksum in a run depends on its fingerprint, which is only kept in the manifest. So each
+// part is known to be from the committed run as it's read, without reading the rest.
+fn seed(number: Size, fingerprint: u64?, at: Size) -> u32 {
+  u32.wrap(number) *% 0x9e37_79b1 +% u32.wrap(at) +% u32.wrap(fingerprint else 0)
+}
+
+// Two runs whose fingerprints differ in their low 32 bits never have the same seed at one place.
+pub proof fn seeds_follow_fingerprints(number: Size, a: u64, b: u64, at: Size) {
+  claim (seed(number, a, at) == seed(number, b, at)) == (u32.wrap(a) == u32.wrap(b))
+}
 
 // Writes a durable run of the entries that `fill` passes on, which have to be in order of key.
+// Runs with different entries have to be given different fingerprints.
 pub fn write(
   folder: Path,
   number: Size,
+  fingerprint: u64,
   fill: fn(fn([u8], [u8]?) fails io.Error) fails io.Error | Damaged,
 ) -> RunInfo {
-  var writer = Writer { number }, index_at = 0
+  var writer = Writer { number, fingerprint }, index_at = 0
   io.save_with("{folder}/{file_name(number)}", add => {
     fill((key, value) => {
       writer.add_entry(key, value)
@@ -45,11 +59,12 @@ pub fn write(
     add(writer.finish_index())
   })
 
-  RunInfo { number, index_at, size: writer.size }
+  RunInfo { number, index_at, size: writer.size, fingerprint }
 }
 
 type Writer {
   number: Size,
+  fingerprint: u64,
   size: Size = 0,
   blocks: List<Block> = [],
   pending: List<u8> = [],
@@ -75,7 +90,7 @@ fn Writer.finish_index(edit self) -> List<u8> {
 }
 
 fn Writer.sealed(edit self, take contents: List<u8>) -> List<u8> {
-  seal(edit contents, seed(@number, @size))
+  seal(edit contents, seed(@number, @fingerprint, @size))
   @size += contents.size
   contents
 }
@@ -83,6 +98,8 @@ fn Writer.sealed(edit self, take contents: List<u8>) -> List<u8> {
 pub fn open(folder: Path, info: RunInfo) -> Run {
   file = io.open("{folder}/{file_name(info.number)}")
   var run = Run { info, file, blocks: [] }
+  if run.file.size() != info.size { fail run.damaged() }
+
   index = bytes.try_decode<Index>(run.read_sealed(info.index_at, info.size)) else fail run.damaged()
   run.blocks = index.blocks
   run
@@ -93,17 +110,26 @@ fn Run.damaged(self) -> Damaged { Damaged { place: file_name(@info.number) } }
 fn Run.read_sealed(self, start: Size, end: Size) -> List<u8> {
   claim if succeeds {
     any unseal(_, used) returned some(contents) {
-      used == seed(@info.number, start) and contents == result
+      used == seed(@info.number, @info.fingerprint, start) and contents == result
     }
   }
 
   sealed = @file.read_exact(start, end - start) else fail @damaged()
-  unseal(sealed, seed(@info.number, start)) else fail @damaged()
+  unseal(sealed, seed(@info.number, @info.fingerprint, start)) else fail @damaged()
 }
 
 fn Run.read_block(self, position: Size) -> List<u8> {
   start = if position == 0 { 0 } else { @blocks[position - 1].end }
   @read_sealed(start, @blocks[position].end)
+}
+
+// For a run that was written without a fingerprint, this reads every block to make one.
+pub fn Run.fingerprint(self) -> u64 {
+  if @info.fingerprint is some(saved) { return saved }
+
+  var hash: u64 = 0
+  for position in 0..@blocks.size { hash = xxh.xxh64(@read_block(position), hash) }
+  hash
 }
 
 // Reads a run's entries in order, a block at a time. The offsets are those of the current entry.

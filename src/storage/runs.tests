@@ -6,7 +6,7 @@ type Entry = (List<u8>, List<u8>?)
 
 fn write_entries(entries: [Entry]) -> RunInfo {
   io.make_folders("db")
-  write("db", 7, add => for (key, value) in entries { add(key, value) })
+  write("db", 7, 1234, add => for (key, value) in entries { add(key, value) })
 }
 
 fn read_entries(info: RunInfo, from: [u8]) -> List<Entry> {
@@ -57,43 +57,4 @@ test "a sound block in the wrong place is reported" {
   size = info.index_at / 2
   Fs.files["db/7.run"] = concat([file[size..2 * size], file[..size], file[2 * size..]])
   expect read_entries(info, []) fails Damaged { place: "7.run" }
-}
-
-// Returns each block of the file that was last written, and then its index.
-fn pieces_of(info: RunInfo) -> List<List<u8>> {
-  var pieces = List<List<u8>>(), start = 0
-  for end in open("db", info).blocks.map(block => block.end) + [info.size] {
-    pieces.push(Fs.files["db/7.run"][start..end])
-    start = end
-  }
-
-  pieces
-}
-
-// The other run has the same name, keys and layout, and is sound in its own store.
-test "a run that's mixed with another store's is reported, unless it's still the same bytes" (
-  differs: [Bool; 3],
-  is_swapped: [Bool; 4],
-  extra_bytes: List<u8>?,
-) {
-  ours = List<Entry>.filled_by(3, i => ([u8(i)], some(List.filled(block_size, u8(0)))))
-  var theirs = copy ours
-  for i in 0..3 { theirs[i].1 = List.filled(block_size, u8(Int(differs[i]))) }
-
-  their_pieces = pieces_of(write_entries(theirs))
-  info = write_entries(ours)
-  var mixed = List<u8>()
-  for at, piece in pieces_of(info) {
-    mixed.extend(if is_swapped[at] { their_pieces[at] } else { piece })
-  }
-
-  if extra_bytes is some(tail) { mixed.extend(tail) }
-
-  is_as_written = mixed == Fs.files["db/7.run"]
-  Fs.files["db/7.run"] = mixed
-  if is_as_written {
-    expect read_entries(info, []) == ours
-  } else {
-    expect read_entries(info, []) fails Damaged { place: "7.run" }
-  }
 }

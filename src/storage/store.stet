@@ -7,6 +7,7 @@ import bytes { Bytes }
 import file_trees
 import io
 import sorted { SortedMap }
+import xxh
 import ./runs { Run, RunInfo }
 import ./sealing { Damaged, met_no_damage, seal, unseal }
 
@@ -248,7 +249,8 @@ expect runs_to_merge([20, 25, 100], 10) == 2
 fn Store.write_run(edit self, run_count: Size) {
   number = if @runs.first() is some(newest) { newest.info.number + 1 } else { 1 }
   has_older_runs = run_count < @runs.size
-  info = runs.write(@folder, number, add => @merge(run_count, [], (key, value) => {
+  fingerprint = @fingerprint_of_merge(run_count)
+  info = runs.write(@folder, number, fingerprint, add => @merge(run_count, [], (key, value) => {
     if value is not none or has_older_runs { add(key, value) }
     true
   }))
@@ -256,6 +258,19 @@ fn Store.write_run(edit self, run_count: Size) {
   @runs.remove_range(0, run_count)
   @runs.insert(0, runs.open(@folder, info))
   @recent.clear()
+}
+
+// A run's fingerprint is needed before its first block is written, so it's a hash of what goes into
+// the merge. It has to cover everything that decides which entries `write_run` writes.
+fn Store.fingerprint_of_merge(self, run_count: Size) -> u64 {
+  var hash = u64(@runs.size - run_count)
+  for run in @runs[..run_count] { hash = xxh.xxh64(run.fingerprint().le_bytes(), hash) }
+  for entry in @recent.iter() {
+    hash = xxh.xxh64(entry.key, hash)
+    hash = if entry.value is some(value) { xxh.xxh64(value, hash) } else { ~hash }
+  }
+
+  hash
 }
 
 // This also finds the runs that a crash left behind. A reader that has one open can go on with it.

@@ -131,6 +131,124 @@ test "a damaged run is reported, and an older one isn't read in its place" {
   expect open("db").list() fails Damaged { place: "2.run" }
 }
 
+// Where two copies of a store first differ. It's in the entries that go into their last runs, or in
+// the runs that those replace, which an earlier version may have written.
+type Fork = in_recent | in_merged_run | in_old_run
+
+// Commits three entries that each fill a block, with these bytes as their values.
+fn Store.save_blocks(edit self, fills: [u8]) {
+  @transact(
+    0,
+    (edit store) => for key, fill in fills { store.put([u8(key)], List.filled(4096, fill)) },
+  )
+}
+
+// Makes a store whose only run begins with the three blocks.
+fn store_with_blocks(folder: Path, fills: [u8], fork: Fork) -> Store {
+  create(folder, [0], [0])
+  var store = open(folder)
+  match fork {
+    :in_recent | :in_merged_run => store.save_blocks(fills)
+    :in_old_run => {
+      // A fingerprint of 0 gives the checksums that earlier versions wrote.
+      info = runs.write(
+        folder,
+        1,
+        0,
+        add => for key, fill in fills { add([u8(key)], List.filled(4096, fill)) },
+      )
+
+      store.transact(work: (edit open_store) => {
+        open_store.recent.clear()
+        open_store.runs.push(runs.open(folder, RunInfo { ..info, fingerprint: none }))
+      })
+    }
+  }
+
+  // These take more room than that run, and so it's merged. Being removals, they add nothing.
+  if fork is not :in_recent {
+    store.transact(0, (edit open_store) => open_store.remove(List.filled(20_000, u8(9))))
+  }
+
+  expect store.runs.size == 1 and store.runs[0].info.fingerprint is not none
+  store
+}
+
+fn read_whole_store() -> List<Pair> { open("db").list() }
+
+// The other run has the same name, keys and layout, and is sound in its own store.
+test "a run that's mixed with another store's is reported, unless it's still the same bytes" (
+  fork: Fork,
+  differs: [Bool; 3],
+  is_swapped: [Bool; 4],
+  extra_bytes: List<u8>?,
+) {
+  ours = store_with_blocks("db", [0, 0, 0], fork)
+  _ = store_with_blocks("copy", differs.map(it => u8(Int(it))), fork)
+  (entries, info) = (ours.list(), ours.runs[0].info)
+  name = "{info.number}.run"
+
+  // The parts are the three blocks and the index.
+  var mixed = List<u8>()
+  for at, part in is_swapped {
+    source = Fs.files[if part { "copy/{name}" } else { "db/{name}" }]
+    end = if at == 3 { info.size } else { (at + 1) * info.index_at / 3 }
+    mixed.extend(source[mixed.size..end])
+  }
+
+  if extra_bytes is some(tail) { mixed.extend(tail) }
+
+  is_as_written = mixed == Fs.files["db/{name}"]
+  Fs.files["db/{name}"] = mixed
+  if is_as_written {
+    expect read_whole_store() == entries
+  } else {
+    expect read_whole_store() fails Damaged { place: name }
+  }
+}
+
+// Returns the details and the bytes of each run that these writes make, one commit each.
+fn runs_made_by(folder: Path, writes: [Write]) -> List<(RunInfo, List<u8>)> {
+  create(folder, [0], [0])
+  var store = open(folder)
+  var made = List<(RunInfo, List<u8>)>()
+  for write in writes {
+    store.transact(0, (edit open_store) => match write {
+      :put(a, b, value) => open_store.put([a, b], value)
+      :remove(a, b) => open_store.remove([a, b])
+    })
+
+    info = store.runs[0].info
+    made.push((info, io.read("{folder}/{info.number}.run")))
+  }
+
+  made
+}
+
+type FewWrites = List<Write> where it.size <= 3
+
+test "stores that differ in one write never give different runs one name and fingerprint" (
+  before: FewWrites,
+  after: FewWrites,
+) {
+  forks: List<Write> = [
+    :put(0, 0, []),
+    :put(0, 0, [0]),
+    :put(0, 0, [1]),
+    :put(0, 1, []),
+    :put(1, 0, []),
+    :remove(0, 0),
+    :remove(0, 1),
+  ]
+
+  var seen = Map<(Size, u64?), List<u8>>()
+  for at, fork in forks {
+    for (info, contents) in runs_made_by("copy{at}", before + [fork] + after) {
+      expect seen.get_or_insert((info.number, info.fingerprint), contents) == contents
+    }
+  }
+}
+
 // Commits a run with this value at key [1].
 fn Store.save_in_run(edit self, value: u8) { @transact(0, (edit store) => store.put([1], [value])) }
 
@@ -144,7 +262,7 @@ test "a run from a copy of the store is never read or merged, even if it comes a
 
   // As with cp, the file is overwritten in place.
   io.open_to_write("db/1.run").write_at(0, io.read("copy/1.run"))
-  expect open("db").get([1]) fails Damaged { place: "1.run" }
+  expect open("db") fails Damaged { place: "1.run" }
   expect ours.get([1]) fails Damaged { place: "1.run" }
   expect ours.list() fails Damaged { place: "1.run" }
   expect ours.transact(0, (edit store) => store.put([2], List.filled(999, u8(0)))) fails Damaged {
@@ -160,7 +278,7 @@ test "a manifest from a copy of the store doesn't pass off this store's runs as 
   theirs.save_in_run(17)
 
   io.copy_file("copy/manifest", "db/manifest")
-  expect open("db").get([1]) fails Damaged { place: "1.run" }
+  expect open("db") fails Damaged { place: "1.run" }
 }
 
 test "writers at the same time lose nothing, and readers see whole commits" {
