@@ -168,8 +168,8 @@ Only tested:
   pick the board or the sender that was named.
 - That `trim` refuses a number that hasn't been given yet, and lets updates in between its steps.
 - The store's scans, merges and files. The store is compared with a map, and the index and the whole
-  engine with a plain sorted list, on random updates. A store that the first version wrote, in
-  src/first_store/, has to go on working.
+  engine with a plain sorted list, on random updates. A store in each format so far, in
+  src/first_store/ and src/second_store/, has to go on working.
 - That batches and the steps of a trim are atomic, that changes keep their numbers, and that updates
   that are sent again are applied just once, through kills, power cuts, disk errors and concurrent
   commands. These run on a simulated disk, and test/railway_day.py also kills the real program as it

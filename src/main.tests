@@ -724,3 +724,16 @@ test "a store from the first version still works" with scenarios {
     expect [last_seq_of(none), last_seq_of("a")] == [10, 1]
   })
 }
+
+// The first version with senders and fingerprints wrote these, in the same way. 時刻表 sent the
+// demo's six updates, and 指令 cancelled train 15 as its seq 1. Don't make these again either.
+const second_store = embed "second_store/"
+
+test "a store with senders and a fingerprint still works" with scenarios {
+  scenarios.run(main, autostart: false, () => {
+    for (name, contents) in second_store { write_file("db/{name}", contents) }
+    expect run_command("verify db").stdout == "ok: 4 departures on 8 boards\n"
+    expect [last_seq_of("時刻表"), last_seq_of("指令"), last_seq_of(none)] == [6, 1, 0]
+    expect trains_shown() == [203, 633]
+  })
+}
