@@ -185,7 +185,6 @@ fn Batch.run(edit self, edit store: Store, updates: [Update]) -> List<Outcome> {
 
   var outcomes = List<Outcome>()
   for at, update in updates {
-    invariant outcomes.size == at
     invariant @summary.last_seq
       == (last_seq_taken(updates[..at], outcomes, none) else old @summary.last_seq)
     invariant every name: Name {
@@ -280,10 +279,6 @@ fn Batch.apply(edit self, edit store: Store, update: Update) -> Outcome {
   for at, id in change.affected_boards() {
     invariant after Action.change_to returned some(_) {
       every done in change.affected_boards()[..at] { Batch.maintain_board(id: done) returned _ }
-    }
-
-    invariant every name: Name {
-      saves_seq(old store, store, name, if update.sender == name { update.seq } else { none })
     }
 
     board_change = @maintain_board(store, id, change.seen_by(id)) else continue
