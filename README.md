@@ -73,11 +73,11 @@ saving a change and printing it.
 
 ## How it's stored
 
-The table, the index, the boards and the changes are all in one log-structured merge tree
-(src/storage/). The files `N.run` are sorted and never change. `manifest` lists them and holds the
-latest entries, and a batch of updates commits by replacing it. Everything has a checksum. A run's
-checksums also depend on its *fingerprint*, a hash of what went into it, which the manifest keeps.
-So a run, or a part of one, from another copy of the store is reported as damage.
+The table, the index, the boards, the changes and the senders are all in one log-structured merge
+tree (src/storage/). The files `N.run` are sorted and never change. `manifest` lists them and holds
+the latest entries, and a batch of updates commits by replacing it. Everything has a checksum. A
+run's checksums also depend on its *fingerprint*, a hash of what went into it, which the manifest
+keeps. So a run, or a part of one, from another copy of the store is reported as damage.
 
 A whole copy of a store opens anywhere. To copy one that's in use, hold its lock, as in
 `flock data cp -r data backup`.
@@ -96,21 +96,22 @@ seconds at that size, though not readers.
 - The engine reads no clock. A train stays on its boards until an update cancels it or says that it
   has departed.
 - If `apply` is killed, or the disk fails, just after a batch is saved, that batch's refused lines
-  may go unreported. They changed nothing, but one that's sent again is skipped if a later `seq`
-  from its sender was applied.
+  may go unreported. They changed nothing. One that's sent again is skipped if a later `seq` from
+  its sender was applied, and is otherwise tried afresh.
 - After restoring a backup, restart every display from `show --json`. The store gives its change
   numbers out again, and doesn't detect that it was restored.
 - Boards are meant to be short, as the work for a change grows with the square of `--rows`. A day of
   8,000 updates at one station takes 0.1 s with 5 rows, 0.7 s with 100, and 26 s with 1,000.
 - A trim frees disk space at a later merge, and takes a little more until then. It can't rescue a
   full disk.
-- A command reports damage in the parts of a run that it reads, which always include the index. Only
+- A command reports a run that's been replaced whole, but only finds a bad block if it reads it.
   `verify` reads them all. The checksums have 32 bits, and guard against accidents, not forgery.
 - A manifest from another copy is taken for a restore of that copy, if each run that it lists is
   there and is that copy's.
 - Stores from earlier versions still work, but their old runs have no fingerprint. Until a merge
   rewrites it, such a run can be swapped for another copy's without being noticed, and the largest
-  runs are seldom merged. Once this version has written to a store, earlier ones may call it damaged.
+  runs are seldom merged.
+- Once this version has written to a store, earlier ones may call it damaged.
 
 ## What's proved, and what's tested
 
