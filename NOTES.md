@@ -1,12 +1,11 @@
 # Notes
 
 ## Open questions about the spec
-- **Must `show` report a foreign block that it doesn't read?** It has to stay quick, so it reads
-  each run's index and just the blocks that it needs. If only other blocks have been swapped, it
-  prints the committed board and exits with 0. `verify` reports them.
-- **What if the manifest is the file that's from another copy?** It's the record of what was
-  committed, so any run that it lists and that differs is reported. If none differs, the folder is
-  taken for a restore of that copy, and the next commit removes the runs that aren't listed.
+- **Does an update "alter" a departure that it leaves as it was,** such as one that already has that
+  delay? It's taken not to, so that departure reaches no board. This only decides the order of an
+  update's changes, where a loop line calls twice.
+- **May `until` be `null` or `false`?** `null` is taken as leaving it out, as it is for `seq` and
+  `sender`. `false` is refused, since it's only `onward` and `earlier` that are true or false.
 
 ## Rules that must always hold
 1. Every board shows exactly what a fresh sorted query would: the first trains by expected time,
@@ -17,14 +16,18 @@
 4. Board changes are numbered 1, 2, 3 and so on with no gaps, and a display that follows them shows
    what the board shows.
 5. A board change that anyone has been shown survives a kill or a power cut, with the same number.
-6. An update is saved whole or not at all: the table, the index, the boards and the numbered
-   changes never disagree.
+6. An update is saved whole or not at all: the table, the index, the journeys, the boards and the
+   numbered changes never disagree. No kill, refusal or command running at the same time finds an
+   update applied at only some of its stops.
 7. A file that's damaged, or isn't the one that the store committed, is reported and never shown as
    a board. A run that an earlier version wrote may lack the second protection until it's rewritten.
 8. One sender's numbers never cause another sender's update to be skipped.
 9. A sender's `seq` is saved together with its update, so sending again after a kill never applies
    an update twice or loses one.
-10. A whole copy of a store opens anywhere, and so does a store that an earlier version wrote.
+10. A whole copy of a store opens anywhere, and so does a store that an earlier version wrote. Its
+    departures have journeys without being sent again, and a kill in its first `apply` does no harm.
+11. An update to a journey alters exactly the departures that README.md gives for it, and never
+    another train's or another journey's.
 
 ## Other rules
 - A departure is on four boards: its station's, its platform's, its direction's, and the one for its
@@ -36,7 +39,8 @@
   has to be UTF-8, on the command line too.
 - A board that has never had a train is empty. Asking for one isn't an error.
 - A delay can't be negative, or take a train past the year 9999.
-- A delay applies to one departure, and not to the train's later stops.
+- A line that's wrong in itself, such as one with `until` but no `onward`, is refused whatever its
+  `seq`. One that's only wrong for the departures in the store is skipped if its `seq` is used up.
 - A `schedule` for an existing departure resets its delay, unless it gives one.
 - A line that's malformed, has an unknown field, or names a departure that isn't there is reported
   with its line number and changes nothing. Later lines are still applied. Blank lines are ignored.
@@ -60,4 +64,6 @@
 - A trim needn't free disk space at once.
 - After restoring a backup, the operator restarts every display from `show --json`. The engine
   needn't detect a restore.
+- `show` needn't report a damaged or foreign block that it doesn't read, and nor need `train`.
+- Another copy's manifest whose runs all match counts as a restore of that copy.
 - `--rows` is fixed when the store is made. Boards are short, so a large `--rows` may be slow.
