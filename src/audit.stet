@@ -1,5 +1,7 @@
 // Checks a whole store against fresh sorted queries of its table. This reads every block, so it
 // finds any damage too.
+import bytes
+import xxh
 import ./departures { BoardId, Departure }
 import ./keys
 import ./records { Summary }
@@ -13,15 +15,25 @@ pub data Totals {
   known_rows: Size = 0,
 }
 
+// Stands for a set of departures, in whatever order they come. The table and the stops are in
+// different orders, and looking each row up would take far longer than the rest of the check.
+data Digest { count: Size = 0, hash: u64 = 0 }
+
+fn Digest.add(edit self, row: Departure) {
+  @count += 1
+  @hash = @hash +% xxh.xxh64(bytes.encode(row), 0)
+}
+
 // Fails with Damaged at the first thing that's wrong. It holds one station's rows at a time.
 pub fn check(store: Store) -> Totals {
   summary = records.read_summary(store)
-  var totals = Totals {}, station = List<Departure>()
+  var totals = Totals {}, station = List<Departure>(), table = Digest {}
   records.for_each_row(store, row => {
     if station.last() is some(previous) and previous.station != row.station {
       totals.check_station(store, summary, replace(edit station, []))
     }
 
+    table.add(row)
     station.push(row)
   })
 
@@ -38,6 +50,11 @@ pub fn check(store: Store) -> Totals {
   if summary.departures != totals.departures { fail Damaged { place: "summary" } }
 
   check_numbers(store, summary)
+
+  var stops = Digest {}
+  records.for_each_stop(store, stop => stops.add(stop))
+  expected_stops = if summary.has_stops { table } else { Digest {} }
+  if stops != expected_stops { fail Damaged { place: "journeys" } }
 
   // There's nothing to compare these with, but reading them finds any damage.
   records.for_each_sender(store, _ => {})

@@ -86,3 +86,26 @@ test "a wrong count of departures is found" {
   records.write_summary(edit store, Summary { ..summary, departures: 6 })
   expect check(store) fails Damaged { place: "summary" }
 }
+
+type StopFault = missing | stray | stale | misplaced | unreadable | unexpected
+
+test "journeys that disagree with the table are found" {
+  var store = sound_store()
+  (row, other) = (departure(5, 40), departure(6, 40))
+  match each(StopFault.all) {
+    :missing => store.remove(keys.stop(row.id()))
+    :stray => store.put(keys.stop(other.id()), bytes.encode(other))
+    :stale => store.put(keys.stop(row.id()), bytes.encode(departure(5, 40, delay: 1)))
+    :misplaced => {
+      store.remove(keys.stop(row.id()))
+      store.put(keys.stop(other.id()), bytes.encode(row))
+    }
+    :unreadable => store.put(keys.stop(row.id()), [0xff])
+    :unexpected => {
+      summary = records.read_summary(store)
+      records.write_summary(edit store, Summary { ..summary, has_stops: false })
+    }
+  }
+
+  expect check(store) fails Damaged { place: "journeys" }
+}

@@ -17,7 +17,8 @@ part saving
 pub type Engine { store: Store }
 
 pub fn create(folder: Path, rows_shown: RowCount, reserve_size: Size) {
-  storage.create(folder, keys.summary(), bytes.encode(Summary { rows_shown, reserve_size }))
+  summary = Summary { rows_shown, reserve_size, has_stops: true }
+  storage.create(folder, keys.summary(), bytes.encode(summary))
 }
 
 // What's read from an engine is all from one commit: the latest when it was opened, or its own
@@ -125,7 +126,7 @@ pub fn Engine.apply(edit self, updates: [Update]) -> List<Outcome> {
     last Board.plan_refill returned some(planned) and planned == plan
   }
 
-  claim never uses Store.scan except [records.read_for_refill]
+  claim never uses Store.scan except [records.read_for_refill, records.add_missing_stops]
 
   // The batch starts from the counts in its own transaction, and is committed just as it ends.
   claim before Batch.run(batch, store, given) {
@@ -145,9 +146,15 @@ pub fn Engine.apply(edit self, updates: [Update]) -> List<Outcome> {
   claim if succeeds { Store.commit returned _ and Batch.run returned result }
 
   @store.transact(work: (edit store) => {
+    records.add_missing_stops(edit store)
     var batch = Batch { summary: records.read_summary(store) }
     batch.run(edit store, updates)
   })
+}
+
+// Brings a store from an earlier version up to date, as any batch would.
+pub fn Engine.upgrade(edit self) {
+  if not @summary().has_stops { _ = @apply([]) }
 }
 
 // The records that many updates in a transaction may change, which are read and written just once.

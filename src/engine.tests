@@ -219,3 +219,31 @@ test "however long an update has waited, a trim goes ahead of it by at most one 
     }
   })
 }
+
+const store_without_stops = embed "second_store/"
+
+fn restore_store_without_stops() {
+  io.make_folders("db")
+  for (name, contents) in store_without_stops { io.save("db/{name}", contents) }
+}
+
+test "an earlier version's store gets its stops, and nothing else about it changes" {
+  restore_store_without_stops()
+  var engine = open("db")
+  engine.trim(5)
+  (summary, totals) = (engine.summary(), engine.verify())
+  expect not summary.has_stops
+
+  engine.upgrade()
+  expect open("db").summary() == Summary { ..summary, has_stops: true }
+  expect open("db").verify() == totals
+}
+
+test "an old backup that's restored under a running sender gets its stops too" {
+  restore_store_without_stops()
+  var engine = open("db")
+  engine.upgrade()
+  restore_store_without_stops()
+  _ = engine.apply([])
+  expect open("db").summary().has_stops and open("db").verify().departures == 4
+}

@@ -34,6 +34,23 @@ pub proof fn rows_have_their_own_keys(a: DepartureId, b: DepartureId) {
   )
 }
 
+// A scan of one train's stops finds no other train's, and finds them by scheduled time and then by
+// station name. None is saved over another.
+pub proof fn stops_are_in_journey_order(a: DepartureId, b: DepartureId) {
+  claim stop(a).starts_with(stops_of(b.train)) == (a.train == b.train)
+  claim (stop(a) < stop(b))
+    == ((a.train, a.scheduled.minutes, a.station) < (b.train, b.scheduled.minutes, b.station))
+  claim (stop(a) == stop(b)) == (a == b)
+
+  spec rest_of_a = number_bytes(a.scheduled.minutes) + a.station.bytes
+  if stop(a).starts_with(stops_of(b.train)) {
+    numbers_sort(a.train, rest_of_a, b.train, stop(a)[stops_of(b.train).size..])
+  }
+
+  numbers_sort(a.train, rest_of_a, b.train, number_bytes(b.scheduled.minutes) + b.station.bytes)
+  numbers_sort(a.scheduled.minutes, a.station.bytes, b.scheduled.minutes, b.station.bytes)
+}
+
 pub proof fn boards_have_their_own_keys(a: BoardId, b: BoardId) {
   claim (board(a) == board(b)) == (a == b)
 
@@ -62,7 +79,7 @@ pub proof fn kinds_are_apart(
 ) {
   claim row(departure)[..1] == whole_table() and board(id)[..1] == all_boards()
   claim index_entry(id, rank)[..1] == whole_index() and board_change(number)[..1] == whole_feed()
-  claim sender(name)[..1] == all_senders()
+  claim sender(name)[..1] == all_senders() and stop(departure)[..1] == all_stops()
 
   spec kinds = [
     summary()[..1],
@@ -71,6 +88,7 @@ pub proof fn kinds_are_apart(
     whole_index(),
     whole_feed(),
     all_senders(),
+    all_stops(),
   ]
   claim every j in 0..kinds.size {
     every i in 0..j { kinds[i] != kinds[j] }

@@ -1,5 +1,6 @@
 // Where each kind of record is in the store. A key's first byte says which kind it is.
-import ./departures { BoardId, DepartureId, Name, Rank }
+import ./departures { BoardId, DepartureId, Name, Rank, Train }
+import ./times { Time }
 
 part key_order
 
@@ -10,6 +11,7 @@ pub fn all_boards() -> List<u8> { ['b'] }
 pub fn whole_index() -> List<u8> { ['i'] }
 pub fn whole_feed() -> List<u8> { ['c'] }
 pub fn all_senders() -> List<u8> { ['q'] }
+pub fn all_stops() -> List<u8> { ['j'] }
 
 // A station's departures are together in the table.
 pub fn row(id: DepartureId) -> List<u8> {
@@ -35,6 +37,29 @@ pub fn index_entry(id: BoardId, rank: Rank) -> List<u8> {
   put_number(edit key, rank.expected.minutes)
   put_number(edit key, rank.train)
   put_number(edit key, rank.scheduled.minutes)
+  key
+}
+
+// A train's stops are together, in order of scheduled time and then of station name.
+pub fn stops_of(train: Train) -> List<u8> {
+  var key = all_stops()
+  put_number(edit key, train)
+  key
+}
+
+pub fn stops_at(train: Train, scheduled: Time) -> List<u8> {
+  var key = stops_of(train)
+  put_number(edit key, scheduled.minutes)
+  key
+}
+
+// The name has no length before it, which would put short names first.
+pub fn stop(id: DepartureId) -> List<u8> {
+  claim result
+    == ['j'] + number_bytes(id.train) + number_bytes(id.scheduled.minutes) + id.station.bytes
+
+  var key = stops_at(id.train, id.scheduled)
+  key.extend(id.station)
   key
 }
 

@@ -143,6 +143,8 @@ const max_batch_lines = 10_000
 // A refused line doesn't stop the ones after it, since the trains keep running.
 fn apply(dir: Path, file: Path?) -> u8 {
   var boards = engine.open(dir), input = io.reader_or_stdin(file)
+  boards.upgrade()  // There may be no lines, or none for a long time.
+
   var lines_done = 0, exit_code: u8 = 0
   loop {
     lines = read_batch(edit input)

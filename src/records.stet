@@ -1,4 +1,6 @@
-// The table, its index, the boards, the feed and the senders, as typed records in the store.
+// The table, its index, the boards, the feed and the senders, as typed records in the store. Each
+// row has a second copy, its stop, which is kept with its train's others so that one scan reads a
+// journey.
 import bytes { Bytes }
 import io
 import ./boards { Board, Refill, RowCount }
@@ -18,6 +20,7 @@ pub data Summary {
   rows_reread: Size = 0,  // How many rows those refills have read from the table.
   feed: Feed = Feed.new(),
   trimmed_through: Size = 0,  // The board changes up to this number have been deleted.
+  has_stops: Bool = false,    // Earlier versions didn't keep them.
 }
 
 pub Summary is Bytes { is_saved = true }
@@ -94,22 +97,45 @@ pub fn for_each_row<E>(store: Store, visit: fn(Departure) fails E | io.Error | D
   })
 }
 
-// Changes the table and the index together. An index entry's value is its row's key.
+// Gives every row its stop, if the store is one that an earlier version wrote.
+pub fn add_missing_stops(edit store: Store) {
+  summary = read_summary(store)
+  if summary.has_stops { return }
+
+  var stops = List<(List<u8>, List<u8>)>()
+  for_each_row(store, row => stops.push((keys.stop(row.id()), bytes.encode(row))))
+  for (key, value) in take stops { store.put(key, value) }
+  write_summary(edit store, Summary { ..summary, has_stops: true })
+}
+
+pub fn for_each_stop(store: Store, visit: fn(Departure)) {
+  store.scan(keys.all_stops(), keys.all_stops(), (key, saved) => {
+    stop = decode_stop(saved)
+    if key != keys.stop(stop.id()) { fail Damaged { place: "journeys" } }
+    visit(stop)
+    true
+  })
+}
+
+fn decode_stop(saved: [u8]) -> Departure {
+  bytes.try_decode<Departure>(saved) else fail Damaged { place: "journeys" }
+}
+
+// Changes the table, the stops and the index together. An index entry's value is its row's key.
 pub fn write_row(edit store: Store, change: RowChange) {
-  // The new row is saved, with an entry for each board that covers it. The old row and its entries
-  // are removed, and nothing else is touched.
+  // The new row is saved, with its stop and an entry for each board that covers it. The old row,
+  // its stop and its entries are removed, and nothing else is touched.
   claim every key: List<u8> {
     store.pending(key)
-      == if change.after is some(after) and key == keys.row(after.id()) {
+      == if change.after is some(after) and holds(key, after) {
         :put(bytes.encode(after))
       } else if change.after is some(after) and indexes(key, after) {
         :put(keys.row(after.id()))
-      } else if change.before is some(before)
-          and (key == keys.row(before.id()) or indexes(key, before)) {
-            :removed
-          } else {
-            (old store).pending(key)
-          }
+      } else if change.before is some(before) and (holds(key, before) or indexes(key, before)) {
+        :removed
+      } else {
+        (old store).pending(key)
+      }
   }
 
   claim every number: Size {
@@ -124,6 +150,10 @@ pub fn write_row(edit store: Store, change: RowChange) {
   if change.after is some(after) { put_row(edit store, after) }
 }
 
+spec fn holds(key: List<u8>, row: Departure) -> Bool {
+  key == keys.row(row.id()) or key == keys.stop(row.id())
+}
+
 spec fn indexes(key: List<u8>, row: Departure) -> Bool {
   any id: BoardId { id.covers(row) and key == keys.index_entry(id, row.rank()) }
 }
@@ -131,19 +161,17 @@ spec fn indexes(key: List<u8>, row: Departure) -> Bool {
 fn remove_row(edit store: Store, row: Departure) {
   claim every key: List<u8> {
     store.pending(key)
-      == if key == keys.row(row.id()) or indexes(key, row) {
-        :removed
-      } else {
-        (old store).pending(key)
-      }
+      == if holds(key, row) or indexes(key, row) { :removed } else { (old store).pending(key) }
   }
 
-  store.remove(keys.row(row.id()))
+  id = row.id()
+  store.remove(keys.row(id))
+  store.remove(keys.stop(id))
   for at, board in row.boards() {
     invariant every key: List<u8> {
       store.pending(key)
-        == if key == keys.row(row.id())
-            or row.boards()[..at].any(id => key == keys.index_entry(id, row.rank())) {
+        == if holds(key, row)
+            or row.boards()[..at].any(done => key == keys.index_entry(done, row.rank())) {
               :removed
             } else {
               (old store).pending(key)
@@ -157,7 +185,7 @@ fn remove_row(edit store: Store, row: Departure) {
 fn put_row(edit store: Store, row: Departure) {
   claim every key: List<u8> {
     store.pending(key)
-      == if key == keys.row(row.id()) {
+      == if holds(key, row) {
         :put(bytes.encode(row))
       } else if indexes(key, row) {
         :put(keys.row(row.id()))
@@ -166,14 +194,17 @@ fn put_row(edit store: Store, row: Departure) {
       }
   }
 
-  row_key = keys.row(row.id())
-  store.put(row_key, bytes.encode(row))
+  id = row.id()
+  row_key = keys.row(id)
+  encoded = bytes.encode(row)
+  store.put(row_key, encoded)
+  store.put(keys.stop(id), encoded)
   for at, board in row.boards() {
     invariant every key: List<u8> {
       store.pending(key)
-        == if key == row_key {
+        == if holds(key, row) {
           :put(bytes.encode(row))
-        } else if row.boards()[..at].any(id => key == keys.index_entry(id, row.rank())) {
+        } else if row.boards()[..at].any(done => key == keys.index_entry(done, row.rank())) {
           :put(row_key)
         } else {
           (old store).pending(key)

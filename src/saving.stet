@@ -54,6 +54,7 @@ spec fn keeps_settings(was: Summary, now: Summary) -> Bool {
   now.rows_shown == was.rows_shown
     and now.reserve_size == was.reserve_size
     and now.trimmed_through == was.trimmed_through
+    and now.has_stops == was.has_stops
 }
 
 // Apart from the summary, all that's done is to remove the changes above `after`, up to `through`.
