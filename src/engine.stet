@@ -4,8 +4,9 @@ import io
 import tasks
 import ./audit
 import ./boards { Board, RowCount }
-import ./departures { BoardId, Name, RowChange }
+import ./departures { BoardId, Departure, Name, RowChange, Train }
 import ./feed { BoardChange }
+import ./journeys
 import ./keys
 import ./records { Summary }
 import ./storage/sealing { Damaged }
@@ -32,6 +33,10 @@ pub fn Engine.last_seq(self, sender: Name?) -> Int {
 }
 
 pub fn Engine.board(self, id: BoardId) -> Board { records.read_board(@store, @summary(), id) }
+
+pub fn Engine.journeys_of(self, train: Train) -> List<List<Departure>> {
+  journeys.split(records.read_stops(@store, @summary(), train))
+}
 
 pub fn Engine.verify(self) -> audit.Totals { audit.check(@store) }
 

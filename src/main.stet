@@ -4,7 +4,7 @@ import cli
 import io
 import system
 import ./boards { RowCount }
-import ./departures { BoardId, Name }
+import ./departures { BoardId, Name, Train }
 import ./engine { Engine }
 import ./reports
 import ./storage/runs { Run }
@@ -24,6 +24,7 @@ type Command =
   | init(dir: cli.File, InitOptions)                      // make a new store
   | apply(dir: cli.File, ApplyOptions)                    // apply updates, each a line of JSON
   | show(dir: cli.File, station: TypedName, ShowOptions)  // print a board
+  | train(dir: cli.File, number: Train)                   // print a train's journeys
   | changes(dir: cli.File, ChangesOptions)                // print the numbered board changes again
   | trim(dir: cli.File, TrimOptions)                      // delete the changes that all have seen
   | inspect(dir: cli.File, station: TypedName, Group)     // print a board's reserve and boundary
@@ -97,6 +98,7 @@ fn run(command: Command) -> u8 {
     :init(dir, options) => engine.create(dir.path(), options.rows, options.reserve)
     :apply(dir, options) => return apply(dir.path(), options.file?.path())
     :show(dir, station, options) => show(engine.open(dir.path()), station, options)
+    :train(dir, number) => print_journeys(engine.open(dir.path()), number)
     :changes(dir, options) => print_changes(engine.open(dir.path()), options.after)
     :trim(dir, options) => {
       var boards = engine.open(dir.path())
@@ -131,6 +133,12 @@ fn show(boards: Engine, station: TypedName, options: ShowOptions) {
       reports.board_table(board)
     }
   )
+}
+
+fn print_journeys(boards: Engine, train: Train) {
+  io.with_stdout(add => {
+    for journey in take boards.journeys_of(train) { add(reports.journey_line(train, journey)) }
+  })
 }
 
 fn print_changes(boards: Engine, after: Size) {

@@ -737,3 +737,109 @@ test "a store with senders and a fingerprint still works" with scenarios {
     expect trains_shown() == [203, 633]
   })
 }
+
+// The fields that name a departure in January 2027, at a time such as 07T22:00.
+fn stop(station: Str, train: Int, time: Str) -> Text {
+  "\"station\":\"{station}\",\"train\":{train},\"scheduled\":\"2027-01-{time}\""
+}
+
+fn update_at(id: Str, op: Str, fields: Str = "") -> Text { "\{\"op\":\"{op}\",{id}{fields}}\n" }
+
+fn bound_for(destination: Str) -> Text {
+  ",\"platform\":\"1\",\"direction\":\"down\",\"destination\":\"{destination}\""
+}
+
+fn schedule_all(ids: [Text]) -> Text {
+  ids.map(id => update_at(id, "schedule", bound_for("博多"))).join("")
+}
+
+fn row_at(id: Str, minutes: Int = 0, destination: Str = "博多") -> Text {
+  "\{{id},\"delay\":{minutes}{bound_for(destination)}}"
+}
+
+fn journey_json(train: Int, rows: [Text]) -> Text {
+  "\{\"train\":{train},\"departures\":[{rows.join(",")}]}\n"
+}
+
+// Train 15 runs through midnight, and has a gap of just 360 minutes. It runs again 361 later.
+const night_train: List<Text> = [
+  stop("東京", 15, "07T22:00"),
+  stop("名古屋", 15, "07T23:40"),
+  stop("京都", 15, "08T00:15"),
+  stop("新大阪", 15, "08T00:30"),
+  stop("広島", 15, "08T06:30"),
+]
+
+const next_run = stop("東京", 15, "08T12:31")
+
+const loop_train: List<Text> = [
+  stop("大崎", 900, "07T08:00"),
+  stop("新宿", 900, "07T08:15"),
+  stop("大崎", 900, "07T09:00"),
+  stop("新宿", 900, "07T09:15"),
+]
+
+const last_train: List<Text> = [
+  `"station":"大崎","train":1,"scheduled":"9999-12-31T23:00"`,
+  `"station":"新宿","train":1,"scheduled":"9999-12-31T23:50"`,
+]
+
+const rivals: List<Text> = [stop("名古屋", 9, "07T23:50"), stop("名古屋", 17, "07T23:45")]
+
+fn with_journeys(scene: fn()) {
+  scenarios.run(main, autostart: false, () => {
+    expect run_command("init db --rows 2 --reserve 0") == CommandResult {}
+    timetable = schedule_all(night_train + [next_run] + rivals + loop_train + last_train)
+    outcome = run_command("apply db", input: timetable)
+    expect outcome.exit_code == 0 and outcome.stdout.lines().size == 48
+    scene()
+  })
+}
+
+// Expects these rows on train 15's first journey, and its second to be as it was scheduled.
+fn expect_night_train(rows: [Text]) {
+  stdout = journey_json(15, rows) + journey_json(15, [row_at(next_run)])
+  expect run_command("train db 15") == CommandResult { stdout }
+}
+
+test "train prints a line for each journey" with scenarios {
+  with_journeys(() => {
+    expect_night_train(night_train.map(id => row_at(id)))
+    expect run_command("train db 16") == CommandResult {}
+    expect run_command("train db {Int.max_value()}") == CommandResult {}
+    for number in ["-1", "15M", ""] { expect run_command("train db {number}").exit_code == 2 }
+  })
+}
+
+test "stops in the same minute go by their names' bytes, and not their lengths" with scenarios {
+  ids = ["B", "a", "aa", "b", "東"].map(station => stop(station, 2, "07T08:00"))
+  with_journeys(() => {
+    expect run_command("apply db", input: schedule_all(ids.reversed())).exit_code == 0
+    expect run_command("train db 2").stdout == journey_json(2, ids.map(id => row_at(id)))
+  })
+}
+
+fn with_old_store(is_first: Bool, scene: fn()) {
+  scenarios.run(main, autostart: false, () => {
+    for (name, contents) in if is_first { first_store } else { second_store } {
+      write_file("db/{name}", contents)
+    }
+
+    scene()
+  })
+}
+
+test "train works on an earlier version's store, which even an empty apply brings up to date"
+    with scenarios {
+  row = `{"station":"東京","train":203,"scheduled":"2027-01-07T08:00","delay":12,`
+    + `"platform":"14","direction":"down","destination":"新大阪"}`
+  with_old_store(each(true, false), () => {
+    manifest = scenarios.read_file_bytes("db/manifest")
+    for is_upgraded in [false, true] {
+      expect run_command("train db 203") == CommandResult { stdout: journey_json(203, [row]) }
+      expect run_command("train db 15") == CommandResult {}
+      expect (scenarios.read_file_bytes("db/manifest") != manifest) == is_upgraded
+      expect run_command("apply db") == CommandResult {}
+    }
+  })
+}

@@ -4,7 +4,7 @@
 import bytes { Bytes }
 import io
 import ./boards { Board, Refill, RowCount }
-import ./departures { BoardId, Departure, DepartureId, Name, RowChange }
+import ./departures { BoardId, Departure, DepartureId, Name, RowChange, Train }
 import ./feed { BoardChange, Feed }
 import ./keys
 import ./storage/sealing { Damaged, met_no_damage }
@@ -115,6 +115,22 @@ pub fn for_each_stop(store: Store, visit: fn(Departure)) {
     visit(stop)
     true
   })
+}
+
+// Returns all of a train's stops, in order. In a store that has none yet, it reads the whole table.
+pub fn read_stops(store: Store, summary: Summary, train: Train) -> List<Departure> {
+  var stops = List<Departure>()
+  if summary.has_stops {
+    store.scan(keys.stops_of(train), keys.stops_of(train), (_, saved) => {
+      stops.push(decode_stop(saved))
+      true
+    })
+  } else {
+    for_each_row(store, row => if row.train == train { stops.push(row) })
+    stops.sort_by(stop => (stop.scheduled, stop.station[..]))
+  }
+
+  stops
 }
 
 fn decode_stop(saved: [u8]) -> Departure {

@@ -80,3 +80,23 @@ test "a lost summary, or an index entry with no row, is reported" {
   expect read_for_refill(store, BoardId { station: "東京" }, plan) fails Damaged { place: "index" }
   expect read_summary(store) fails Damaged { place: "summary" }
 }
+
+type StationIndex = Int where 0 <= it < 4
+data Call { train: Few, minute: Few, station: StationIndex }
+type Calls = List<Call> where it.size <= 20
+
+const stations: List<Text> = ["b", "aa", "a", "東"]
+
+test "a train's stops are the same whether they're read from the table or kept" (calls: Calls) {
+  var store = new_store()
+  for call in calls {
+    row = Departure { ..departure(254 + call.train, call.minute), station: stations[call.station] }
+    write_row(edit store, RowChange { before: none, after: row })
+  }
+
+  summary = read_summary(store)
+  for train in 254..258 {
+    expect read_stops(store, Summary { ..summary, has_stops: false }, train)
+      == read_stops(store, Summary { ..summary, has_stops: true }, train)
+  }
+}

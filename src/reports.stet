@@ -2,7 +2,7 @@
 import json { Json }
 import unicode
 import ./boards { Board }
-import ./departures { BoardId, Departure, Rank }
+import ./departures { BoardId, Departure, Rank, Train }
 import ./feed { BoardChange }
 import ./records { Summary }
 
@@ -32,6 +32,12 @@ pub fn board_table(board: Board) -> Text {
   }
 
   unicode.format_table(rows, [:left, :right, :right])
+}
+
+data Journey is Json { train: Train, departures: List<Departure> }
+
+pub fn journey_line(train: Train, take departures: List<Departure>) -> Text {
+  json.encode(Journey { train, departures }) + "\n"
 }
 
 data BoardDetails {
