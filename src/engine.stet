@@ -5,7 +5,7 @@ import tasks
 import ./audit
 import ./boards { Board, RowCount }
 import ./departures { BoardId, Departure, Name, RowChange, Train }
-import ./feed { BoardChange }
+import ./feed { BoardChange, Feed }
 import ./journeys
 import ./keys
 import ./records { Summary }
@@ -164,7 +164,12 @@ pub fn Engine.upgrade(edit self) {
 
 // The records that many updates in a transaction may change, which are read and written just once.
 type Batch { summary: Summary, boards: Map<BoardId, OpenBoard> = Map() }
-type OpenBoard { board: Board, is_changed: Bool = false }
+
+type OpenBoard {
+  board: Board,
+  is_changed: Bool = false,
+  shown_before: List<Departure>? = none,  // Kept from an update's first change to it until its end.
+}
 
 // Applies the updates, and puts all that they change in the transaction.
 fn Batch.run(edit self, edit store: Store, updates: [Update]) -> List<Outcome> {
@@ -194,6 +199,9 @@ fn Batch.run(edit self, edit store: Store, updates: [Update]) -> List<Outcome> {
 
   // The store doesn't forget how many rows its boards show, or which changes have been trimmed.
   claim keeps_settings(old @summary, @summary)
+
+  // No board is left with rows that its displays haven't been told of.
+  claim if succeeds and (old self).is_announced_except([]) { @is_announced_except([]) }
 
   var outcomes = List<Outcome>()
   for at, update in updates {
@@ -247,28 +255,23 @@ fn Batch.apply(edit self, edit store: Store, update: Update) -> Outcome {
       and keeps_changes(old store, store, old @summary.feed.last_number)
   }
 
-  // The update acts on its own row. The table is written first, and then every board that's
-  // affected gets the change as its group sees it, as `route_change` supposes.
+  claim if succeeds and (old self).is_announced_except([]) { @is_announced_except([]) }
+
+  // The update acts on its own row.
   claim before Action.change_to(action, before) {
     action == update.action.value and records.read_row(id: action.target()) returned before
   }
 
-  claim before Batch.maintain_board(_, _, id, seen) {
-    last Action.change_to returned some(change)
-      and records.write_row(change: change) returned _
-      and seen == change.seen_by(id)
-  }
-
-  claim if succeeds {
-    after Action.change_to returned some(change) {
-      change.before == change.after
-        or every id in change.affected_boards() { Batch.maintain_board(id: id) returned _ }
-    }
+  claim before Batch.change_rows(_, _, changes) {
+    last Action.change_to returned some(change) and changes == [change]
   }
 
   claim if succeeds {
     (result is :applied(_)) == (Action.change_to returned some(_))
   }
+
+  claim Batch.change_rows.calls.size <= 1
+  claim if succeeds and result is :applied(made) { Batch.change_rows returned made }
 
   if update.seq is some(seq) and seq <= records.read_last_seq(store, @summary, update.sender) {
     return :repeated
@@ -281,28 +284,108 @@ fn Batch.apply(edit self, edit store: Store, update: Update) -> Outcome {
     records.write_last_seq(edit store, edit @summary, update.sender, seq)
   }
 
-  if change.before == change.after { return :applied([]) }
+  :applied(@change_rows(edit store, [change]))
+}
+
+// Makes one update's changes to rows. The boards follow them one by one, and the displays are only
+// told where each board ends up.
+fn Batch.change_rows(edit self, edit store: Store, changes: [RowChange]) -> List<BoardChange> {
+  // Each change is made once, in order, and all of them before any board change is numbered.
+  claim before Batch.change_row(_, _, change) { changes.get(Batch.change_row.calls.size) == change }
+  claim before Batch.announce(_, _, ids) {
+    Batch.change_row.calls.size == changes.size
+      and ids == changes.flat_map(change => boards_reached(change))
+  }
+
+  claim if succeeds { Batch.announce returned result }
+  claim if succeeds and (old self).is_announced_except([]) { @is_announced_except([]) }
+  claim if succeeds {
+    @summary.feed.last_number == old @summary.feed.last_number + result.size
+      and are_saved(result, old @summary.feed.last_number, store)
+      and keeps_changes(old store, store, old @summary.feed.last_number)
+  }
+
+  claim @summary.last_seq == old @summary.last_seq and keeps_settings(old @summary, @summary)
+  claim keeps_senders(old store, store)
+
+  var reached = List<BoardId>()
+  for change in changes { reached.append(@change_row(edit store, change)) }
+  @announce(edit store, reached)
+}
+
+// Returns the boards that the change reaches.
+fn Batch.change_row(edit self, edit store: Store, change: RowChange) -> List<BoardId> {
+  // The table is written first, and then every board that's affected gets the change as its group
+  // sees it, as `route_change` supposes.
+  claim before records.write_row(_, written) { written == change }
+  claim before Batch.maintain_board(_, _, id, seen) {
+    records.write_row(change: change) returned _ and seen == change.seen_by(id)
+  }
+
+  claim if succeeds {
+    change.before == change.after
+      or every id in change.affected_boards() { Batch.maintain_board(id: id) returned _ }
+  }
+
+  claim if succeeds { result == boards_reached(change) }
+  claim if succeeds {
+    every id: BoardId { result.has(id) or @boards.get(id) == (old @boards).get(id) }
+  }
+
+  claim @summary.last_seq == old @summary.last_seq and keeps_settings(old @summary, @summary)
+  claim @summary.feed == old @summary.feed and keeps_changes(old store, store, Int.max_value())
+  claim keeps_senders(old store, store)
+
+  if change.before == change.after { return [] }
 
   // The table comes first, since a refill has to find the row as it now is.
   records.write_row(edit store, change)
   @summary.departures += Int(change.after is not none) - Int(change.before is not none)
 
-  var board_changes = List<BoardChange>()
-  for at, id in change.affected_boards() {
-    invariant after Action.change_to returned some(_) {
-      every done in change.affected_boards()[..at] { Batch.maintain_board(id: done) returned _ }
-    }
+  affected = change.affected_boards()
+  for id in affected { @maintain_board(store, id, change.seen_by(id)) }
+  affected
+}
 
-    board_change = @maintain_board(store, id, change.seen_by(id)) else continue
+// Numbers and saves a change for each of these boards whose shown rows differ from before the
+// update. A board that's listed twice has nothing more to say the second time.
+fn Batch.announce(edit self, edit store: Store, ids: [BoardId]) -> List<BoardChange> {
+  // A board has at most one change, which takes its displays from what they had to what it shows.
+  claim every j in 0..result.size {
+    every i in 0..j { result[i].board != result[j].board }
+  }
+
+  claim every made in result {
+    (old @boards).get(made.board) is some(entry)
+      and made.is_between(entry.announced(), entry.board.shown())
+  }
+
+  // Every board that needs one gets one.
+  claim every id in ids {
+    if (old @boards).get(id) is some(entry) and entry.announced() != entry.board.shown() {
+      result.any(made => made.board == id)
+    }
+  }
+
+  claim if (old self).is_announced_except(ids) { @is_announced_except([]) }
+  claim @summary.feed.last_number == old @summary.feed.last_number + result.size
+  claim are_saved(result, old @summary.feed.last_number, store)
+  claim keeps_changes(old store, store, old @summary.feed.last_number)
+  claim @summary.last_seq == old @summary.last_seq and keeps_settings(old @summary, @summary)
+  claim keeps_senders(old store, store)
+
+  var board_changes = List<BoardChange>()
+  for id in ids {
+    board_change = @boards[id].announce(edit @summary.feed, id) else continue
     records.write_board_change(edit store, board_change)
     board_changes.push(board_change)
   }
 
-  :applied(board_changes)
+  board_changes
 }
 
 // Reads a board from the store when the batch first needs it.
-fn Batch.maintain_board(edit self, store: Store, id: BoardId, change: RowChange) -> BoardChange? {
+fn Batch.maintain_board(edit self, store: Store, id: BoardId, change: RowChange) {
   // The change goes to this board, as the batch left it or else as it's stored, and to no other.
   claim before OpenBoard.follow(entry, _, _, followed_id, followed) {
     followed_id == id
@@ -310,12 +393,12 @@ fn Batch.maintain_board(edit self, store: Store, id: BoardId, change: RowChange)
       and if (old @boards).get(id) is some(earlier) {
         entry == earlier
       } else {
-        records.read_board(id: id) returned entry.board
+        records.read_board(id: id) returned entry.board and entry.shown_before is none
       }
   }
 
   claim if succeeds {
-    any OpenBoard.follow(entry) returned made { made == result and @boards.get(id) == entry }
+    any OpenBoard.follow(entry) returned _ { @boards.get(id) == entry }
   }
 
   claim every other: BoardId {
@@ -323,10 +406,7 @@ fn Batch.maintain_board(edit self, store: Store, id: BoardId, change: RowChange)
   }
 
   claim @summary.last_seq == old @summary.last_seq and keeps_settings(old @summary, @summary)
-  claim if succeeds {
-    @summary.feed.last_number == old @summary.feed.last_number + Int(result is not none)
-      and (result is not some(made) or made.number == @summary.feed.last_number)
-  }
+  claim @summary.feed == old @summary.feed
 
   if not @boards.has(id) {
     @boards[id] = OpenBoard { board: records.read_board(store, @summary, id) }
@@ -341,7 +421,7 @@ fn OpenBoard.follow(
   store: Store,
   id: BoardId,
   change: RowChange,
-) -> BoardChange? {
+) {
   // The board follows any change that it notices, refills from its own part of the index, and is
   // then marked to be saved.
   claim if succeeds {
@@ -354,35 +434,37 @@ fn OpenBoard.follow(
 
   claim before records.read_for_refill(_, asked, _) { asked == id }
 
-  // A numbered change is made just when the rows shown differ, and says how they do.
-  claim if succeeds {
-    if result is some(made) {
-      made.board == id
-        and made.number == summary.feed.last_number
-        and made.is_between((old @board).shown(), @board.shown())
-    } else {
-      @board.shown() == (old @board).shown()
-    }
-  }
-
-  claim if succeeds {
-    summary.feed.last_number == old summary.feed.last_number + Int(result is not none)
-  }
-
+  // It remembers what its displays have, however many changes it follows.
+  claim @announced() == (old self).announced() and summary.feed == old summary.feed
   claim summary.last_seq == old summary.last_seq and keeps_settings(old summary, summary)
 
-  if not @board.notices(change) { return none }
+  if not @board.notices(change) { return }
   @is_changed = true
 
-  shown_before = copy @board.shown()
+  if @shown_before is none { @shown_before = copy @board.shown() }
   @board.follow(change, plan => {
     found = records.read_for_refill(store, id, plan)
     summary.refills += 1
     summary.rows_reread += found.size
     found
   })
+}
 
-  summary.feed.record(id, shown_before, @board.shown())
+fn OpenBoard.announce(edit self, edit numbers: Feed, id: BoardId) -> BoardChange? {
+  // A numbered change is made just when the rows shown differ, and says how they do.
+  claim if result is some(made) {
+    made.board == id
+      and made.number == numbers.last_number
+      and made.is_between((old self).announced(), @board.shown())
+  } else {
+    @board.shown() == (old self).announced()
+  }
+
+  claim numbers.last_number == old numbers.last_number + Int(result is not none)
+  claim self == OpenBoard { ..old self, shown_before: none }
+
+  shown_before = try @shown_before.take()
+  numbers.record(id, shown_before, @board.shown())
 }
 
 fn Batch.write(self, edit store: Store) {

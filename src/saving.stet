@@ -49,6 +49,10 @@ spec fn saves_seq(was: Store, now: Store, name: Name, seq: Int?) -> Bool {
   }
 }
 
+spec fn keeps_senders(was: Store, now: Store) -> Bool {
+  every name: Name { saves_seq(was, now, name, none) }
+}
+
 // These parts of the summary aren't an update's to change.
 spec fn keeps_settings(was: Summary, now: Summary) -> Bool {
   now.rows_shown == was.rows_shown
@@ -77,4 +81,17 @@ spec fn Batch.is_saved_in(self, store: Store) -> Bool {
   }
 
   boards_are_saved and store.pending(keys.summary()) == :put(bytes.encode(@summary))
+}
+
+spec fn boards_reached(change: RowChange) -> [BoardId] {
+  if change.before == change.after { [] } else { change.affected_boards() }
+}
+
+// The rows that a display has, once it has followed the changes that are numbered so far.
+spec fn OpenBoard.announced(self) -> [Departure] {
+  if @shown_before is some(rows) { rows } else { @board.shown() }
+}
+
+spec fn Batch.is_announced_except(self, ids: [BoardId]) -> Bool {
+  every id, entry in @boards { entry.shown_before is none or ids.has(id) }
 }
