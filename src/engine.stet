@@ -11,7 +11,7 @@ import ./keys
 import ./records { Summary }
 import ./storage/sealing { Damaged }
 import ./storage/store as storage { Store }
-import ./updates { Action, Update }
+import ./updates { Action, Refusal, Update }
 
 part saving
 
@@ -121,7 +121,7 @@ fn trim_step(edit store: Store, summary: Summary, through: Size, step: Size) {
   records.write_summary(edit store, Summary { ..summary, trimmed_through })
 }
 
-pub type Outcome = applied(List<BoardChange>) | repeated | no_such_departure
+pub type Outcome = applied(List<BoardChange>) | repeated | refused(Refusal)
 
 // Applies the updates in order, in one transaction, and returns an outcome for each once it's
 // durable.
@@ -131,7 +131,12 @@ pub fn Engine.apply(edit self, updates: [Update]) -> List<Outcome> {
     last Board.plan_refill returned some(planned) and planned == plan
   }
 
-  claim never uses Store.scan except [records.read_for_refill, records.add_missing_stops]
+  claim never uses Store.scan except [
+    records.read_for_refill,
+    records.add_missing_stops,
+    records.read_earlier_stops,
+    records.read_later_stops,
+  ]
 
   // The batch starts from the counts in its own transaction, and is committed just as it ends.
   claim before Batch.run(batch, store, given) {
@@ -257,19 +262,13 @@ fn Batch.apply(edit self, edit store: Store, update: Update) -> Outcome {
 
   claim if succeeds and (old self).is_announced_except([]) { @is_announced_except([]) }
 
-  // The update acts on its own row.
-  claim before Action.change_to(action, before) {
-    action == update.action.value and records.read_row(id: action.target()) returned before
+  // One that's applied makes all the changes that were planned for it, and no others.
+  claim before plan_changes(source, action) {
+    identical(source, old store) and action == update.action.value
   }
 
-  claim before Batch.change_rows(_, _, changes) {
-    last Action.change_to returned some(change) and changes == [change]
-  }
-
-  claim if succeeds {
-    (result is :applied(_)) == (Action.change_to returned some(_))
-  }
-
+  claim before Batch.change_rows(_, _, changes) { plan_changes returned changes }
+  claim if succeeds { (result is :applied(_)) == (plan_changes returned _) }
   claim Batch.change_rows.calls.size <= 1
   claim if succeeds and result is :applied(made) { Batch.change_rows returned made }
 
@@ -277,14 +276,65 @@ fn Batch.apply(edit self, edit store: Store, update: Update) -> Outcome {
     return :repeated
   }
 
-  action = update.action.value
-  before = records.read_row(store, action.target())
-  change = action.change_to(before) else return :no_such_departure
+  changes = plan_changes(store, update.action.value) catch Refusal(why) { return :refused(why) }
   if update.seq is some(seq) {
     records.write_last_seq(edit store, edit @summary, update.sender, seq)
   }
 
-  :applied(@change_rows(edit store, [change]))
+  :applied(@change_rows(edit store, changes))
+}
+
+// Works out all that an action does to the table before any of it is done, so that a refusal at a
+// late stop leaves the early ones alone.
+fn plan_changes(store: Store, action: Action) -> List<RowChange> {
+  spec goes_on =
+    (action is :delay(delay) and delay.onward) or (action is :cancel(cancel) and cancel.onward)
+  spec goes_back =
+    (action is :depart(depart) and depart.earlier) or (action is :cancel(_) and goes_on)
+
+  // The update acts on its own row, along with the stops that it asks for on each side.
+  claim before Action.change_to(asked, before) {
+    asked == action and records.read_row(id: action.target()) returned before
+  }
+
+  claim before Action.changes_along(asked, stops, named) {
+    asked == action
+      and stops.get(named) is some(row)
+      and records.read_row(id: action.target()) returned some(row)
+      and (not goes_back or any records.read_earlier_stops(_, start) returned found {
+        start == row and found == stops[..named]
+      })
+      and (not goes_on or any records.read_later_stops(_, start, through) returned found {
+        start == row and through == action.until() and found == stops[named + 1..]
+      })
+  }
+
+  // Without `onward` or `earlier`, it changes that one row.
+  claim if succeeds {
+    if goes_on or goes_back {
+      Action.changes_along returned result
+    } else {
+      result is [change] and Action.change_to returned some(change)
+    }
+  }
+
+  // It's refused just when its row is missing, or its journey doesn't allow it.
+  claim (fails Refusal) == (Action.change_to returned none or Action.changes_along failed)
+
+  before = records.read_row(store, action.target())
+  if before is some(named) and (action.reaches_earlier() or action.reaches_later()) {
+    var stops = List<Departure>()
+    if action.reaches_earlier() { stops = records.read_earlier_stops(store, named) }
+    position = stops.size
+    stops.push(named)
+    if action.reaches_later() {
+      stops.append(records.read_later_stops(store, named, action.until()))
+    }
+
+    return action.changes_along(stops, position)
+  }
+
+  [action.change_to(before) else fail Refusal.no_such_departure]
 }
 
 // Makes one update's changes to rows. The boards follow them one by one, and the displays are only

@@ -37,7 +37,7 @@ test "an update for an unknown departure is refused" {
   create("db", 2, 1)
   var engine = open("db")
   update = updates.parse(`{"op":"cancel","station":"a","train":1,"scheduled":"2027-01-07T08:00"}`)
-  expect engine.apply([update]) == [Outcome.no_such_departure]
+  expect engine.apply([update]) == [Outcome.refused(:no_such_departure)]
 }
 
 test "displays that follow the numbered changes match a fresh query" {

@@ -16,6 +16,17 @@ pub spec fn has_no_gap(stops: [Departure]) -> Bool {
   }
 }
 
+// Says whether these could be neighboring stops on one journey: one train's, in order, with no gap.
+pub fn is_unbroken(stops: [Departure]) -> Bool {
+  every i in 1..stops.size {
+    previous = stops[i - 1]
+    next = stops[i]
+    next.train == stops[0].train
+      and (previous.scheduled, previous.station[..]) < (next.scheduled, next.station[..])
+      and continues(previous, next)
+  }
+}
+
 // Splits one train's stops, which are in order, into its journeys.
 pub fn split(stops: [Departure]) -> List<List<Departure>> {
   // No stop is lost, repeated or moved.

@@ -200,7 +200,7 @@ fn apply_lines(edit boards: Engine, lines: [List<u8>], first_line_number: Int) -
     match outcome {
       :applied(changes) => for change in changes { output.add(reports.change_line(change)) }
       :repeated => repeats += 1
-      :no_such_departure => refusals.push((positions[at], "there's no such departure"))
+      :refused(refusal) => refusals.push((positions[at], refusal.reason))
     }
   }
 

@@ -843,3 +843,128 @@ test "train works on an earlier version's store, which even an empty apply bring
     }
   })
 }
+
+const onward = `,"onward":true`
+const and_earlier = `,"earlier":true`
+
+fn until(station: Str) -> Text { "{onward},\"until\":\"{station}\"" }
+
+fn delay_at(id: Str, minutes: Int, fields: Str = "") -> Text {
+  update_at(id, "delay", ",\"minutes\":{minutes}{fields}")
+}
+
+// Here a station has one platform and one direction, so its four boards change alike.
+data StationChange { station: Text, removed: List<Text>, added: List<Text> = [] }
+
+fn expect_changes(input: Str, first_number: Int, changes: [StationChange], stderr: Str = "") {
+  var stdout = "", number = first_number
+  for change in changes {
+    for group in [
+      "",
+      `,"platform":"1"`,
+      `,"direction":"down"`,
+      `,"platform":"1","direction":"down"`,
+    ] {
+      stdout.add("\{\"number\":{number},\"board\":\{\"station\":\"{change.station}\"{group}},")
+      stdout.add("\"removed\":[{change.removed.join(",")}],")
+      stdout.add("\"added\":[{change.added.join(",")}]}\n")
+      number += 1
+    }
+  }
+
+  expect run_command("apply db", input: input) == CommandResult { stdout, stderr }
+}
+
+fn replaced(station: Str, was: Str, now: Str) -> StationChange {
+  StationChange { station, removed: [was], added: [now] }
+}
+
+test "a night train is delayed along its journey, and then cut short" with scenarios {
+  [tokyo, nagoya, kyoto, osaka, hiroshima] = night_train else panic("it has five stops")
+  with_journeys(() => {
+    input = sent_by("control", 1, delay_at(nagoya, 10, onward))
+      + sent_by("control", 1, update_at(nagoya, "cancel", onward))
+    expect_changes(
+      input,
+      49,
+      [
+        replaced("名古屋", row_at(nagoya), row_at(rivals[0])),
+        replaced("京都", row_at(kyoto), row_at(kyoto, 10)),
+        replaced("新大阪", row_at(osaka), row_at(osaka, 10)),
+        replaced("広島", row_at(hiroshima), row_at(hiroshima, 10)),
+      ],
+      skipped(1),
+    )
+    expect_night_train([row_at(tokyo)] + night_train[1..].map(id => row_at(id, 10)))
+
+    cuts = update_at(nagoya, "cancel", until("新大阪")) + update_at(hiroshima, "cancel", onward)
+    expect_changes(cuts, 65, [
+      replaced("東京", row_at(tokyo), row_at(tokyo, 0, "名古屋")),
+      StationChange { station: "京都", removed: [row_at(kyoto, 10)] },
+      replaced("新大阪", row_at(osaka, 10), row_at(osaka, 10, "広島")),
+      StationChange { station: "広島", removed: [row_at(hiroshima, 10)] },
+    ])
+    expect_night_train([row_at(tokyo, 0, "名古屋"), row_at(osaka, 10, "広島")])
+  })
+}
+
+test "a board has one change for an update, even where a loop line calls twice" with scenarios {
+  [a, b, c, d] = loop_train else panic("it has four stops")
+  with_journeys(() => {
+    expect_changes(delay_at(a, 5, onward), 49, [
+      StationChange {
+        station: "大崎",
+        removed: [row_at(a), row_at(c)],
+        added: [row_at(a, 5), row_at(c, 5)],
+      },
+      StationChange {
+        station: "新宿",
+        removed: [row_at(b), row_at(d)],
+        added: [row_at(b, 5), row_at(d, 5)],
+      },
+    ])
+    expect_changes(delay_at(a, 7, until("大崎")), 57, [
+      replaced("大崎", row_at(a, 5), row_at(a, 7)),
+      replaced("新宿", row_at(b, 5), row_at(b, 7)),
+    ])
+    expect_changes(update_at(c, "depart", and_earlier), 65, [
+      StationChange {
+        station: "大崎",
+        removed: [row_at(a, 7), row_at(c, 5)],
+        added: [row_at(last_train[0])],
+      },
+      replaced("新宿", row_at(b, 7), row_at(last_train[1])),
+    ])
+  })
+}
+
+test "a refused update to a journey changes no stop, and leaves its seq free" with scenarios {
+  kyoto = night_train[2]
+  no_stop = "no later departure in the journey is from the until station"
+  (input, reason) = each(
+    (update_at(kyoto, "cancel", until("東京")), no_stop),
+    (delay_at(kyoto, 3, until("京都")), no_stop),
+    (delay_at(kyoto, 3, `,"until":"広島"`), "until needs onward to be true"),
+    (update_at(kyoto, "cancel", `,"onward":false,"until":"広島"`), "until needs onward to be true"),
+    (update_at(kyoto, "depart", onward), "unknown field onward"),
+    (update_at(stop("京都", 15, "08T00:16"), "cancel", onward), unknown_train),
+    (delay_at(last_train[0], 10, onward), "the delay goes past the year 9999"),
+  )
+  with_journeys(() => {
+    queries = ["train db 15", "train db 1", "status db"]
+    answers = queries.map(query => run_command(query))
+    expect run_command("apply db", input: sent_by(none, 1, input))
+      == CommandResult { exit_code: 1, stderr: "boards: line 1: {reason}\n" }
+    expect queries.map(query => run_command(query)) == answers
+  })
+}
+
+test "a delay may go up to the end of 9999, or stop before a departure that it would take past it"
+    with scenarios {
+  with_journeys(() => {
+    input = delay_at(last_train[0], 9, onward) + delay_at(last_train[0], 59, until("新宿"))
+    expect run_command("apply db", input: input).exit_code == 0
+    expect run_command("train db 1").stdout
+      == journey_json(1, [row_at(last_train[0], 59), row_at(last_train[1], 9)])
+  })
+}

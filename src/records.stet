@@ -6,9 +6,11 @@ import io
 import ./boards { Board, Refill, RowCount }
 import ./departures { BoardId, Departure, DepartureId, Name, RowChange, Train }
 import ./feed { BoardChange, Feed }
+import ./journeys
 import ./keys
 import ./storage/sealing { Damaged, met_no_damage }
 import ./storage/store { Store }
+import ./times { Time }
 
 // The settings for new boards, and counts for the whole store.
 pub data Summary {
@@ -131,6 +133,47 @@ pub fn read_stops(store: Store, summary: Summary, train: Train) -> List<Departur
   }
 
   stops
+}
+
+// Returns the stops after this one on its journey, in order. It reads no further than the first
+// that's at the station `through`.
+pub fn read_later_stops(store: Store, start: Departure, through: Name?) -> List<Departure> {
+  var later = List<Departure>()
+  just_after = keys.stop(start.id()) + [0]
+  store.scan(keys.stops_of(start.train), just_after, (_, saved) => {
+    stop = decode_stop(saved)
+    if not journeys.continues(later.last() else start, stop) { return false }
+
+    is_last = stop.station == through
+    later.push(stop)
+    not is_last
+  })
+
+  later
+}
+
+// Returns the stops before this one on its journey, in order. The store only scans forward, so it
+// looks back by the longest gap at a time, until it finds nothing there.
+pub fn read_earlier_stops(store: Store, start: Departure) -> List<Departure> {
+  var latest_first = List<Departure>()
+  loop {
+    found = read_stops_just_before(store, (latest_first.last() else start).id())
+    if found.is_empty() { return latest_first.reversed() }
+    latest_first.append(found.reversed())
+  }
+}
+
+fn read_stops_just_before(store: Store, id: DepartureId) -> List<Departure> {
+  from = Time { minutes: max(id.scheduled.minutes - journeys.longest_gap, 0) }
+  end = keys.stop(id)
+  var found = List<Departure>()
+  store.scan(keys.stops_of(id.train), keys.stops_at(id.train, from), (key, saved) => {
+    if key >= end[..] { return false }
+    found.push(decode_stop(saved))
+    true
+  })
+
+  found
 }
 
 fn decode_stop(saved: [u8]) -> Departure {

@@ -1,8 +1,9 @@
-// The updates that a sender can give, each as a line of JSON, and what they do to a row.
+// The updates that a sender can give, each as a line of JSON, and what they do to the rows.
 import format
 import json { Json }
 import system
 import ./departures { Departure, DepartureId, Name, RowChange, Train, is_possible_delay }
+import ./journeys
 import ./times { Minutes, Time }
 
 pub type Sequence = Int where it >= 1
@@ -11,18 +12,38 @@ pub type Sequence = Int where it >= 1
 // `sender` has its own series of numbers, and the updates that name none share one.
 pub data Update { sender: Name? = none, seq: Sequence?, action: format.Flat<Action> }
 
-pub type Action =
-  | schedule(Departure)
-  | delay(Delay)
-  | move(Move)
-  | cancel(DepartureId)
-  | depart(DepartureId)
+pub type Action = schedule(Departure) | delay(Delay) | move(Move) | cancel(Cancel) | depart(Depart)
 
 // `minutes` is the whole delay, and isn't added to an earlier one.
-pub data Delay { station: Name, train: Train, scheduled: Time, minutes: Minutes }
-  where is_possible_delay(scheduled, minutes), "the delay goes past the year 9999"
+pub data Delay {
+  station: Name,
+  train: Train,
+  scheduled: Time,
+  minutes: Minutes,
+  onward: Bool = false,
+  until: Name? = none,
+}
+  where is_possible_delay(scheduled, minutes), "the delay goes past the year 9999",
+    onward or until is none, "until needs onward to be true"
 
 pub data Move { station: Name, train: Train, scheduled: Time, platform: Name }
+
+pub data Cancel {
+  station: Name,
+  train: Train,
+  scheduled: Time,
+  onward: Bool = false,
+  until: Name? = none,
+} where onward or until is none, "until needs onward to be true"
+
+pub data Depart { station: Name, train: Train, scheduled: Time, earlier: Bool = false }
+
+// Why a line that's well formed doesn't fit the departures in the store.
+pub table Refusal   | reason: LogLine {
+  no_such_departure | "there's no such departure"
+  no_such_stop      | "no later departure in the journey is from the until station"
+  too_late          | "the delay goes past the year 9999"
+}
 
 Update is Json
 Action is Json { tag = :member("op") }
@@ -43,7 +64,25 @@ pub fn Action.target(self) -> DepartureId {
     :schedule(departure) => departure.id()
     :delay(it) => DepartureId { station: it.station, train: it.train, scheduled: it.scheduled }
     :move(it) => DepartureId { station: it.station, train: it.train, scheduled: it.scheduled }
-    :cancel(id) | :depart(id) => id
+    :cancel(it) => DepartureId { station: it.station, train: it.train, scheduled: it.scheduled }
+    :depart(it) => DepartureId { station: it.station, train: it.train, scheduled: it.scheduled }
+  }
+}
+
+// Says whether the action may alter the stops that come before its target.
+pub fn Action.reaches_earlier(self) -> Bool {
+  (self is :cancel(cancel) and cancel.onward) or (self is :depart(depart) and depart.earlier)
+}
+
+pub fn Action.reaches_later(self) -> Bool {
+  (self is :cancel(cancel) and cancel.onward) or (self is :delay(delay) and delay.onward)
+}
+
+pub fn Action.until(self) -> Name? {
+  match self {
+    :delay(it) => it.until
+    :cancel(it) => it.until
+    :schedule(_) | :move(_) | :depart(_) => none
   }
 }
 
@@ -83,4 +122,97 @@ pub fn Action.change_to(self, before: Departure?) -> RowChange? {
   }
 
   RowChange { before, after }
+}
+
+// Returns what an action with `onward` or `earlier` does to each of these stops of a journey. Its
+// target is at the position `named`.
+pub fn Action.changes_along(self, stops: [Departure], named: Size) -> List<RowChange> {
+  require @reaches_earlier() or @reaches_later()
+  require journeys.is_unbroken(stops) and named < stops.size and stops[named].id() == @target()
+
+  // It's refused just when `until` isn't a later stop, or a stop can't be that late.
+  claim fails
+    == ((@until() is some(station)
+        and every i in named + 1..stops.size { stops[i].station != station })
+      or (self is :delay(it) and any i in 0..stops.size {
+        is_onward(stops, named, it.until, i)
+          and not is_possible_delay(stops[i].scheduled, it.minutes)
+      }))
+
+  claim if succeeds {
+    result.size == stops.size and every i, stop in stops {
+      result[i].before == stop and @leaves(stops, named, i, result[i].after)
+    }
+  }
+
+  // Whatever the rules, it touches no other train, and never turns a row into another departure's
+  // or moves it to another board.
+  claim if succeeds {
+    every change in result {
+      change.before is some(was)
+        and was.train == @target().train
+        and (change.after is not some(row)
+          or (row.id() == was.id() and row.boards() == was.boards()))
+    }
+  }
+
+  // A delay takes no train off a board. Nor does a cancellation before it gets there, or a
+  // departure at a stop that's still to come.
+  claim if succeeds {
+    every i, change in result {
+      if change.after is none {
+        (self is :cancel(_) and i >= named) or (self is :depart(_) and i <= named)
+      }
+    }
+  }
+
+  var end = stops.size
+  if @until() is some(station) {
+    passed =
+      stops[named + 1..].find_where(stop => stop.station == station) else fail Refusal.no_such_stop
+    end = named + 1 + passed
+  }
+
+  var changes = List<RowChange>()
+  for at, stop in stops {
+    after: Departure? = match self {
+      :delay(delay) if named <= at < end => {
+        if not is_possible_delay(stop.scheduled, delay.minutes) { fail Refusal.too_late }
+        Departure { ..stop, delay: delay.minutes }
+      }
+      :cancel(_) if named <= at < end => none
+      :cancel(_) if at < named and stop.destination == stops[named].destination => {
+        Departure { ..stop, destination: stops[named].station }
+      }
+      :depart(_) if at <= named => none
+      else => stop
+    }
+
+    changes.push(RowChange { before: stop, after })
+  }
+
+  changes
+}
+
+// The stop at this position is the named one or a later one, and the train hasn't called at `until`
+// since the named one.
+spec fn is_onward(stops: [Departure], named: Int, until: Name?, at: Int) -> Bool {
+  0 <= named <= at < stops.size and every i in named + 1..at + 1 { stops[i].station != until }
+}
+
+// Says whether `after` is what the action should leave of the stop at this position.
+spec fn Action.leaves(self, stops: [Departure], named: Int, at: Int, after: Departure?) -> Bool {
+  stop = stops.get(at) else return false
+  target = stops.get(named) else return false
+  match self {
+    :delay(it) if is_onward(stops, named, it.until, at) => after is some(row)
+      and row.delay == it.minutes
+      and row.scheduled == stop.scheduled
+      and Departure { ..row, delay: stop.delay } == stop
+    :cancel(it) if is_onward(stops, named, it.until, at) => after is none
+    :cancel(it) if at < named and stop.destination == target.destination => after
+      == Departure { ..stop, destination: it.station }
+    :depart(_) if at <= named => after is none
+    else => after == stop
+  }
 }

@@ -56,3 +56,33 @@ test "a mistaken update is refused" {
   )
   expect action(fields) fails json.Error { .. }
 }
+
+test "false is the same as leaving a field out" {
+  (op, field) = each(
+    (`"op":"delay","minutes":9`, `"onward":false`),
+    (`"op":"cancel"`, `"onward":false`),
+    (`"op":"cancel"`, `"until":null`),
+    (`"op":"depart"`, `"earlier":false`),
+  )
+  expect action("{op},{field}") == action(op)
+}
+
+test "a field that the op doesn't take is refused, whatever its value" {
+  (op, fields) = each(
+    (schedule, "onward until earlier"),
+    (`"op":"move","platform":"2"`, "onward until earlier"),
+    (`"op":"delay","minutes":9`, "earlier"),
+    (`"op":"cancel"`, "earlier"),
+    (`"op":"depart"`, "onward until"),
+  )
+  value = each("true", "false", "null", `"品川"`)
+  for field in fields.words() {
+    expect action("{op},\"{field}\":{value}") fails json.Error { .. }
+  }
+}
+
+test "an until that isn't a station's name is refused" {
+  op = each(`"op":"delay","minutes":9`, `"op":"cancel"`)
+  value = each("false", `""`, "7")
+  expect action("{op},\"onward\":true,\"until\":{value}") fails json.Error { .. }
+}
