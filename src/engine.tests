@@ -2,7 +2,7 @@ import random
 import sim
 import system { FakeDisk }
 import tasks
-import ./model { Displays, Railway, all_boards }
+import ./model { Displays, Railway, all_boards, journey_trains }
 
 with Fs, Disk, FileInfo, FileControl = FakeDisk.new()
 
@@ -246,4 +246,66 @@ test "an old backup that's restored under a running sender gets its stops too" {
   restore_store_without_stops()
   _ = engine.apply([])
   expect open("db").summary().has_stops and open("db").verify().departures == 4
+}
+
+test "updates to journeys match the model, and leave reserves as plain updates would" {
+  (rows, reserve_size) = (each(1, 3), each(0, 2))
+  var rng = random.new(each(0..5)), railway = Railway {}
+  create("db", rows, reserve_size)
+  create("plain", rows, reserve_size)
+  var engine = open("db"), plain = open("plain")
+  for _ in 0..40 {
+    var timetable = List<Update>()
+    while railway.departures.size < 24 { timetable.push(updates.parse(railway.add_stop(edit rng))) }
+    _ = engine.apply(timetable)
+    _ = plain.apply(timetable)
+
+    (was, last_number) = (copy railway, engine.summary().feed.last_number)
+    update = railway.change_journey(edit rng)
+    expected: Outcome = if update.is_refused {
+      :refused(:no_such_stop)
+    } else {
+      :applied(railway.changes_since(was, update.altered, rows, last_number))
+    }
+
+    expect engine.apply([updates.parse(update.line)]) == [expected]
+    _ = plain.apply(update.one_by_one.map(line => updates.parse(line)))
+
+    reader = open("db")
+    for train in journey_trains { expect reader.journeys_of(train) == railway.journeys(train) }
+    for id in all_boards() {
+      expect reader.board(id).shown() == railway.query(id, rows)
+      expect reader.board(id) == plain.board(id)
+    }
+  }
+
+  expect engine.verify() == plain.verify()
+  expect 0 < engine.summary().rows_reread
+    and engine.summary().rows_reread == plain.summary().rows_reread
+
+  var displays = Displays {}
+  engine.for_each_change(0, change => displays.follow(change))
+  for id in all_boards() { expect displays.shown(id) == railway.query(id, rows) }
+}
+
+test "an update to a journey sees the earlier updates in its batch" {
+  var rng = random.new(each(0..3)), railway = Railway {}, all_updates = List<Update>()
+  for _ in 0..60 {
+    while railway.departures.size < 24 {
+      all_updates.push(updates.parse(railway.add_stop(edit rng)))
+    }
+
+    all_updates.push(updates.parse(railway.change(edit rng, growth: 10)))
+    all_updates.push(updates.parse(railway.change_journey(edit rng).line))
+  }
+
+  create("together", 2, 0)
+  create("apart", 2, 0)
+  var together = open("together"), apart = open("apart"), outcomes = List<Outcome>()
+  for update in all_updates { outcomes.append(apart.apply([update])) }
+  expect together.apply(all_updates) == outcomes
+  expect together.summary() == apart.summary()
+  for train in journey_trains {
+    expect together.journeys_of(train) == railway.journeys(train)
+  }
 }

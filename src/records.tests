@@ -100,3 +100,37 @@ test "a train's stops are the same whether they're read from the table or kept" 
       == read_stops(store, Summary { ..summary, has_stops: true }, train)
   }
 }
+
+table Gap  | minutes: Int {
+  tie      | 0
+  short    | 1
+  half     | 180
+  longest  | 360
+  too_long | 361
+}
+
+type Gaps = List<Gap> where it.size <= 10
+
+test "from any stop, the rest of its journey is found, even at the start of the year 0" (
+  gaps: Gaps,
+) {
+  var store = new_store(), railway = Railway {}, minutes = 0
+  for at, gap in gaps {
+    minutes += gap.minutes
+    for train in 255..258 {
+      row = Departure { ..departure(train, 0), station: "{9 - at}", scheduled: Time { minutes } }
+      write_row(edit store, RowChange { before: none, after: row })
+      railway.departures.push(row)
+    }
+  }
+
+  for journey in railway.journeys(256) {
+    for at, stop in journey {
+      expect read_earlier_stops(store, stop) == journey[..at]
+      expect read_later_stops(store, stop, none) == journey[at + 1..]
+      for end in at + 1..journey.size {
+        expect read_later_stops(store, stop, journey[end].station) == journey[at + 1..end + 1]
+      }
+    }
+  }
+}
