@@ -123,8 +123,12 @@ fn trim_step(edit store: Store, summary: Summary, through: Size, step: Size) {
 
 pub type Outcome = applied(List<BoardChange>) | repeated | refused(Refusal)
 
+// One update may change a whole journey, so a count of updates doesn't bound a transaction's
+// memory, or how long it keeps other writers waiting.
+pub const max_batch_rows = 10_000
+
 // Applies the updates in order, in one transaction, and returns an outcome for each once it's
-// durable.
+// durable. Once they've changed `max_batch_rows` rows, it leaves the rest for another call.
 pub fn Engine.apply(edit self, updates: [Update]) -> List<Outcome> {
   // The index is only read for a board that can't fill itself, and then only as it planned.
   claim before records.read_for_refill(_, _, plan) {
@@ -142,6 +146,7 @@ pub fn Engine.apply(edit self, updates: [Update]) -> List<Outcome> {
   claim before Batch.run(batch, store, given) {
     given == updates
       and batch.boards.is_empty()
+      and batch.rows_changed == 0
       and any records.read_summary(source) returned summary {
         identical(source, store) and summary == batch.summary
       }
@@ -168,7 +173,7 @@ pub fn Engine.upgrade(edit self) {
 }
 
 // The records that many updates in a transaction may change, which are read and written just once.
-type Batch { summary: Summary, boards: Map<BoardId, OpenBoard> = Map() }
+type Batch { summary: Summary, boards: Map<BoardId, OpenBoard> = Map(), rows_changed: Size = 0 }
 
 type OpenBoard {
   board: Board,
@@ -178,9 +183,12 @@ type OpenBoard {
 
 // Applies the updates, and puts all that they change in the transaction.
 fn Batch.run(edit self, edit store: Store, updates: [Update]) -> List<Outcome> {
-  // Each update is applied once, in order.
+  // Each update is applied once, in order, until the batch is full.
   claim before Batch.apply(_, _, update) { updates.get(Batch.apply.calls.size) == update }
-  claim if succeeds { Batch.apply.calls.size == updates.size }
+  claim if succeeds {
+    Batch.apply.calls.size == result.size
+      and (result.size == updates.size or (result.size < updates.size and @rows_changed >= 10_000))
+  }
 
   // Every number that's taken belongs to a change that's both returned and saved. No earlier change
   // is touched.
@@ -192,13 +200,14 @@ fn Batch.run(edit self, edit store: Store, updates: [Update]) -> List<Outcome> {
   }
 
   // The last number and seq are saved with them, and so is each board that has changed.
-  claim if succeeds { result.size == updates.size and @is_saved_in(store) }
+  claim if succeeds { @is_saved_in(store) }
 
   // Each sender's series ends at the last seq that was applied from it, whatever the others sent.
   claim if succeeds {
-    @summary.last_seq == (last_seq_taken(updates, result, none) else old @summary.last_seq)
+    taken = updates.first_items(result.size)
+    @summary.last_seq == (last_seq_taken(taken, result, none) else old @summary.last_seq)
       and every name: Name {
-        saves_seq(old store, store, name, last_seq_taken(updates, result, name))
+        saves_seq(old store, store, name, last_seq_taken(taken, result, name))
       }
   }
 
@@ -216,6 +225,7 @@ fn Batch.run(edit self, edit store: Store, updates: [Update]) -> List<Outcome> {
       saves_seq(old store, store, name, last_seq_taken(updates[..at], outcomes, name))
     }
 
+    if @rows_changed >= max_batch_rows { break }
     outcomes.push(@apply(edit store, update))
   }
 
@@ -390,6 +400,7 @@ fn Batch.change_row(edit self, edit store: Store, change: RowChange) -> List<Boa
 
   // The table comes first, since a refill has to find the row as it now is.
   records.write_row(edit store, change)
+  @rows_changed += 1
   @summary.departures += Int(change.after is not none) - Int(change.before is not none)
 
   affected = change.affected_boards()

@@ -153,13 +153,15 @@ fn apply(dir: Path, file: Path?) -> u8 {
   var boards = engine.open(dir), input = io.reader_or_stdin(file)
   boards.upgrade()  // There may be no lines, or none for a long time.
 
-  var lines_done = 0, exit_code: u8 = 0
+  var lines = List<List<u8>>(), lines_done = 0, exit_code: u8 = 0
   loop {
-    lines = read_batch(edit input)
+    if lines.is_empty() { lines = read_batch(edit input) }
     if lines.is_empty() { return exit_code }
 
-    if apply_lines(edit boards, lines, lines_done + 1) > 0 { exit_code = refused }
-    lines_done += lines.size
+    progress = apply_lines(edit boards, lines, lines_done + 1)
+    if progress.refusals > 0 { exit_code = refused }
+    lines.remove_range(0, progress.lines_taken)
+    lines_done += progress.lines_taken
   }
 }
 
@@ -177,9 +179,11 @@ fn read_batch(edit input: io.Reader) -> List<List<u8>> {
   lines
 }
 
-// Commits the lines, reports those that were refused, and prints the board changes. Returns how
-// many were refused.
-fn apply_lines(edit boards: Engine, lines: [List<u8>], first_line_number: Int) -> Size {
+data Progress { lines_taken: Size, refusals: Size }
+
+// Commits as many of the lines as fit in a transaction, reports those of them that were refused,
+// and prints the board changes.
+fn apply_lines(edit boards: Engine, lines: [List<u8>], first_line_number: Int) -> Progress {
   claim before io.write_stdout { Engine.apply returned _ }
   claim never uses Stdout except [io.write_stdout]
 
@@ -195,8 +199,12 @@ fn apply_lines(edit boards: Engine, lines: [List<u8>], first_line_number: Int) -
     positions.push(position)
   }
 
+  outcomes = boards.apply(parsed)
+  lines_taken = positions.get(outcomes.size) else lines.size
+  refusals.retain(refusal => refusal.0 < lines_taken)
+
   var output = "", repeats = 0
-  for at, outcome in boards.apply(parsed) {
+  for at, outcome in outcomes {
     match outcome {
       :applied(changes) => for change in changes { output.add(reports.change_line(change)) }
       :repeated => repeats += 1
@@ -216,5 +224,5 @@ fn apply_lines(edit boards: Engine, lines: [List<u8>], first_line_number: Int) -
   }
 
   io.write_stdout(output)
-  refusals.size
+  Progress { lines_taken, refusals: refusals.size }
 }

@@ -968,3 +968,38 @@ test "a delay may go up to the end of 9999, or stop before a departure that it w
       == journey_json(1, [row_at(last_train[0], 59), row_at(last_train[1], 9)])
   })
 }
+
+test "long journeys end a batch early, and no line is lost, repeated or misnumbered"
+    with scenarios {
+  set_time_limit(120s)
+
+  // Every third delay fills a batch.
+  ids = List.filled_by(engine.max_batch_rows / 3 + 1, i => stop("駅{i.zero_pad(5)}", 2, "07T08:00"))
+  var input = "", stderr = ""
+  for round in 0..4 {
+    input.add(sent_by(none, round + 1, delay_at(ids[0], round + 1, onward)))
+    input.add("[]\n\n" + line("cancel", 9, 10))
+    stderr.add("boards: line {4 * round + 2}: must be an object\n")
+    stderr.add("boards: line {4 * round + 4}: {unknown_train}\n")
+  }
+
+  scenarios.run(main, autostart: false, () => {
+    expect run_command("init db") == CommandResult {}
+    write_file("timetable", schedule_all(ids))
+    write_file("in", input)
+    expect run_command("apply db timetable").exit_code == 0
+
+    if each(true, false) {
+      outcome = run_command("apply db in")
+      expect outcome.stderr == stderr and outcome.exit_code == 1
+      expect outcome.stdout.count("\n") == 4 * 4 * ids.size
+      expect run_command("train db 2").stdout == journey_json(2, ids.map(id => row_at(id, 4)))
+    } else {
+      // With nowhere to print, it stops after its first batch.
+      sender = start_command("apply db in")
+      sender.close_output()
+      expect sender.wait_for_exit(1m) == 3 and last_seq_of(none) == 3
+      expect run_command("train db 2").stdout == journey_json(2, ids.map(id => row_at(id, 3)))
+    }
+  })
+}
