@@ -1003,3 +1003,79 @@ test "long journeys end a batch early, and no line is lost, repeated or misnumbe
     }
   })
 }
+
+const journey_reads: List<Text> = ["train db 15", "changes db --after 48", "status db", "verify db"]
+
+fn each_journey_update() -> Text {
+  kyoto = night_train[2]
+  update = each(
+    delay_at(kyoto, 10, onward),
+    update_at(kyoto, "cancel", onward),
+    update_at(kyoto, "depart", and_earlier),
+  )
+  sent_by(none, 1, update)
+}
+
+test "whatever fails, an update is saved at all of its stops or at none" with scenarios {
+  set_time_limit(120s)
+  input = each_journey_update()
+  with_journeys(() => check_all_or_nothing("apply db", input, reads: journey_reads))
+}
+
+test "a command beside an update to a journey finds all of it or none" with scenarios {
+  set_time_limit(120s)
+  input = each_journey_update()
+  other = each("train db 15", "changes db", "apply db other")
+  (first, second) = each(("apply db in", other), (other, "apply db in"))
+  with_journeys(() => {
+    write_file("in", input)
+    write_file("other", delay_at(night_train[0], 30, until("新大阪")))
+    check_concurrent(first, second, reads: journey_reads)
+  })
+}
+
+// Gives the old store's train 203 an earlier stop, and delays it from there. The other updates make
+// the commit merge the old run.
+fn with_first_apply(scene: fn()) {
+  ueno = stop("上野", 203, "07T07:50")
+  with_old_store(false, () => {
+    input = sent_by("a", 1, schedule_all([ueno])) + sent_by("a", 2, delay_at(ueno, 40, onward))
+    write_file("in", input + bulky_updates(1))
+    scene()
+  })
+}
+
+const upgrade_reads: List<Text> = ["train db 203", "status db", "verify db"]
+
+test "an update to a journey reaches a departure that an earlier version wrote" with scenarios {
+  with_first_apply(() => {
+    expect run_command("apply db in").exit_code == 0
+    expect run_command("train db 203").stdout.count(`"delay":40`) == 2
+    expect scenarios.read_file_bytes("db/1.run") is none
+  })
+}
+
+test "whatever fails, an old store's first apply does no harm" with scenarios {
+  set_time_limit(120s)
+  with_first_apply(() => check_all_or_nothing("apply db in", reads: upgrade_reads))
+}
+
+test "a command beside an old store's first apply acts as if one ran after the other"
+    with scenarios {
+  set_time_limit(120s)
+  other = each("train db 203", "verify db", "apply db", "trim db --through 5")
+  (first, second) = each(("apply db in", other), (other, "apply db in"))
+  with_first_apply(() => check_concurrent(first, second, reads: upgrade_reads))
+}
+
+// The first version with journeys wrote this, from `schedule_all(loop_train)` with --rows 1 and
+// --reserve 0, and trimmed all its changes. Don't make it again either.
+const third_store = embed "third_store/"
+
+test "a store with journeys still works" with scenarios {
+  scenarios.run(main, autostart: false, () => {
+    for (name, contents) in third_store { write_file("db/{name}", contents) }
+    expect run_command("verify db").stdout == "ok: 4 departures on 8 boards\n"
+    expect run_command("train db 900").stdout == journey_json(900, loop_train.map(id => row_at(id)))
+  })
+}

@@ -2,9 +2,9 @@
 """Runs a day of a railway through the built program, $PROGRAM, and kills it as it works.
 
 The updates come from three senders in turn, and all are sent again after each kill. Displays that
-follow the numbered changes have to end up with what a sorted list gives. The changes are then
-trimmed, with more kills. The number of stations is the optional argument, and each has 500
-departures.
+follow the numbered changes have to end up with what a sorted list gives, once each train has also
+had an update along its journey. The changes are then trimmed, with more kills. The number of
+stations is the optional argument, and each has 500 departures.
 """
 import collections
 import json
@@ -93,6 +93,62 @@ def apply_with_kills(last_seq):
     return printed
 
 
+def change_journey(journey):
+    """Returns a random update along a journey, and the rows that it should leave."""
+    at = rng.randrange(len(journey))
+    named = journey[at]
+    update = {"op": rng.choice(["delay", "delay", "cancel", "depart"]), **identity(named)}
+    if update["op"] == "depart":
+        return {**update, "earlier": True}, journey[at + 1:]
+
+    update["onward"] = True
+    end = rng.choice([len(journey), rng.randint(at + 1, len(journey))])
+    if end < len(journey):
+        update["until"] = journey[end]["station"]
+    if update["op"] == "delay":
+        delayed = [{**row, "delay": 17} for row in journey[at:end]]
+        return {**update, "minutes": 17}, journey[:at] + delayed + journey[end:]
+
+    cut_short = {named["destination"]: named["station"]}
+    earlier = [
+        {**row, "destination": cut_short.get(row["destination"], row["destination"])}
+        for row in journey[:at]
+    ]
+    return update, earlier + journey[end:]
+
+
+def change_journeys_with_kills(table):
+    """Each train calls at every station, which leaves no gap long enough to split its journey."""
+    before, after = collections.defaultdict(list), {}
+    for rows in table.values():
+        for row in rows:
+            before[row["train"]].append(row)
+        rows.clear()
+
+    with open("journeys", "w", encoding="utf-8") as file:
+        for seq, (train, journey) in enumerate(before.items(), 1):
+            journey.sort(key=lambda row: (row["scheduled"], row["station"].encode()))
+            update, after[train] = change_journey(journey)
+            print(json.dumps({**update, "sender": "運行", "seq": seq}), file=file)
+            for row in after[train]:
+                table[row["station"]].append(row)
+
+    trains = list(before)
+    for attempt in range(KILLS + 1):
+        process = subprocess.Popen([PROGRAM, "apply", "db", "journeys"], stdout=subprocess.DEVNULL)
+        if attempt < KILLS:
+            time.sleep(0.05 * 1.6**attempt)
+            process.kill()
+        assert process.wait() == 0 or (attempt < KILLS and process.returncode == -9)
+
+        done = json.loads(run("status", "db", "--sender", "運行"))["last_seq"]
+        for at in range(max(done - 5, 0), min(done + 5, len(trains))):
+            lines = run("train", "db", str(trains[at])).splitlines()
+            rows = [row for line in lines for row in json.loads(line)["departures"]]
+            assert rows == (after if at < done else before)[trains[at]]
+    assert done == len(trains)
+
+
 def follow_changes(printed):
     displays = collections.defaultdict(list)
     process = subprocess.Popen([PROGRAM, "changes", "db"], stdout=subprocess.PIPE)
@@ -159,6 +215,7 @@ def main():
 
     run("init", "db", "--rows", str(ROWS))
     printed = apply_with_kills(seq)
+    change_journeys_with_kills(table)
     expected = fresh_queries(table)
     assert follow_changes(printed) == expected
     assert json.loads(run("show", "db", "駅0", "--json"))["rows"] == expected["駅0", None, None]
