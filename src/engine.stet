@@ -421,13 +421,15 @@ fn Batch.announce(edit self, edit store: Store, ids: [BoardId]) -> List<BoardCha
       and made.is_between(entry.announced(), entry.board.shown())
   }
 
-  // Every board that needs one gets one.
+  // Every board that needs one gets one, in the order in which they're first listed.
+  claim follow_order(result, ids)
   claim every id in ids {
     if (old @boards).get(id) is some(entry) and entry.announced() != entry.board.shown() {
       result.any(made => made.board == id)
     }
   }
 
+  claim announces(old self, self, ids)
   claim if (old self).is_announced_except(ids) { @is_announced_except([]) }
   claim @summary.feed.last_number == old @summary.feed.last_number + result.size
   claim are_saved(result, old @summary.feed.last_number, store)
@@ -436,7 +438,21 @@ fn Batch.announce(edit self, edit store: Store, ids: [BoardId]) -> List<BoardCha
   claim keeps_senders(old store, store)
 
   var board_changes = List<BoardChange>()
-  for id in ids {
+  for at, id in ids {
+    invariant announces(old self, self, ids[..at])
+    invariant every made in board_changes {
+      ids[..at].has(made.board)
+        and (old @boards).get(made.board) is some(entry)
+        and made.is_between(entry.announced(), entry.board.shown())
+    }
+
+    invariant follow_order(board_changes, ids)
+    invariant every done in ids[..at] {
+      if (old @boards).get(done) is some(entry) and entry.announced() != entry.board.shown() {
+        board_changes.any(made => made.board == done)
+      }
+    }
+
     board_change = @boards[id].announce(edit @summary.feed, id) else continue
     records.write_board_change(edit store, board_change)
     board_changes.push(board_change)

@@ -101,11 +101,27 @@ pub fn for_each_row<E>(store: Store, visit: fn(Departure) fails E | io.Error | D
 
 // Gives every row its stop, if the store is one that an earlier version wrote.
 pub fn add_missing_stops(edit store: Store) {
+  // It touches no row, index entry, board, change or sender, and keeps the summary's counts.
+  claim every key: List<u8> {
+    key == keys.summary()
+      or key.starts_with(keys.all_stops())
+      or store.pending(key) == (old store).pending(key)
+  }
+
+  claim before write_summary(_, written) {
+    last read_summary returned was and written == Summary { ..was, has_stops: true }
+  }
+
   summary = read_summary(store)
   if summary.has_stops { return }
 
   var stops = List<(List<u8>, List<u8>)>()
-  for_each_row(store, row => stops.push((keys.stop(row.id()), bytes.encode(row))))
+  for_each_row(store, row => {
+    invariant every entry in stops { entry.0.starts_with(keys.all_stops()) }
+
+    stops.push((keys.stop(row.id()), bytes.encode(row)))
+  })
+
   for (key, value) in take stops { store.put(key, value) }
   write_summary(edit store, Summary { ..summary, has_stops: true })
 }

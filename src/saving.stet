@@ -95,3 +95,24 @@ spec fn OpenBoard.announced(self) -> [Departure] {
 spec fn Batch.is_announced_except(self, ids: [BoardId]) -> Bool {
   every id, entry in @boards { entry.shown_before is none or ids.has(id) }
 }
+
+// These boards have nothing left to announce, and nothing else about any board has changed.
+spec fn announces(was: Batch, now: Batch, ids: [BoardId]) -> Bool {
+  every id: BoardId {
+    if ids.has(id) and was.boards.get(id) is some(entry) {
+      now.boards.get(id) == OpenBoard { ..entry, shown_before: none }
+    } else {
+      now.boards.get(id) == was.boards.get(id)
+    }
+  }
+}
+
+spec fn follow_order(changes: [BoardChange], ids: [BoardId]) -> Bool {
+  every j in 0..changes.size {
+    every i in 0..j {
+      ids.find(changes[i].board) is some(first)
+        and ids.find(changes[j].board) is some(second)
+        and first < second
+    }
+  }
+}
