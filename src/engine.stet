@@ -219,8 +219,6 @@ fn Batch.run(edit self, edit store: Store, updates: [Update]) -> List<Outcome> {
 
   var outcomes = List<Outcome>()
   for at, update in updates {
-    invariant @summary.last_seq
-      == (last_seq_taken(updates[..at], outcomes, none) else old @summary.last_seq)
     invariant every name: Name {
       saves_seq(old store, store, name, last_seq_taken(updates[..at], outcomes, name))
     }

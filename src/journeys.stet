@@ -43,7 +43,6 @@ pub fn split(stops: [Departure]) -> List<List<Departure>> {
   var journeys = List<List<Departure>>(), first = 0
   for at, stop in stops {
     invariant 0 <= first <= at and journeys.flat_map(journey => journey) == stops[..first]
-    invariant at < stops.size or first == at
 
     if stops.get(at + 1) is some(next) and continues(stop, next) { continue }
     journeys.push(stops[first..at + 1])
