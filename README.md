@@ -33,11 +33,12 @@ Cancel train 15, and see the reserve take its place without a refill:
 | `init DIR [--rows 5] [--reserve 4]` | Makes a store in a new or empty folder. |
 | `apply DIR [FILE]` | Applies updates as they arrive, and prints their board changes once they're durable. |
 | `show DIR STATION [--platform P] [--direction D] [--json]` | Prints a board. |
+| `train DIR NUMBER` | Prints a line for each of a train's journeys, earliest first, as `{"train":15,"departures":[…]}`. |
 | `changes DIR [--after N]` | Prints the stored board changes. |
 | `trim DIR --through N` | Deletes the board changes up to N. |
 | `inspect DIR STATION [--platform P] [--direction D]` | Prints a board with its reserve and boundary. |
 | `status DIR [--sender NAME]` | Prints counts, including the last change and the refills. `last_seq` is that sender's, or 0 if it has none. With no `--sender`, it's the unnamed series'. |
-| `verify DIR` | Checks every board and the index against fresh queries, and reads every block. |
+| `verify DIR` | Checks every board and the index against fresh queries, and the journeys against the table, and reads every block. |
 
 Any of them may run while others do. The exit code is 1 if `apply` refused a line, 2 for a wrong
 command line, and 3 for any other failure.
@@ -50,9 +51,10 @@ number) and `scheduled` (the station's local time).
 | `op` | Its other fields | What it does |
 |-|-|-|
 | `schedule` | `platform`, `direction`, `destination`, and optionally `delay` | Adds the departure, or replaces it. |
-| `delay` | `minutes` | Sets the whole delay. 0 clears it. |
+| `delay` | `minutes`, and optionally `onward` and `until` | Sets the whole delay. 0 clears it. |
 | `move` | `platform` | Changes the platform. |
-| `cancel`, `depart` | | Removes the departure. |
+| `cancel` | optionally `onward` and `until` | Removes the departure. |
+| `depart` | optionally `earlier` | Removes the departure. |
 
 Give updates a rising `seq`, from 1, to make them safe to send again after a kill. Any update may
 also name its `sender`, and each sender has its own series. Those that name none share one. An
@@ -61,6 +63,41 @@ is.
 
 A sender that has used too large a `seq` recovers by taking a new name. That starts a new series, so
 it should only send the updates that haven't been applied.
+
+## Journeys
+
+Take the departures that a train number has now, in order of scheduled time, and then of station
+name, byte by byte. A new *journey* begins wherever one is scheduled more than 360 minutes after the
+one before. An update can act along the journey of the departure that it names:
+
+    {"op":"delay","station":"名古屋","train":15,"scheduled":"2027-01-07T23:40","minutes":10,"onward":true}
+
+- `delay` with `"onward":true` sets the whole delay of that departure and every later one.
+- `cancel` with `"onward":true` removes that departure and every later one. Each earlier one with
+  the same destination as the named one gets the named station as its destination.
+- Either may add `"until":STATION`. It then stops just before the first later departure from that
+  station, and leaves the journey from there on alone.
+- `depart` with `"earlier":true` removes that departure and every earlier one.
+
+`false` is the same as leaving out `onward` or `earlier`. A line is refused if it has `until`
+without `"onward":true`, if no later departure in the journey is from that station, if its `op`
+doesn't take the field, or if it would delay any departure past the year 9999.
+
+Such a line is one update, with one `seq`, and is saved whole or not at all. It makes at most one
+change for each board. They're numbered in the order in which the departures that it alters first
+reach their boards.
+
+Journeys are only inferred, which has its limits:
+- Two runs of one number are one journey if the second starts within 360 minutes of the first's last
+  departure. So are two trains on different lines that share a number at about the same time, and
+  all the days of a train that runs round the clock. An update then reaches them all.
+- A train with more than 360 minutes between two departures, as a sleeper may have, has two
+  journeys, and each needs its own update.
+- Removing departures from the middle can split a journey, and scheduling one in a gap can join two.
+- Delays and midnight play no part. Departures in the same minute go by their stations' names, which
+  may not be the order in which the train calls.
+- An update only reaches the departures that are there. One that's scheduled later doesn't inherit a
+  delay, and scheduling cancelled stops again doesn't bring back the earlier ones' destination.
 
 ## Board changes
 
@@ -74,17 +111,26 @@ saving a change and printing it.
 ## How it's stored
 
 The table, the index, the boards, the changes and the senders are all in one log-structured merge
-tree (src/storage/). The files `N.run` are sorted and never change. `manifest` lists them and holds
-the latest entries, and a batch of updates commits by replacing it. Everything has a checksum. A
-run's checksums also depend on its *fingerprint*, a hash of what went into it, which the manifest
-keeps. So a run, or a part of one, from another copy of the store is reported as damage.
+tree (src/storage/). So is a second copy of each row, its *stop*, which is kept with its train's
+others in journey order.
+
+The files `N.run` are sorted and never change. `manifest` lists them and holds the latest entries,
+and a batch of updates commits by replacing it. Everything has a checksum. A run's checksums also
+depend on its *fingerprint*, a hash of what went into it, which the manifest keeps. So a run, or a
+part of one, from another copy of the store is reported as damage.
 
 A whole copy of a store opens anywhere. To copy one that's in use, hold its lock, as in
 `flock data cp -r data backup`.
 
-With a million departures at 2,000 stations, one core applied about 10,000 updates a second in
-150 MB of memory, and `show` took 20 ms. A commit that merges the largest run delays updates by some
-seconds at that size, though not readers.
+With a million departures at 2,000 stations, one core applied about 10,000 updates a second in 150
+MB of memory, and `show` took 20 ms. A commit that merges the largest run delays updates by some
+seconds at that size, though not readers. `train` is as quick as `show`, and an update to a journey
+is about as quick as the lines that it replaces. A batch ends after 10,000 lines, or with the update
+that brings it to 10,000 changed rows.
+
+A store from an earlier version gets its stops in one commit, as its first `apply` starts, even if
+there are no lines. With a million departures, that took 2.5 s and 225 MB. Until then, `train` reads
+the whole table.
 
 ## Limits
 
@@ -102,21 +148,25 @@ seconds at that size, though not readers.
   numbers out again, and doesn't detect that it was restored.
 - Boards are meant to be short, as the work for a change grows with the square of `--rows`. A day of
   8,000 updates at one station takes 0.1 s with 5 rows, 0.7 s with 100, and 26 s with 1,000.
+- An update to a journey is held in memory whole. One that delayed 495,000 departures took 5 s and
+  840 MB.
 - A trim frees disk space at a later merge, and takes a little more until then. It can't rescue a
   full disk.
 - A command reports a run that's been replaced whole, but only finds a bad block if it reads it.
-  `verify` reads them all. The checksums have 32 bits, and guard against accidents, not forgery.
+  `verify` reads them all, and compares the stops with the table by a count and a 64-bit hash. The
+  checksums have 32 bits, and guard against accidents, not forgery.
 - A manifest from another copy is taken for a restore of that copy, if each run that it lists is
   there and is that copy's.
 - Stores from earlier versions still work, but their old runs have no fingerprint. Until a merge
   rewrites it, such a run can be swapped for another copy's without being noticed, and the largest
   runs are seldom merged.
-- Once this version has written to a store, earlier ones may call it damaged.
+- Once this version has made a store, or run `apply` on it, earlier ones call it damaged. They may
+  after a `trim` too.
 
 ## What's proved, and what's tested
 
-The proofs are about one transaction at a time. They take it that reading a row, a board, a change
-or a sender's `seq` gives back the one that was committed, and that is only tested.
+The proofs are about one transaction at a time. They take it that reading a row, a stop, a board, a
+change or a sender's `seq` gives back the one that was committed, and that is only tested.
 
 Proved, of the boards:
 - If a board matches a fresh sorted query of the table, it still does after a change to any row,
@@ -132,18 +182,32 @@ Proved, of the boards:
   grows to more than 62.
 
 Proved, of the table and the index:
-- Each update in a batch is taken once, in order. A delay or a move changes just its own field, and
-  only a cancellation or a departure removes a row.
+- A batch takes its updates once each, in order, until they run out or it's full. That `apply` gives
+  the rest to the next batch is only tested. A delay or a move changes just its own field, and only
+  a cancellation or a departure removes a row.
 - An update is skipped just when its `seq` isn't above its own sender's last. Every one that's
   applied with a `seq` advances that sender's series, even if it changes nothing, and advances no
   other. One that's skipped or refused writes nothing.
-- A row's change replaces that row and its index entries, and writes nothing else.
+- A row's change replaces that row, its stop and its index entries, and writes nothing else.
 - No two records share a key. A board's index keys are together, and sort in the board's order. The
   scan that reads them for a refill is only tested.
 
+Proved, of journeys:
+- `train` splits the stops that it has read at each gap of more than 360 minutes, and nowhere else.
+- Of the stops that were found for an update, it alters exactly those given above, in just that way.
+  A well-formed line is refused just when its departure is missing, `until` isn't among the later
+  stops, or a delay would pass the year 9999. An update without `onward` or `earlier` changes only
+  its own row.
+- A train's stops have their keys together, in journey order. That the scans then find all of a
+  journey's stops is only tested.
+- An update makes all of its changes to rows in one transaction, one by one and in order.
+- Giving an old store its stops touches no row, board, change, sender or count. That every row gets
+  one is only tested.
+
 Proved, of the board changes:
-- A board makes a change just when its shown rows differ. `removed` has exactly the rows that left,
-  and `added` exactly those that came, each once.
+- An update makes one change for a board if its shown rows differ from before the update, and
+  otherwise none. `removed` has exactly the rows that left, and `added` exactly those that came,
+  each once. The changes are in the order in which their boards were first reached.
 - The numbers go on from the last with no gaps. Each change that takes one goes into its batch's
   commit, along with the changed boards, the last number and each sender's last `seq`. No earlier
   one is touched.
@@ -161,19 +225,22 @@ Proved, of the files:
 - Looking up a row or a board fails if it meets a wrong checksum, so `show` prints nothing. That a
   scan stops at one is only tested. Each checksum in a run is tested with that run's fingerprint.
 
-Checked as it runs: every block's checksum, that a stored board is in order and inside its
-boundary, and that a refill's rows are in order and begin no earlier than the boundary.
+Checked as it runs: every block's checksum, that a stored board is in order and inside its boundary,
+that a refill's rows are in order and begin no earlier than the boundary, and that the stops found
+for an update are all its own train's, in order, with no gap that would end the journey.
 
 Only tested:
-- Parsing, printing, line numbers, exit codes and `verify`, and that `show`, `inspect` and `status`
-  pick the board or the sender that was named.
+- Parsing, printing, line numbers, exit codes and `verify`, and that `show`, `inspect`, `train` and
+  `status` pick the board, the train or the sender that was named.
 - That `trim` refuses a number that hasn't been given yet, and lets updates in between its steps.
 - The store's scans, merges and files. The store is compared with a map, and the index and the whole
   engine with a plain sorted list, on random updates. A store in each format so far, in
-  src/first_store/ and src/second_store/, has to go on working.
-- That batches and the steps of a trim are atomic, that changes keep their numbers, and that updates
-  that are sent again are applied just once, through kills, power cuts, disk errors and concurrent
-  commands. These run on a simulated disk, and test/railway_day.py also kills the real program as it
-  applies and trims. slow/national_day.sh does that with a million departures.
+  src/first_store/, src/second_store/ and src/third_store/, has to go on working.
+- That an update to a journey leaves reserves and refills as plain updates would.
+- That batches, updates to journeys, an old store's first `apply` and the steps of a trim are
+  atomic, that changes keep their numbers, and that updates that are sent again are applied just
+  once, through kills, power cuts, disk errors and concurrent commands. These run on a simulated
+  disk, and test/railway_day.py also kills the real program as it applies and trims.
+  slow/national_day.sh does that with a million departures.
 - That damaged files are reported. That different runs get different fingerprints, so that a run
   that's swapped or mixed with another copy's is reported too.

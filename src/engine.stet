@@ -130,7 +130,8 @@ pub const max_batch_rows = 10_000
 // Applies the updates in order, in one transaction, and returns an outcome for each once it's
 // durable. Once they've changed `max_batch_rows` rows, it leaves the rest for another call.
 pub fn Engine.apply(edit self, updates: [Update]) -> List<Outcome> {
-  // The index is only read for a board that can't fill itself, and then only as it planned.
+  // The index is only read for a board that can't fill itself, and then only as it planned. The
+  // other scans are for journeys.
   claim before records.read_for_refill(_, _, plan) {
     last Board.plan_refill returned some(planned) and planned == plan
   }
