@@ -1,18 +1,14 @@
 # Notes
 
 ## Open questions about the spec
-- **Does an update "alter" a departure that it leaves as it was,** such as one that already has that
-  delay? It's taken not to, so that departure reaches no board. This only decides the order of an
-  update's changes, where a loop line calls twice.
-- **May `until` be `null` or `false`?** `null` is taken as leaving it out, as it is for `seq` and
-  `sender`. `false` is refused, since it's only `onward` and `earlier` that are true or false.
+None.
 
 ## Rules that must always hold
 1. Every board shows exactly what a fresh sorted query would: the first trains by expected time,
-   with ties settled by train number.
+   with ties settled by train number. So does `show --rows N`, however far N is past the reserve.
 2. A train that's delayed past a board's boundary doesn't keep its place over trains that the board
    hasn't seen.
-3. A board rereads the table only when its reserve can't fill it.
+3. A board rereads the table only when its reserve can't fill it. That goes for `show --rows N` too.
 4. Board changes are numbered 1, 2, 3 and so on with no gaps, and a display that follows them shows
    what the board shows.
 5. A board change that anyone has been shown survives a kill or a power cut, with the same number.
@@ -28,6 +24,8 @@
     departures have journeys without being sent again, and a kill in its first `apply` does no harm.
 11. An update to a journey alters exactly the departures that README.md gives for it, and never
     another train's or another journey's.
+12. Asking for a board changes nothing in the store, however many rows are asked for.
+13. `show` prints the same with the store's own number of rows as it does without `--rows`.
 
 ## Other rules
 - A departure is on four boards: its station's, its platform's, its direction's, and the one for its
@@ -41,6 +39,8 @@
 - A delay can't be negative, or take a train past the year 9999.
 - A line that's wrong in itself, such as one with `until` but no `onward`, is refused whatever its
   `seq`. One that's only wrong for the departures in the store is skipped if its `seq` is used up.
+- `"until":null` is the same as leaving it out, and `"until":false` is refused.
+- An update doesn't alter a departure that it leaves as it was, so that one reaches no board.
 - A `schedule` for an existing departure resets its delay, unless it gives one.
 - A line that's malformed, has an unknown field, or names a departure that isn't there is reported
   with its line number and changes nothing. Later lines are still applied. Blank lines are ignored.
@@ -66,4 +66,6 @@
   needn't detect a restore.
 - `show` needn't report a damaged or foreign block that it doesn't read, and nor need `train`.
 - Another copy's manifest whose runs all match counts as a restore of that copy.
-- `--rows` is fixed when the store is made. Boards are short, so a large `--rows` may be slow.
+- The store's own `--rows` is fixed when it's made. Boards are short, so a large one may be slow.
+- `show --rows` takes any whole number from 1, however large.
+- What `show` reads past a board's boundary isn't a refill. It isn't counted, and grows no reserve.
