@@ -42,6 +42,21 @@ pub fn Board.shown(self) -> [Departure] { @known.first_items(@rows_shown) }
 
 pub fn Board.reserve(self) -> [Departure] { @known[@shown().size..] }
 
+// Returns the group's first `count` departures, however many the board shows. If it doesn't know
+// them all, `read_index` has to give the rest: as many as it's asked for, from that rank on.
+pub fn Board.first_rows<E>(
+  self,
+  count: RowCount,
+  read_index: fn(Rank, RowCount) -> List<Departure> fails E,
+) -> List<Departure> {
+  var rows = copy @known.first_items(count)
+  if rows.size < count and @boundary is some(from) {
+    rows.append(read_index(from, count - rows.size))
+  }
+
+  rows
+}
+
 // Returns false for a change that lies wholly past the boundary, which the board can ignore.
 pub fn Board.notices(self, change: RowChange) -> Bool {
   (change.before is some(before) and is_inside(before.rank(), @boundary))
@@ -141,7 +156,7 @@ fn insert_row(edit rows: List<Departure>, new_row: Departure) {
 }
 
 // A request for the group's first `count` departures whose rank is `from` or later.
-pub data Refill { from: Rank, count: Size, next_reserve_size: Size }
+pub data Refill { from: Rank, count: RowCount, next_reserve_size: Size }
 
 // Returns none unless the board is short of rows to show, and the table may have more.
 pub fn Board.plan_refill(self) -> Refill? {

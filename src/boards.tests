@@ -62,6 +62,18 @@ test "a board that knows its whole group never asks for a refill" {
   expect station.trains_shown().is_empty() and station.board.refills == 0
 }
 
+test "a longer view asks the index for just the rows that the board lacks" {
+  (trains, count, wanted) = each((9, 1, 0), (9, 3, 0), (9, 4, 1), (9, 12, 9), (3, 12, 0))
+  station = station_with(trains)
+  var asked_for = 0
+  rows = station.board.first_rows(count, (from, missing) => {
+    asked_for += missing
+    station.query().filter(row => row.rank() >= from).first_items(missing)
+  })
+
+  expect rows == station.query().first_items(count) and asked_for == wanted
+}
+
 test "a reserve that empties often doubles, until it doesn't" {
   var station = station_with(200), sizes = List<Int>()
   for train in 1..=150 {

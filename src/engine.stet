@@ -34,6 +34,15 @@ pub fn Engine.last_seq(self, sender: Name?) -> Int {
 
 pub fn Engine.board(self, id: BoardId) -> Board { records.read_board(@store, @summary(), id) }
 
+// Returns a board's next trains: `count` of them, or else as many as it shows. Any that are past
+// its boundary come from the index, and the board doesn't keep them.
+pub fn Engine.next_trains(self, id: BoardId, count: RowCount?) -> List<Departure> {
+  board = @board(id)
+  board.first_rows(count else board.rows_shown, (from, missing) => {
+    records.read_index(@store, id, from, missing)
+  })
+}
+
 pub fn Engine.journeys_of(self, train: Train) -> List<List<Departure>> {
   journeys.split(records.read_stops(@store, @summary(), train))
 }

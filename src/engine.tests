@@ -33,6 +33,30 @@ test "every board matches a fresh query, after every batch" {
   expect all_boards().any(id => engine.board(id).refills > 0)
 }
 
+test "any number of a board's next trains match a fresh query, after every batch" {
+  (rows, reserve_size) = (each(1, 3), each(0, 4))
+  var rng = random.new(each(0..2)), railway = Railway {}, read_past_boundary = 0
+  create("db", rows, reserve_size)
+  var engine = open("db")
+  for round in 0..30 {
+    _ = engine.apply(next_batch(edit railway, edit rng, round))
+
+    reader = open("db")
+    for id in all_boards() {
+      expect reader.next_trains(id, none) == railway.query(id, rows)
+
+      known = reader.board(id).known.size
+      for count in [1, rows, max(known, 1), known + 1, known + 2, 12, 1000] {
+        trains = reader.next_trains(id, count)
+        expect trains == railway.query(id, count)
+        read_past_boundary += Int(trains.size > known)
+      }
+    }
+  }
+
+  expect read_past_boundary > 100
+}
+
 test "an update for an unknown departure is refused" {
   create("db", 2, 1)
   var engine = open("db")

@@ -4,7 +4,7 @@
 import bytes { Bytes }
 import io
 import ./boards { Board, Refill, RowCount }
-import ./departures { BoardId, Departure, DepartureId, Name, RowChange, Train }
+import ./departures { BoardId, Departure, DepartureId, Name, Rank, RowChange, Train }
 import ./feed { BoardChange, Feed }
 import ./journeys
 import ./keys
@@ -292,10 +292,15 @@ fn put_row(edit store: Store, row: Departure) {
 
 // Reads the rows that a refill asks for, and no others.
 pub fn read_for_refill(store: Store, id: BoardId, plan: Refill) -> List<Departure> {
+  read_index(store, id, plan.from, plan.count)
+}
+
+// Returns a group's first `count` departures whose rank is `from` or later.
+pub fn read_index(store: Store, id: BoardId, from: Rank, count: RowCount) -> List<Departure> {
   var found = List<Departure>()
-  store.scan(keys.index_prefix(id), keys.index_entry(id, plan.from), (_, row_key) => {
+  store.scan(keys.index_prefix(id), keys.index_entry(id, from), (_, row_key) => {
     found.push(decode_row(store.get(row_key) else fail Damaged { place: "index" }))
-    found.size < plan.count
+    found.size < count
   })
 
   found
