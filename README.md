@@ -32,7 +32,7 @@ Cancel train 15, and see the reserve take its place without a refill:
 |-|-|
 | `init DIR [--rows 5] [--reserve 4]` | Makes a store in a new or empty folder. |
 | `apply DIR [FILE]` | Applies updates as they arrive, and prints their board changes once they're durable. |
-| `show DIR STATION [--platform P] [--direction D] [--json]` | Prints a board. |
+| `show DIR STATION [--platform P] [--direction D] [--rows N] [--json]` | Prints a board. With `--rows`, it prints the next N trains, which may be fewer or more than the store's own number. |
 | `train DIR NUMBER` | Prints a line for each of a train's journeys, earliest first, as `{"train":15,"departures":[…]}`. |
 | `changes DIR [--after N]` | Prints the stored board changes. |
 | `trim DIR --through N` | Deletes the board changes up to N. |

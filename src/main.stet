@@ -43,6 +43,7 @@ data ApplyOptions {
 data ShowOptions {
   platform: TypedName?,   // only this platform's trains
   direction: TypedName?,  // only the trains in this direction
+  rows: TypedCount?,      // this many trains, and not the store's own number
   json: Bool,             // print JSON, with the number of the last change
 }
 
@@ -78,6 +79,21 @@ TypedName is Shown, FromText {
   fn read(text: Str) -> TypedName? {
     typed = system.raw_name_bytes(text)
     TypedName { name: try Name.of(try typed.into_text()) }
+  }
+}
+
+// A number of trains as it was typed. It has no upper limit: one that's too large for a Size asks
+// for all of a board's trains, just as the largest Size does.
+data TypedCount { count: RowCount }
+
+TypedCount is Shown, FromText {
+  misfit = "must be a whole number, from 1"
+
+  fn text(self) -> Text { "{@count}" }
+
+  fn read(text: Str) -> TypedCount? {
+    number = try text.trim_prefix("+").bytes.parse_size_clamped()
+    TypedCount { count: try RowCount.of(number) }
   }
 }
 
@@ -125,12 +141,12 @@ fn show(boards: Engine, station: TypedName, options: ShowOptions) {
   claim before io.write_stdout { met_no_damage() }
 
   id = board_named(station, options.platform, options.direction)
-  board = boards.board(id)
+  trains = boards.next_trains(id, options.rows?.count)
   io.write_stdout(
     if options.json {
-      reports.board_json(id, board, boards.summary().feed.last_number)
+      reports.board_json(id, trains, boards.summary().feed.last_number)
     } else {
-      reports.board_table(board)
+      reports.board_table(trains)
     }
   )
 }

@@ -63,6 +63,112 @@ test "each platform and direction has its board" with scenarios {
   })
 }
 
+// Starts with the five trains at 京都. Its own board keeps four, and train 10 ties with train 9.
+fn with_concourse(scene: fn()) {
+  timetable = [
+    (1, "09:00", 13, "down", "博多"),
+    (10, "09:03", 11, "up", "東京"),
+    (205, "09:06", 13, "down", "新大阪"),
+    (9, "09:10", 14, "down", "広島"),
+    (7, "09:20", 13, "down", "岡山"),
+  ].map(
+    ((train, time, platform, direction, destination)) => update_at(
+      stop("京都", train, "07T{time}"),
+      "schedule",
+      ",\"platform\":\"{platform}\",\"direction\":\"{direction}\",\"destination\":\"{destination}\"",
+    )
+  )
+
+  scenarios.run(main, autostart: false, () => {
+    expect run_command("init hall --rows 2 --reserve 2") == CommandResult {}
+    input = timetable.join("") + delay_at(stop("京都", 10, "07T09:03"), 7)
+    outcome = run_command("apply hall", input: input)
+    expect outcome.exit_code == 0 and outcome.stdout.lines().size == 17
+    scene()
+  })
+}
+
+test "show prints as many trains as a screen asks for" with scenarios {
+  with_concourse(() => {
+    expect run_command("show hall 京都 --rows 4").stdout == """
+      Time              Delay  Train  Platform  Direction  Destination
+      2027-01-07T09:00             1  13        down       博多
+      2027-01-07T09:06           205  13        down       新大阪
+      2027-01-07T09:10             9  14        down       広島
+      2027-01-07T09:03     +7     10  11        up         東京
+
+      """
+    expect run_command("show hall 京都 --platform 13 --rows 12").stdout == """
+      Time              Delay  Train  Platform  Direction  Destination
+      2027-01-07T09:00             1  13        down       博多
+      2027-01-07T09:06           205  13        down       新大阪
+      2027-01-07T09:20             7  13        down       岡山
+
+      """
+    expect run_command("show hall 京都 --rows 1").stdout == """
+      Time              Delay  Train  Platform  Direction  Destination
+      2027-01-07T09:00             1  13        down       博多
+
+      """
+    expect run_command("show hall 京都 --direction up --json --rows 2").stdout
+      == `{"board":{"station":"京都","direction":"up"},"last_change":17,"rows":[`
+        + `{"station":"京都","train":10,"scheduled":"2027-01-07T09:03","delay":7,`
+        + `"platform":"11","direction":"up","destination":"東京"}]}`
+        + "\n"
+    expect run_command("show hall 京都 --platform 12 --rows 8")
+      == CommandResult { stdout: "No departures\n" }
+  })
+}
+
+test "a screen that's longer than the reserve gets the trains past the boundary too"
+    with scenarios {
+  with_timetable(() => {
+    expect run_command("show db 東京 --rows 4 --json").stdout
+      == `{"board":{"station":"東京"},"last_change":8,"rows":[`
+        + List.filled_by(4, i => row_json(i + 1, 10 * (i + 1))).join(",")
+        + "]}\n"
+
+    // Train 1 leaves the board's reserve, and ties with train 5.
+    input = delay(1, 10, 40) + schedule(6, 45, 15) + schedule(7, 46, 14, "up")
+    expect run_command("apply db", input: input).exit_code == 0
+    expect trains_shown("--rows 6") == [2, 3, 4, 6, 7, 1]
+    expect trains_shown("--rows 12") == [2, 3, 4, 6, 7, 1, 5]
+    expect trains_shown("--rows 12 --platform 14") == [2, 3, 4, 7, 1, 5]
+    expect trains_shown("--rows 12 --direction down") == [2, 3, 4, 6, 1, 5]
+    expect trains_shown("--rows 4 --platform 14 --direction down") == [2, 3, 4, 1]
+  })
+}
+
+test "show prints the same with the store's own number of rows" with scenarios {
+  with_timetable(() => {
+    for board in ["東京", "東京 --json", "東京 --platform 14", "品川", "品川 --json"] {
+      expect run_command("show db {board} --rows 2") == run_command("show db {board}")
+    }
+  })
+}
+
+test "show's number of rows is a whole number from 1, however large" with scenarios {
+  with_timetable(() => {
+    for count in ["0", "00", "-1", "-0", "2.5", "1e2", "two", "３", "+", "++3", "3,"] {
+      expect run_command("show db 東京 --rows {count}") == CommandResult {
+        exit_code: 2,
+        stderr: "boards: --rows must be a whole number, from 1 (see --help)\n",
+      }
+    }
+
+    for wrong in ["show db 東京 --rows", "show db 東京 --rows=", "inspect db 東京 --rows 3"] {
+      outcome = run_command(wrong)
+      expect outcome.exit_code == 2 and outcome.stdout == ""
+    }
+
+    // These are the spellings that init takes.
+    for count in ["+3", "003"] { expect trains_shown("--rows {count}") == [1, 2, 3] }
+    for count in ["{1 << 56}", "{Int.max_value()}", "9".repeat(40)] {
+      expect trains_shown("--rows {count}") == [1, 2, 3, 4, 5]
+    }
+  })
+}
+
 test "a name in Shift_JIS is refused, and isn't shown as a board with no trains" with scenarios {
   tokyo = system.decode_file_name([0x93, 0x8c, 0x8b, 0x9e])
   with_timetable(() => {
