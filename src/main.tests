@@ -653,7 +653,8 @@ fn with_workloads(scene: fn()) {
   })
 }
 
-const reads: List<Text> = ["show db 東京 --json", "changes db --after 8", "verify db"]
+const long_show = "show db 東京 --json --rows 12"
+const reads: List<Text> = ["show db 東京 --json", long_show, "changes db --after 8", "verify db"]
 
 test "the bulky workload merges a run" with scenarios {
   with_workloads(() => {
@@ -687,7 +688,7 @@ test "whatever fails, a change that anyone saw keeps its number" with scenarios 
 
 test "a command beside a writer acts as if one ran after the other" with scenarios {
   set_time_limit(120s)
-  other = each("apply db small", "show db 東京 --json", "changes db")
+  other = each("apply db small", "show db 東京 --json", long_show, "changes db")
   (first, second) = each(("apply db bulky", other), (other, "apply db bulky"))
   with_workloads(() => check_concurrent(first, second, reads: reads))
 }
@@ -779,6 +780,35 @@ test "verify finds a changed byte in any file, and no command shows a wrong answ
       expect outcome == answers[position]
         or (outcome.exit_code == 3 and answers[position].stdout.starts_with(outcome.stdout))
     }
+  })
+}
+
+test "a long screen reports damage past the boundary, and one that the reserve fills reads none"
+    with scenarios {
+  // Each train is large enough to end its block, so no two rows of the table share one.
+  timetable = List.filled_by(6, i => schedule(i + 1, 10 + i).replace("新大阪", "x".repeat(4096)))
+  scenarios.run(main, autostart: false, () => {
+    expect run_command("init db --rows 1 --reserve 1") == CommandResult {}
+    write_file("in", timetable.join(""))  // A file is one batch, so all of it goes in the run.
+    expect run_command("apply db in").exit_code == 0
+    (short, long) = (run_command("show db 東京 --json --rows 2"), run_command(long_show))
+    expect long.stdout.count(`"train"`) == 6
+
+    sound = scenarios.read_file_bytes("db/1.run") else panic("the timetable fills a run")
+    damaged = CommandResult { exit_code: 3, stderr: "boards: the store is damaged: 1.run\n" }
+    var only_long_failed = 0
+    for at in 0..sound.size by 4096 {
+      var contents = copy sound
+      contents[at] ^= 1
+      write_file("db/1.run", contents)
+
+      (short_now, long_now) = (run_command("show db 東京 --json --rows 2"), run_command(long_show))
+      expect [short, damaged].has(short_now) and [long, damaged].has(long_now)
+      only_long_failed += Int(short_now == short and long_now == damaged)
+    }
+
+    // Four trains are past the boundary, each in a block of its own.
+    expect only_long_failed >= 4
   })
 }
 
@@ -946,6 +976,19 @@ test "train works on an earlier version's store, which even an empty apply bring
       expect run_command("train db 15") == CommandResult {}
       expect (scenarios.read_file_bytes("db/manifest") != manifest) == is_upgraded
       expect run_command("apply db") == CommandResult {}
+    }
+  })
+}
+
+test "a long screen works on an earlier version's store, and changes none of its files"
+    with scenarios {
+  is_first = each(true, false)
+  with_old_store(is_first, () => {
+    expect run_command("inspect db 東京").stdout.contains(`"reserve":[],"boundary":{`)
+    expect trains_shown("--rows 1") == [203]
+    expect trains_shown("--rows 12") == [203, 633, 709, 17]
+    for (name, contents) in if is_first { first_store } else { second_store } {
+      expect scenarios.read_file_bytes("db/{name}") == contents
     }
   })
 }
@@ -1183,5 +1226,7 @@ test "a store with journeys still works" with scenarios {
     for (name, contents) in third_store { write_file("db/{name}", contents) }
     expect run_command("verify db").stdout == "ok: 4 departures on 8 boards\n"
     expect run_command("train db 900").stdout == journey_json(900, loop_train.map(id => row_at(id)))
+    expect run_command("show db 大崎 --rows 12 --json").stdout
+      .ends_with("\"rows\":[{row_at(loop_train[0])},{row_at(loop_train[2])}]}\n")
   })
 }

@@ -196,14 +196,31 @@ def trim_with_kills():
     run("verify", "db")
 
 
-def fresh_queries(table):
+def fresh_queries(table, count=ROWS):
     groups = collections.defaultdict(list)
     for station, rows in table.items():
         for row in rows:
             for platform in (None, row["platform"]):
                 for direction in (None, row["direction"]):
                     groups[station, platform, direction].append(row)
-    return {board: sorted(rows, key=rank)[:ROWS] for board, rows in groups.items()}
+    return {board: sorted(rows, key=rank)[:count] for board, rows in groups.items()}
+
+
+def files_in_store():
+    return {entry.name: (entry.inode(), entry.stat().st_mtime_ns) for entry in os.scandir("db")}
+
+
+def check_other_screens(table):
+    """Asks for each of a station's boards at other lengths, which has to leave the store alone."""
+    files = files_in_store()
+    for count in (2, 12, 100, DEPARTURES_PER_STATION + 1):
+        for board, rows in fresh_queries({"駅0": table["駅0"]}, count).items():
+            station, platform, direction = board
+            options = ["--rows", str(count), "--json"]
+            options += ["--platform", platform] if platform else []
+            options += ["--direction", direction] if direction else []
+            assert json.loads(run("show", "db", station, *options))["rows"] == rows
+    assert files_in_store() == files
 
 
 def main():
@@ -219,6 +236,7 @@ def main():
     expected = fresh_queries(table)
     assert follow_changes(printed) == expected
     assert json.loads(run("show", "db", "駅0", "--json"))["rows"] == expected["駅0", None, None]
+    check_other_screens(table)
     print(run("verify", "db").decode(), run("status", "db").decode(), sep="", end="")
     trim_with_kills()
 
