@@ -37,6 +37,18 @@ pub fn Engine.board(self, id: BoardId) -> Board { records.read_board(@store, @su
 // Returns a board's next trains: `count` of them, or else as many as it shows. Any that are past
 // its boundary come from the index, and the board doesn't keep them.
 pub fn Engine.next_trains(self, id: BoardId, count: RowCount?) -> List<Departure> {
+  // It reads the index only if the board can't fill the request, and then just for the rows that
+  // it lacks, from its own boundary on.
+  claim before records.read_index(_, asked, from, missing) {
+    last records.read_board(_, _, read_id) returned stored
+      and read_id == id
+      and asked == id
+      and stored.boundary == from
+      and stored.known.size + missing == (count else stored.rows_shown)
+  }
+
+  claim never uses Store.scan except [records.read_index]
+
   board = @board(id)
   board.first_rows(count else board.rows_shown, (from, missing) => {
     records.read_index(@store, id, from, missing)

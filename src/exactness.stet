@@ -107,6 +107,22 @@ pub fn follow_change(edit board: Board, change: RowChange, was: [Departure], now
   })
 }
 
+// Asks a board for any number of rows, where `query` stands for the index. Nothing calls this
+// either.
+pub fn ask_for_rows(board: Board, count: RowCount, query: [Departure]) -> List<Departure> {
+  proved require is_in_order(query) and board.matches(query)
+
+  claim result == query.first_items(count)
+  claim if count == board.rows_shown { result == board.shown() }
+
+  proof all_pairs_in_order(query)
+  board.first_rows(count, (from, missing) => {
+    start = query.find_where(row => row.rank() >= from) else query.size
+    prove start == board.known.size
+    query[start..].first_items(missing)
+  })
+}
+
 // Each change since the last refill has cost the board at most one row of its reserve.
 spec fn Board.drains_slowly(self) -> Bool {
   @refills == 0

@@ -113,7 +113,7 @@ fn run(command: Command) -> u8 {
   match command {
     :init(dir, options) => engine.create(dir.path(), options.rows, options.reserve)
     :apply(dir, options) => return apply(dir.path(), options.file?.path())
-    :show(dir, station, options) => show(engine.open(dir.path()), station, options)
+    :show(dir, station, options) => show(dir.path(), station, options)
     :train(dir, number) => print_journeys(engine.open(dir.path()), number)
     :changes(dir, options) => print_changes(engine.open(dir.path()), options.after)
     :trim(dir, options) => {
@@ -137,9 +137,13 @@ fn run(command: Command) -> u8 {
   0
 }
 
-fn show(boards: Engine, station: TypedName, options: ShowOptions) {
+fn show(dir: Path, station: TypedName, options: ShowOptions) {
   claim before io.write_stdout { met_no_damage() }
 
+  // Asking for a board changes nothing in the store.
+  claim never uses files except [files.read, io.sync]
+
+  boards = engine.open(dir)
   id = board_named(station, options.platform, options.direction)
   trains = boards.next_trains(id, options.rows?.count)
   io.write_stdout(
