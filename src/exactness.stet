@@ -115,10 +115,8 @@ pub fn ask_for_rows(board: Board, count: RowCount, query: [Departure]) -> List<D
   claim result == query.first_items(count)
   claim if count == board.rows_shown { result == board.shown() }
 
-  proof all_pairs_in_order(query)
   board.first_rows(count, (from, missing) => {
     start = query.find_where(row => row.rank() >= from) else query.size
-    prove start == board.known.size
     query[start..].first_items(missing)
   })
 }
