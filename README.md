@@ -26,13 +26,17 @@ Cancel train 15, and see the reserve take its place without a refill:
     echo '{"op":"cancel","station":"東京","train":15,"scheduled":"2027-01-07T08:12"}' | tmp/boards apply data
     tmp/boards inspect data 東京
 
+A longer screen asks for more trains. Any that the board and its reserve lack come from the index:
+
+    tmp/boards show data 東京 --rows 12
+
 ## Commands
 
 | Command | What it does |
 |-|-|
 | `init DIR [--rows 5] [--reserve 4]` | Makes a store in a new or empty folder. |
 | `apply DIR [FILE]` | Applies updates as they arrive, and prints their board changes once they're durable. |
-| `show DIR STATION [--platform P] [--direction D] [--rows N] [--json]` | Prints a board. With `--rows`, it prints the next N trains, which may be fewer or more than the store's own number. |
+| `show DIR STATION [--platform P] [--direction D] [--rows N] [--json]` | Prints a board. With `--rows`, it prints the next N trains, or as many as there are. N is a whole number from 1, and may be below or above the store's own. |
 | `train DIR NUMBER` | Prints a line for each of a train's journeys, earliest first, as `{"train":15,"departures":[…]}`. |
 | `changes DIR [--after N]` | Prints the stored board changes. |
 | `trim DIR --through N` | Deletes the board changes up to N. |
@@ -108,6 +112,9 @@ then `train`, then `scheduled`. It can start from `show --json`, which gives `la
 catch up with `changes --after`. Use that after a restart too, since `apply` may be killed between
 saving a change and printing it.
 
+The changes are for the store's own number of rows. A screen that asks `show --rows` for another
+number has to ask again, and not follow them. Its later rows can change while `last_change` doesn't.
+
 ## How it's stored
 
 The table, the index, the boards, the changes and the senders are all in one log-structured merge
@@ -126,7 +133,7 @@ With a million departures at 2,000 stations, one core applied about 10,000 updat
 MB of memory, and `show` took 20 ms. A commit that merges the largest run delays updates by some
 seconds at that size, though not readers. `train` is as quick as `show`, and an update to a journey
 is about as quick as the lines that it replaces. A batch ends after 10,000 lines, or with the update
-that brings it to 10,000 changed rows.
+that brings it to 10,000 changed rows. `show --rows 12` takes about 1 ms more than `show`.
 
 A store from an earlier version gets its stops in one commit, as its first `apply` starts, even if
 there are no lines. With a million departures, that took 2.5 s and 225 MB. Until then, `train` reads
@@ -150,6 +157,7 @@ the whole table.
   8,000 updates at one station takes 0.1 s with 5 rows, 0.7 s with 100, and 26 s with 1,000.
 - An update to a journey is held in memory whole. One that delayed 495,000 departures took 5 s and
   840 MB.
+- `show --rows` holds its trains in memory. Printing a million from one board took 7 s and 500 MB.
 - A trim frees disk space at a later merge, and takes a little more until then. It can't rescue a
   full disk.
 - A command reports a run that's been replaced whole, but only finds a bad block if it reads it.
@@ -180,6 +188,11 @@ Proved, of the boards:
   that a spare row can absorb. Applying updates scans the index only for a planned refill.
 - A reserve doubles just when it empties within 32 changes of a refill. It never shrinks, and never
   grows to more than 62.
+- If a board matches its query, asking it for N rows gives the query's first N, and asking for its
+  own number gives the rows that it shows. This supposes that the index gives the rows that were
+  asked for. It's proved of `ask_for_rows`, which calls the same code for the board as `show` does.
+- `show` reads the index only if the board and its reserve are too short, and then asks just for the
+  rows that they lack, from that board's boundary on.
 
 Proved, of the table and the index:
 - A batch takes its updates once each, in order, until they run out or it's full. That `apply` gives
@@ -190,7 +203,7 @@ Proved, of the table and the index:
   other. One that's skipped or refused writes nothing.
 - A row's change replaces that row, its stop and its index entries, and writes nothing else.
 - No two records share a key. A board's index keys are together, and sort in the board's order. The
-  scan that reads them for a refill is only tested.
+  scan that reads them, for a refill or for `show`, is only tested.
 
 Proved, of journeys:
 - `train` splits the stops that it has read at each gap of more than 360 minutes, and nowhere else.
@@ -221,9 +234,10 @@ Proved, of the files:
   up before it commits. That it holds the lock throughout is only tested.
 - A commit succeeds only once the manifest is saved, deletes no run before then, and never asks for
   a save without its syncs. It only picks a run to delete if the store no longer uses it.
-- A reader syncs the folder before it uses a commit.
-- Looking up a row or a board fails if it meets a wrong checksum, so `show` prints nothing. That a
-  scan stops at one is only tested. Each checksum in a run is tested with that run's fingerprint.
+- A reader syncs the folder before it uses a commit. `show` does nothing but read and sync.
+- Looking up a row or a board fails if it meets a wrong checksum. `show` prints nothing if it meets
+  one, there or in the index. That other scans stop at one is only tested. Each checksum in a run is
+  tested with that run's fingerprint.
 
 Checked as it runs: every block's checksum, that a stored board is in order and inside its boundary,
 that a refill's rows are in order and begin no earlier than the boundary, and that the stops found
@@ -231,7 +245,7 @@ for an update are all its own train's, in order, with no gap that would end the 
 
 Only tested:
 - Parsing, printing, line numbers, exit codes and `verify`, and that `show`, `inspect`, `train` and
-  `status` pick the board, the train or the sender that was named.
+  `status` pick the board, the number of rows, the train or the sender that was named.
 - That `trim` refuses a number that hasn't been given yet, and lets updates in between its steps.
 - The store's scans, merges and files. The store is compared with a map, and the index and the whole
   engine with a plain sorted list, on random updates. A store in each format so far, in
