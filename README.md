@@ -173,24 +173,30 @@ the whole table.
 
 ## What's proved, and what's tested
 
-The proofs are about one transaction at a time. They take it that reading a row, a stop, a board, a
-change or a sender's `seq` gives back the one that was committed, and that is only tested.
+The proofs are about one transaction at a time. They rely on three things that are only tested:
+- A commit stores all that it's given, and reading gives it back: rows, stops, boards, changes,
+  counts and each sender's `seq`.
+- A scan finds just the rows that were asked for, whether for a refill, for `show` or for a journey.
+- A batch keeps each board that it has changed until it commits.
+
+They also take it that DIR stays the same folder during a transaction, which nothing checks. If DIR
+is a link, pointing it at another store while `apply` is busy can destroy that store (REVIEWS.md).
 
 Proved, of the boards:
 - If a board matches a fresh sorted query of the table, it still does after a change to any row,
   whether or not that change reaches it. So a train that's delayed past the boundary can't keep its
-  place over unseen trains. This supposes that a refill gets the rows that it asked for. It's proved
-  of `route_change`, which routes a change as the engine does and calls the same code for the board.
+  place over unseen trains. This is proved of the board's own code, with a stand-in for the engine
+  that calls it (`route_change`).
 - The engine writes the table first, and then gives every affected board the change as its group
   sees it. Each board refills from its own part of the index.
 - The order is by expected time and then train number, and never leaves two departures tied.
 - A refill is planned just when a board is short of rows and has a boundary, so never for a change
   that a spare row can absorb. Applying updates scans the index only for a planned refill.
-- A reserve doubles just when it empties within 32 changes of a refill. It never shrinks, and never
-  grows to more than 62.
+- A reserve doubles, or grows from 0 to 1, just when its board needs a refill within 32 changes of
+  the last one. It never shrinks, and never grows to more than 62.
 - If a board matches its query, asking it for N rows gives the query's first N, and asking for its
-  own number gives the rows that it shows. This supposes that the index gives the rows that were
-  asked for. It's proved of `ask_for_rows`, which calls the same code for the board as `show` does.
+  own number gives the rows that it shows. This too is proved of the board's own code
+  (`ask_for_rows`). That `show` prints those rows, in that order, is only tested.
 - `show` reads the index only if the board and its reserve are too short, and then asks just for the
   rows that they lack, from that board's boundary on.
 
@@ -202,8 +208,7 @@ Proved, of the table and the index:
   applied with a `seq` advances that sender's series, even if it changes nothing, and advances no
   other. One that's skipped or refused writes nothing.
 - A row's change replaces that row, its stop and its index entries, and writes nothing else.
-- No two records share a key. A board's index keys are together, and sort in the board's order. The
-  scan that reads them, for a refill or for `show`, is only tested.
+- No two records share a key. A board's index keys are together, and sort in the board's order.
 
 Proved, of journeys:
 - `train` splits the stops that it has read at each gap of more than 360 minutes, and nowhere else.
@@ -211,8 +216,7 @@ Proved, of journeys:
   A well-formed line is refused just when its departure is missing, `until` isn't among the later
   stops, or a delay would pass the year 9999. An update without `onward` or `earlier` changes only
   its own row.
-- A train's stops have their keys together, in journey order. That the scans then find all of a
-  journey's stops is only tested.
+- A train's stops have their keys together, in journey order.
 - An update makes all of its changes to rows in one transaction, one by one and in order.
 - Giving an old store its stops touches no row, board, change, sender or count. That every row gets
   one is only tested.
@@ -222,8 +226,8 @@ Proved, of the board changes:
   otherwise none. `removed` has exactly the rows that left, and `added` exactly those that came,
   each once. The changes are in the order in which their boards were first reached.
 - The numbers go on from the last with no gaps. Each change that takes one goes into its batch's
-  commit, along with the changed boards, the last number and each sender's last `seq`. No earlier
-  one is touched.
+  commit, along with the last number, each sender's last `seq` and the changed boards that the batch
+  has kept. No earlier change is touched.
 - `apply` prints only once that commit has succeeded.
 - Each step of a trim deletes just the oldest changes, none above its number, and records how far it
   got. It leaves the rows, the boards, the senders and the last number alone. Updates keep that
@@ -231,9 +235,10 @@ Proved, of the board changes:
 
 Proved, of the files:
 - A file is only written or removed by a commit. A transaction takes an exclusive lock and catches
-  up before it commits. That it holds the lock throughout is only tested.
-- A commit succeeds only once the manifest is saved, deletes no run before then, and never asks for
-  a save without its syncs. It only picks a run to delete if the store no longer uses it.
+  up before it commits. That the lock keeps other writers out until then is only tested.
+- A commit succeeds only once it has saved a file, deletes no run before then, and never skips a
+  save's syncs. That this file is the manifest, and lists the right runs, is only tested.
+- A commit only picks a run to delete if it's not among those that the commit uses.
 - A reader syncs the folder before it uses a commit. `show` does nothing but read and sync.
 - Looking up a row or a board fails if it meets a wrong checksum. `show` prints nothing if it meets
   one, there or in the index. That other scans stop at one is only tested. Each checksum in a run is
