@@ -77,3 +77,105 @@ that those jobs aren't proved.
 - `Store.commit` saves none of the recent entries, and saves to a file that isn't `manifest`.
 - `Store.transact` locks another path than the store's folder.
 - `Engine.next_trains` gives `show` its trains in reverse order.
+
+## 2027-01-07, at e986ca4
+
+A second look at the same code. The scripts each run in an empty folder, and share this:
+
+    day() { seq $2 | awk -v d=$1 '{ printf "{\"op\":\"schedule\",\"station\":\"S%d\",\"train\":%d,\"scheduled\":\"2027-01-%sT08:00\",\"platform\":\"1\",\"direction\":\"up\",\"destination\":\"Z\"}\n", $1 % 1000, $1, d }'; }
+
+### Bug 1: a busy `apply` also destroys a store that replaces its own with no link
+
+This widens the bug above. That review saw no loss with two `mv`s, and README.md only warns of
+links. But when `apply` reads a file, two `mv`s lose the new store more often than not:
+
+    day 07 200000 >today.jsonl
+    boards init data; boards init next; day 08 5000 | boards apply next >/dev/null
+    boards apply data today.jsonl >/dev/null &
+    sleep 0.7; mv data old; mv next data; wait $!; echo exit $?
+    boards verify data; boards train data 1 | grep -c 01-08
+
+**The right answer:** the last line prints 1, since no update removed those 5,000 departures
+(NOTES.md's rules 5 and 6).
+
+**What it did:** in 26 of 40 runs, **all 5,000 were gone.** `apply` exited with 0 and said nothing,
+and `verify` printed `ok: 200000 departures on 4000 boards`. In another 40, with varied waits, 29
+lost them, and one left a store with no runs, which couldn't be opened. With both `mv`s under
+`flock data`, none of 30 runs lost them.
+
+Starting afresh does it too. With the same `apply` busy, in place of the `mv`s:
+
+    rm -r data; boards init data; day 08 3 | boards apply data
+
+That printed changes 1 to 12. In 15 of 20 runs, the three departures then vanished, the deleted
+store came back, and change 1 was another departure's. The busy `apply` exited with 0, and `verify`
+said ok.
+
+### Bug 2: two `apply`s that print to one pipe garble each other's changes
+
+Two senders feed one follower, which reads more slowly than they print:
+
+    boards init data; day 07 2000 >a; day 06 2000 >b
+    (boards apply data a & boards apply data b; wait) | while read -r l; do echo "$l"; done >got
+    boards changes data >want; grep -cvxFf want got
+
+**The right answer:** 0. Each line should be a saved change, in whatever order the two take turns.
+README.md says that any command may run while others do, and doesn't ask for separate outputs.
+
+**What it did:** in each of 10 runs, 45 to 99 of the 16,000 lines were spliced from pieces of
+different changes, with no warning. **From 3 to 16 of those were still valid JSON with a `number`,**
+so a follower can take them for changes that the store never made. I saw none with a quick reader,
+or with both appending to a file.
+
+### Bug 3: a short onward cancel is slow on a train that runs round the clock
+
+A loop line has a year's timetable, and two of its 30 stations close:
+
+    loop() { python3 -c "
+    import datetime as d, json
+    for i in range($1): print(json.dumps(dict($2, station=f'S{i % 30}', train=1,
+      scheduled=(d.datetime(2027, 1, 7) + d.timedelta(minutes=15 * i)).isoformat()[:16])))"; }
+    boards init data
+    loop 35040 "op='schedule', platform='1', direction='up', destination='Z'" | boards apply data >/dev/null
+    loop 10,35040,30 "op='cancel', onward=True, until='S12'" >closure.jsonl
+    time boards apply data closure.jsonl >/dev/null
+
+**The right answer:** about a second. README.md says that an update to a journey is about as quick
+as the lines that it replaces. The 35,022 plain lines that leave the same departures took 0.6 s.
+
+**What it did:** these 1,168 lines took 22 s, though each alters at most 30 departures. In reverse
+order they took 17 s, and another sender's one update waited for 15 s of that.
+
+### Bug 4, a small one: `apply` deletes a user's file that's named like a run
+
+    boards init data; echo notes >data/20270107.run; day 07 1 | boards apply data >/dev/null; ls data
+
+**The right answer:** the file stays, as `notes.run` does. The store never wrote it, and is nowhere
+near that number. **What it did:** deleted it, said nothing, and exited with 0. It also deletes
+`007.run`, and `apply`'s own input file if that has such a name and is in the store's folder.
+
+### For the owner to decide
+
+- **A new run's mode follows the umask, and not the store's.** A `trim` under `umask 077` turned a
+  store that all could read into one whose only run had mode 600. That should shut out screens that
+  run as another user, which I couldn't try. The reverse happens too.
+- The six named gaps above are still open. I didn't try them again.
+
+### Tried, with no bug found
+
+- 1,596 faults put into the built program's system calls by `strace`: an I/O error, a full disk, an
+  interruption or a kill, in `init`, `apply` with a merge, `trim`, `show`, `changes`, `train` and
+  `verify`. The store was always as before or as after, and running again left no stray file.
+- Boundaries, reserve sizes and refill counts, in `inspect` and `status`, against a new model:
+  42,000 random updates, with onward delays on loop lines, and 1,174 refills.
+- 120 days of scheduling, departing and trimming. The store stayed at 1.5 MB.
+- Two earlier builds, each still running `apply` when this one upgraded the store. Both stopped.
+- Backups under `flock` during a load, a copy made of hard links, a slow `changes` during a trim
+  and a merge, an input cut short and sent again, and `apply` appending to its own input.
+- Odd folder names, names that look like options, closed standard streams, a named pipe, CR LF and
+  byte-order marks, numbers past 2^53, and 200,000 refusals read slowly.
+- A lone update beside two or three bulk loads. It mostly waited under 2 s, and at worst 7.5 s.
+- `show --rows 12` past 200,000 cancelled trains (18 ms), and `verify` of a station with 200,000
+  departures on 1,000 boards (5 s).
+
+I didn't try real power cuts or a read-only disk.
