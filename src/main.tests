@@ -1,8 +1,8 @@
 // These tests run the real main on a simulated machine.
 import system
 import server/scenarios {
-  CommandResult, becomes_true, check_all_or_nothing, check_concurrent, power_loss, run_command,
-  start_command, write_file,
+  CommandResult, becomes_true, check_all_or_nothing, check_concurrent, main_host, power_loss,
+  run_command, start_command, write_file,
 }
 
 // Returns a line of input for the train that leaves 東京 at this minute past 8.
@@ -1228,5 +1228,40 @@ test "a store with journeys still works" with scenarios {
     expect run_command("train db 900").stdout == journey_json(900, loop_train.map(id => row_at(id)))
     expect run_command("show db 大崎 --rows 12 --json").stdout
       .ends_with("\"rows\":[{row_at(loop_train[0])},{row_at(loop_train[2])}]}\n")
+  })
+}
+
+// The store `data` is today's, and `next` is tomorrow's. Each has a run, with its own trains.
+fn with_two_stores(scene: fn()) {
+  scenarios.run(main, autostart: false, () => {
+    for (store, first) in [("data", 1), ("next", 21)] {
+      write_file("in", bulky_updates(first))
+      expect run_command("init {store}") == CommandResult {}
+      expect run_command("apply {store} in").exit_code == 0
+    }
+
+    scene()
+  })
+}
+
+fn move_folder(from: Path, to: Path) { main_host().run_function(() => io.rename(from, to)) }
+
+const store_moved = "boards: \"data\": the store was moved or replaced\n"
+
+test "a sender whose store was replaced stops, and leaves the new one alone" with scenarios {
+  with_two_stores(() => {
+    tomorrow = run_command("changes next")
+    sender = start_command("apply data")
+    sender.type_text(schedule(1, 10))
+    expect becomes_true(1s, () => sender.stdout() != "")
+
+    move_folder("data", "old")
+    move_folder("next", "data")
+    today = run_command("changes old")
+    sender.type_text(schedule(2, 10))
+    sender.close_input()
+    exit_code = sender.wait_for_exit(1m)
+    expect run_command("changes data") == tomorrow and run_command("changes old") == today
+    expect exit_code == 3 and sender.stderr() == store_moved
   })
 }
