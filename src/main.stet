@@ -16,6 +16,28 @@ import ./updates { Update }
 claim never uses files except [files.read, io.make_folders, io.lock, io.sync, Store.commit]
 claim never uses Store.commit except [storage.create, Store.transact]
 
+// The store's files are only reached through an open folder, and never by a path, which could by
+// then lead to another store. The other calls open DIR, ask where it leads, or read the input.
+claim never uses files except [
+  io.Folder.list_names,
+  io.Folder.lock,
+  io.Folder.open,
+  io.Folder.read,
+  io.Folder.remove,
+  io.Folder.save,
+  io.Folder.save_with,
+  io.Folder.stat,
+  io.Folder.sync,
+  io.File.read_exact,
+  io.File.size,
+  io.Folder.open_or_create,
+  io.Folder.open_to_edit,
+  io.Folder.open_to_read,
+  io.stat,
+  io.reader_or_stdin,
+  read_batch,
+]
+
 // A run's bytes are only read by the function that tests their checksum.
 claim never uses io.File.read_exact except [Run.read_sealed]
 
