@@ -26,6 +26,7 @@ None.
     another train's or another journey's.
 12. Asking for a board changes nothing in the store, however many rows are asked for.
 13. `show` prints the same with the store's own number of rows as it does without `--rows`.
+14. No command harms a store that it didn't start on, and none that only reads mixes two stores.
 
 ## Other rules
 - A departure is on four boards: its station's, its platform's, its direction's, and the one for its
@@ -64,6 +65,9 @@ None.
 - A trim needn't free disk space at once.
 - After restoring a backup, the operator restarts every display from `show --json`. The engine
   needn't detect a restore.
+- A store is its folder, whatever leads there. If it's moved and DIR leads to it again by the next
+  batch, `apply` goes on. Other files put into the same folder count as a restore.
+- An `apply` whose store was replaced exits as usual if its input ends with no more lines.
 - `show` needn't report a damaged or foreign block that it doesn't read, and nor need `train`.
 - Another copy's manifest whose runs all match counts as a restore of that copy.
 - The store's own `--rows` is fixed when it's made. Boards are short, so a large one may be slow.

@@ -129,6 +129,11 @@ part of one, from another copy of the store is reported as damage.
 A whole copy of a store opens anywhere. To copy one that's in use, hold its lock, as in
 `flock data cp -r data backup`.
 
+A command belongs to the folder that DIR named when it started, and never reads or changes another.
+DIR may be a link, though the store's own files may not. If the folder is moved or removed, or the
+link is pointed elsewhere, an `apply` or a `trim` may finish the batch in hand there. In place of
+its next, however much later, it exits with 3 and says that the store was moved or replaced.
+
 With a million departures at 2,000 stations, one core applied about 10,000 updates a second in 150
 MB of memory, and `show` took 20 ms. A commit that merges the largest run delays updates by some
 seconds at that size, though not readers. `train` is as quick as `show`, and an update to a journey
@@ -178,9 +183,6 @@ The proofs are about one transaction at a time. They rely on three things that a
   counts and each sender's `seq`.
 - A scan finds just the rows that were asked for, whether for a refill, for `show` or for a journey.
 - A batch keeps each board that it has changed until it commits.
-
-They also take it that DIR stays the same folder during a transaction, which nothing checks. If DIR
-is a link, pointing it at another store while `apply` is busy can destroy that store (REVIEWS.md).
 
 Proved, of the boards:
 - If a board matches a fresh sorted query of the table, it still does after a change to any row,
@@ -236,6 +238,10 @@ Proved, of the board changes:
 Proved, of the files:
 - A file is only written or removed by a commit. A transaction takes an exclusive lock and catches
   up before it commits. That the lock keeps other writers out until then is only tested.
+- The store's files are only reached through an open folder, and never by a path. A command that has
+  begun to read a store doesn't open its folder again.
+- Once it has the lock, a transaction only goes on if its check of DIR passes. That this check
+  notices a folder that was moved or replaced is only tested.
 - A commit succeeds only once it has saved a file, deletes no run before then, and never skips a
   save's syncs. That this file is the manifest, and lists the right runs, is only tested.
 - A commit only picks a run to delete if it's not among those that the commit uses.

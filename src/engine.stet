@@ -26,6 +26,8 @@ pub fn create(folder: Path, rows_shown: RowCount, reserve_size: Size) {
 // last.
 pub fn open(folder: Path) -> Engine { Engine { store: storage.open(folder) } }
 
+pub fn open_to_read(folder: Path) -> Engine { Engine { store: storage.open_to_read(folder) } }
+
 pub fn Engine.summary(self) -> Summary { records.read_summary(@store) }
 
 pub fn Engine.last_seq(self, sender: Name?) -> Int {

@@ -216,6 +216,29 @@ test "an update that arrives during a long trim doesn't wait for its end" {
   })
 }
 
+test "a trim whose store is replaced stops in place of its next step, even one that's waiting" {
+  var rng = random.new(1), railway = Railway {}
+  _ = store_due_for_merge(edit railway, edit rng)
+  create("next", 2, 1)
+  manifest = io.read("next/manifest")
+
+  _ = tasks.map_index(2, task => {
+    if task == 0 {
+      var engine = open("db")
+      expect engine.trim(20, step: 7) fails storage.Moved {}
+    } else {
+      while open("db").summary().trimmed_through == 0 { _ = tasks.sleep(0s) }
+      _lock = io.lock("db/")
+      _ = tasks.sleep(1s)
+      io.rename("db", "old")
+      io.rename("next", "db")
+    }
+  })
+
+  expect open("old").summary().trimmed_through == 7
+  expect io.list_names("db") == ["manifest"] and io.read("db/manifest") == manifest
+}
+
 type Milliseconds = Int where 1 <= it <= 60_000
 
 // A writer tries the lock less often the longer it has waited, as it may have behind a large merge.

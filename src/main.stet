@@ -13,7 +13,15 @@ import ./storage/store as storage { Store }
 import ./updates { Update }
 
 // No command changes a file except by a commit.
-claim never uses files except [files.read, io.make_folders, io.lock, io.sync, Store.commit]
+claim never uses files except [
+  files.read,
+  io.Folder.open_or_create,
+  io.Folder.open_to_edit,
+  io.Folder.lock,
+  io.Folder.sync,
+  Store.commit,
+]
+
 claim never uses Store.commit except [storage.create, Store.transact]
 
 // The store's files are only reached through an open folder, and never by a path, which could by
@@ -132,26 +140,30 @@ fn main() -> u8 {
 }
 
 fn run(command: Command) -> u8 {
+  // A command never opens a folder again once it has begun to read a store.
+  claim before io.Folder.open_to_edit { Store.catch_up never called }
+  claim before io.Folder.open_to_read { Store.catch_up never called }
+
   match command {
     :init(dir, options) => engine.create(dir.path(), options.rows, options.reserve)
     :apply(dir, options) => return apply(dir.path(), options.file?.path())
     :show(dir, station, options) => show(dir.path(), station, options)
-    :train(dir, number) => print_journeys(engine.open(dir.path()), number)
-    :changes(dir, options) => print_changes(engine.open(dir.path()), options.after)
+    :train(dir, number) => print_journeys(engine.open_to_read(dir.path()), number)
+    :changes(dir, options) => print_changes(engine.open_to_read(dir.path()), options.after)
     :trim(dir, options) => {
       var boards = engine.open(dir.path())
       boards.trim(options.through)
     }
     :inspect(dir, station, group) => {
       id = board_named(station, group.platform, group.direction)
-      io.write_stdout(reports.board_details(id, engine.open(dir.path()).board(id)))
+      io.write_stdout(reports.board_details(id, engine.open_to_read(dir.path()).board(id)))
     }
     :status(dir, options) => {
-      boards = engine.open(dir.path())
+      boards = engine.open_to_read(dir.path())
       io.write_stdout(reports.status(boards.summary(), boards.last_seq(options.sender?.name)))
     }
     :verify(dir) => {
-      totals = engine.open(dir.path()).verify()
+      totals = engine.open_to_read(dir.path()).verify()
       io.write_stdout("ok: {totals.departures} departures on {totals.boards} boards\n")
     }
   }
@@ -163,9 +175,9 @@ fn show(dir: Path, station: TypedName, options: ShowOptions) {
   claim before io.write_stdout { met_no_damage() }
 
   // Asking for a board changes nothing in the store.
-  claim never uses files except [files.read, io.sync]
+  claim never uses files except [files.read, io.Folder.sync]
 
-  boards = engine.open(dir)
+  boards = engine.open_to_read(dir)
   id = board_named(station, options.platform, options.direction)
   trains = boards.next_trains(id, options.rows?.count)
   io.write_stdout(

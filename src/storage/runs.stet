@@ -42,13 +42,13 @@ pub proof fn seeds_follow_fingerprints(number: Size, a: u64, b: u64, at: Size) {
 // Writes a durable run of the entries that `fill` passes on, which have to be in order of key.
 // Runs with different entries have to be given different fingerprints.
 pub fn write(
-  folder: Path,
+  folder: io.Folder,
   number: Size,
   fingerprint: u64,
   fill: fn(fn([u8], [u8]?) fails io.Error) fails io.Error | Damaged,
 ) -> RunInfo {
   var writer = Writer { number, fingerprint }, index_at = 0
-  io.save_with("{folder}/{file_name(number)}", add => {
+  folder.save_with(file_name(number), fill: add => {
     fill((key, value) => {
       writer.add_entry(key, value)
       if writer.pending.size >= block_size { add(writer.finish_block()) }
@@ -95,8 +95,8 @@ fn Writer.sealed(edit self, take contents: List<u8>) -> List<u8> {
   contents
 }
 
-pub fn open(folder: Path, info: RunInfo) -> Run {
-  file = io.open("{folder}/{file_name(info.number)}")
+pub fn open(folder: io.Folder, info: RunInfo) -> Run {
+  file = folder.open(file_name(info.number))
   var run = Run { info, file, blocks: [] }
   if run.file.size() != info.size { fail run.damaged() }
 

@@ -5,12 +5,16 @@ with Fs, Disk, FileInfo, FileControl = FakeDisk.new()
 type Entry = (List<u8>, List<u8>?)
 
 fn write_entries(entries: [Entry]) -> RunInfo {
-  io.make_folders("db")
-  write("db", 7, 1234, add => for (key, value) in entries { add(key, value) })
+  write(
+    io.Folder.open_or_create("db"),
+    7,
+    1234,
+    add => for (key, value) in entries { add(key, value) },
+  )
 }
 
 fn read_entries(info: RunInfo, from: [u8]) -> List<Entry> {
-  run = open("db", info)
+  run = open(io.Folder.open_to_read("db"), info)
   var reader = run.read_from(from), entries = List<Entry>()
   while not reader.is_done {
     entries.push((reader.key(), reader.value().map(value => copy value)))
@@ -32,7 +36,7 @@ fn many_entries() -> List<Entry> {
 
 test "a reader can start at or between any keys of a long run" {
   info = write_entries(many_entries())
-  expect open("db", info).blocks.size > 2
+  expect open(io.Folder.open_to_read("db"), info).blocks.size > 2
   for from in 0..=80 {
     expect read_entries(info, [u8(from)]) == many_entries()[(from + 1) / 2..]
   }

@@ -23,12 +23,20 @@ Manifest is Bytes { is_saved = true }
 
 // The store as of one commit, with any changes that a transaction has made since.
 pub type Store {
-  folder: Path,
+  path: Path,
+  folder: io.Folder,     // What `path` named when it was opened, and where all its files are.
   runs: List<Run> = [],  // The newest is first.
   recent: SortedMap<List<u8>, List<u8>?> = SortedMap.new(),
   manifest: List<u8>? = none,  // The file that this state matches, or none during a transaction.
 }
   claim @recent.is_valid()
+
+// The path that a store was opened by no longer names its folder.
+pub data Moved {}
+
+pub Moved is Shown {
+  fn text(self) -> LogLine { "the store was moved or replaced" }
+}
 
 // What the next commit will save for a key, if it's one that was recently put or removed.
 pub spec type Pending = untouched | removed | put([u8])
@@ -39,43 +47,76 @@ pub spec fn Store.pending(self, key: List<u8>) -> Pending {
 }
 
 // Makes a store with one entry, in a folder that's missing or empty.
-pub fn create(folder: Path, key: [u8], value: [u8]) {
-  io.make_folders(folder)
-  _lock = io.lock("{folder}/")
-  if io.list_names(folder).any(name => not file_trees.is_unfinished(name)) {
+pub fn create(path: Path, key: [u8], value: [u8]) {
+  var store = Store { path, folder: io.Folder.open_or_create(path) }
+  _lock = store.lock()
+  if store.folder.list_names().any(name => not file_trees.is_unfinished(name)) {
     // An earlier try may have failed just before its last sync, and the caller will now use it.
-    io.sync(folder)
-    fail io.error(folder, :not_empty)
+    store.folder.sync()
+    fail io.error(path, :not_empty)
   }
 
-  var store = Store { folder }
   store.put(key, value)
   store.commit(max_recent_bytes)
 }
 
 // Returns the latest commit, which stays readable whatever is committed later.
-pub fn open(folder: Path) -> Store {
-  claim if succeeds { Store.catch_up returned _ }
-  claim never uses load except [Store.catch_up]
+pub fn open(path: Path) -> Store {
+  open_in(path, io.Folder.open_to_edit(path) catch e { fail no_manifest(path, e) })
+}
 
-  var store = Store { folder }
-  store.catch_up()
+// The same, for a caller that makes no transaction.
+pub fn open_to_read(path: Path) -> Store {
+  open_in(path, io.Folder.open_to_read(path) catch e { fail no_manifest(path, e) })
+}
+
+// A folder that can't be opened is reported as an empty one is, by the file that a store needs.
+fn no_manifest(path: Path, why: io.Error) -> io.Error {
+  io.error("{path}/{manifest_name}", why.reason)
+}
+
+fn open_in(path: Path, take folder: io.Folder) -> Store {
+  claim if succeeds { Store.catch_up returned _ }
+  claim never uses Store.load except [Store.catch_up]
+
+  var store = Store { path, folder }
+  store.catch_up() catch io.Error(e) { fail store.explain(e) }
   store
+}
+
+// While the folder is open, no other can be given its identity, even if it's removed.
+fn Store.check_path(self) {
+  if io.stat(@path) is not some(named)
+      or @folder.stat() is not some(own)
+      or not named.is_same_file(own) {
+    fail Moved {}
+  }
+}
+
+// Files go missing when their folder is removed, and it's the removal that should be reported.
+fn Store.explain(self, take error: io.Error) -> io.Error {
+  @check_path()
+  error
+}
+
+// Waits for other writers. The store may be replaced meanwhile, so that's checked afterwards.
+fn Store.lock(self) -> io.Lock {
+  lock = @folder.lock()
+  @check_path()
+  lock
 }
 
 fn Store.catch_up(edit self) {
   // A commit is made durable before it's used.
   claim if succeeds {
-    after load returned _ { io.sync(old @folder) returned _ }
+    after Store.load returned _ { io.Folder.sync(path: "") returned _ }
   }
 
-  var manifest = read_manifest(@folder)
+  var manifest = @folder.read(manifest_name)
   while @manifest != manifest {
-    invariant @folder == old @folder
-
-    loaded = load(@folder, manifest) catch io.Error { reason: :missing, path, .. } {
+    @load(manifest) catch io.Error { reason: :missing, path, .. } {
       // A later commit may have merged that run away.
-      later = read_manifest(@folder)
+      later = @folder.read(manifest_name)
       if later == manifest { fail Damaged { place: path } }
       manifest = later
       continue
@@ -83,22 +124,20 @@ fn Store.catch_up(edit self) {
 
     // The writer may not have synced the new manifest's name yet, or may have been killed first.
     // Nothing may be shown that a power cut could still take back.
-    io.sync(@folder)
-    self = loaded
+    @folder.sync()
+    @manifest = manifest
   }
 }
 
-fn read_manifest(folder: Path) -> List<u8> { io.read("{folder}/{manifest_name}") }
-
-fn load(folder: Path, manifest: [u8]) -> Store {
+fn Store.load(edit self, manifest: [u8]) {
   claim if succeeds { unseal(manifest, 0) is not none }
 
   contents = unseal(manifest, 0) else fail Damaged { place: manifest_name }
   saved = bytes.try_decode<Manifest>(contents) else fail Damaged { place: manifest_name }
-  var store = Store { folder, manifest: copy manifest }
-  for info in saved.runs { store.runs.push(runs.open(folder, info)) }
-  for entry in saved.recent { _ = store.recent.put(entry.key, entry.value) }
-  store
+  @runs = saved.runs.map(info => runs.open(@folder, info))
+  @manifest = none
+  @recent.clear()
+  for entry in saved.recent { _ = @recent.put(entry.key, entry.value) }
 }
 
 pub fn Store.get(self, key: [u8]) -> List<u8>? {
@@ -191,26 +230,33 @@ pub fn Store.transact<T: Owned, E>(
   recent_limit: Size = max_recent_bytes,
   work: fn(edit Store) -> T fails E | io.Error | Damaged,
 ) -> T {
-  claim before io.lock(_, _, is_shared) { not is_shared }
-  claim before Store.catch_up { io.lock returned _ }
+  claim before io.Folder.lock(_, _, is_shared) { not is_shared }
+  claim before Store.catch_up {
+    io.Folder.lock returned _ and after io.Folder.lock returned _ { Store.check_path returned _ }
+  }
+
   claim before Store.commit { Store.catch_up returned _ }
 
-  _lock = io.lock("{@folder}/")
-  @catch_up()
-  @manifest = none
-  outcome = work(edit self)
-  @commit(recent_limit)
-  outcome
+  {
+    _lock = @lock()
+    @catch_up()
+    @manifest = none
+    outcome = work(edit self)
+    @commit(recent_limit)
+    outcome
+  } catch io.Error(e) {
+    fail @explain(e)
+  }
 }
 
 fn Store.commit(edit self, recent_limit: Size) {
   // It only succeeds once the manifest is durable, and removes no run before then.
-  claim if succeeds { io.save returned _ }
-  claim before io.remove(_, _) { io.save returned _ }
+  claim if succeeds { io.Folder.save returned _ }
+  claim before io.Folder.remove { io.Folder.save returned _ }
 
   // Neither the manifest nor a new run is saved in the quick way that skips the syncs.
-  claim before io.save(_, _, durable) { durable }
-  claim before io.save_with(_, durable) { durable }
+  claim before io.Folder.save(durable: durable) { durable }
+  claim before io.Folder.save_with(durable: durable) { durable }
 
   var recent_size = 0
   for entry in @recent.iter() { recent_size += entry.key.size + (entry.value?.size else 0) }
@@ -224,7 +270,7 @@ fn Store.commit(edit self, recent_limit: Size) {
   })
 
   seal(edit manifest, 0)
-  io.save("{@folder}/{manifest_name}", manifest)
+  @folder.save(manifest_name, manifest)
   @manifest = manifest
   @remove_unlisted_runs()
 }
@@ -276,12 +322,12 @@ fn Store.fingerprint_of_merge(self, run_count: Size) -> u64 {
 // This also finds the runs that a crash left behind. A reader that has one open can go on with it.
 fn Store.remove_unlisted_runs(self) {
   // It never removes a run that the store still uses, or a file that isn't a run.
-  claim before io.remove(_, _) {
+  claim before io.Folder.remove {
     last runs.number_in returned some(found) and every run in @runs { run.info.number != found }
   }
 
-  for name in io.list_names(@folder) {
+  for name in @folder.list_names() {
     number = runs.number_in(name) else continue
-    if not @runs.any(run => run.info.number == number) { io.remove("{@folder}/{name}") }
+    if not @runs.any(run => run.info.number == number) { @folder.remove(name) }
   }
 }
