@@ -1,11 +1,16 @@
 #!/usr/bin/env python3
 """Has several commands of the built program, $PROGRAM, print to one pipe that's read slowly."""
+import collections
 import json
 import os
+import random
+import signal
 import subprocess
 import time
 
 PROGRAM = os.environ["PROGRAM"]
+LIMIT = 4096
+rng = random.Random(1)
 
 
 def schedule(station, destination="Z"):
@@ -55,4 +60,73 @@ def two_senders():
     expect_same_lines(lines, run("changes", "two").splitlines(keepends=True))
 
 
+def lines_of_any_length(sender, longest):
+    """Each update makes four changes, and the longest of them is often at the limit."""
+    for number in range(600):
+        length = rng.choice([longest, longest - 1, longest // 2, rng.randint(1, longest), 1, 1])
+        yield schedule(f"{sender}{number:03}", "x" * length)
+        if number % 10 == 0:
+            yield "[]\n"
+
+
+def every_kind_of_line():
+    # This finds the destination that brings a line to the limit, if its number has four digits.
+    write("probe", [schedule("a000", "x")])
+    run("init", "probed")
+    longest = LIMIT - len(run("apply", "probed", "probe").splitlines(keepends=True)[-1]) - 2
+
+    for name in "abc":
+        write(name, lines_of_any_length(name, longest))
+    run("init", "earlier")
+    refusals = [line for line in follow("apply earlier c")[0] if line.startswith(b"boards:")]
+    earlier = run("changes", "earlier").splitlines(keepends=True)
+    assert max(map(len, earlier)) == LIMIT and len(refusals) == 60
+
+    lines, codes = follow("changes earlier", "changes earlier")
+    assert codes == [0, 0]
+    expect_same_lines(lines, earlier * 2)
+
+    run("init", "all")
+    lines, codes = follow("apply all a", "changes earlier", "apply all b")
+    assert codes == [1, 0, 1]
+    saved = run("changes", "all").splitlines(keepends=True)
+    expect_same_lines(lines, saved + earlier + refusals * 2)
+
+
+def beside_longer_lines():
+    """A line past the limit may be split by another command's, but no line near it is."""
+    run("init", "long")
+    sizes = [rng.choice([1, 500, 2000, rng.randint(1, 2 * LIMIT)]) for _ in range(1500)]
+    write("in", (schedule(f"a{at}", "x" * size) for at, size in enumerate(sizes)))
+    saved, codes = follow("apply long in")
+    assert codes == [0] and [json.loads(line)["number"] for line in saved] == list(range(1, 6001))
+    assert follow("changes long") == (saved, [0])
+
+    run("init", "again")
+    lines, codes = follow("changes long", "apply again in", "changes long")
+    assert codes == [0, 0, 0]
+    ends = collections.Counter(line[line.rfind(b'{"number":'):] for line in lines)
+    split = [line for line in saved if len(line) <= LIMIT and ends[line] != 3]
+    assert not split, f"{len(split)} lines weren't whole"
+
+
+def readers_that_stop():
+    run("init", "stalled")
+    write("in", (schedule(f"a{number}") for number in range(9000)))
+    write("one", [schedule("b")])
+    for command, exit_code in [("apply stalled in", 3), ("changes stalled", -signal.SIGPIPE)]:
+        process = subprocess.Popen(
+            [PROGRAM, *command.split()], stdout=subprocess.PIPE, stderr=subprocess.DEVNULL
+        )
+        process.stdout.read(1)
+        subprocess.run([PROGRAM, "apply", "stalled", "one"], check=True, timeout=60,
+                       stdout=subprocess.DEVNULL)
+        assert process.poll() is None
+        process.stdout.close()
+        assert process.wait() == exit_code
+
+
+every_kind_of_line()
 two_senders()
+beside_longer_lines()
+readers_that_stop()
