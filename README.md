@@ -112,6 +112,11 @@ then `train`, then `scheduled`. It can start from `show --json`, which gives `la
 catch up with `changes --after`. Use that after a restart too, since `apply` may be killed between
 saving a change and printing it.
 
+Several commands may print to one pipe. Each line from `apply` or `changes` arrives whole if it's at
+most 4,096 bytes, with its newline. A longer one may have another command's lines inside it.
+Different commands' lines may arrive out of number order, so a follower has to put them in order.
+A slow reader holds up only the commands that print to it.
+
 The changes are for the store's own number of rows. A screen that asks `show --rows` for another
 number has to ask again, and not follow them. Its later rows can change while `last_change` doesn't.
 
@@ -230,7 +235,9 @@ Proved, of the board changes:
 - The numbers go on from the last with no gaps. Each change that takes one goes into its batch's
   commit, along with the last number, each sender's last `seq` and the changed boards that the batch
   has kept. No earlier change is touched.
-- `apply` prints only once that commit has succeeded.
+- `apply` prints only once that commit has succeeded. Each of its writes is at most 4,096 bytes, or
+  is one longer line. That lines then arrive whole in a shared pipe, and that those from `changes`
+  do, is only tested.
 - Each step of a trim deletes just the oldest changes, none above its number, and records how far it
   got. It leaves the rows, the boards, the senders and the last number alone. Updates keep that
   record, and `changes` prints nothing for a follower that would miss a trimmed change.

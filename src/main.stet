@@ -195,6 +195,8 @@ fn print_journeys(boards: Engine, train: Train) {
   })
 }
 
+// The buffer is written out by whole lines, within `max_whole_write`. test/shared_pipe.py checks
+// it.
 fn print_changes(boards: Engine, after: Size) {
   io.with_stdout(add => boards.for_each_change(after, change => add(reports.change_line(change))))
 }
@@ -257,10 +259,10 @@ fn apply_lines(edit boards: Engine, lines: [List<u8>], first_line_number: Int) -
   lines_taken = positions.get(outcomes.size) else lines.size
   refusals.retain(refusal => refusal.0 < lines_taken)
 
-  var output = "", repeats = 0
+  var output = List<Text>(), repeats = 0
   for at, outcome in outcomes {
     match outcome {
-      :applied(changes) => for change in changes { output.add(reports.change_line(change)) }
+      :applied(changes) => for change in changes { output.push(reports.change_line(change)) }
       :repeated => repeats += 1
       :refused(refusal) => refusals.push((positions[at], refusal.reason))
     }
@@ -277,6 +279,29 @@ fn apply_lines(edit boards: Engine, lines: [List<u8>], first_line_number: Int) -
     Log.line("boards: skipped {repeats} of the updates, as the store is already past their seq")
   }
 
-  io.write_stdout(output)
+  print_lines(output)
   Progress { lines_taken, refusals: refusals.size }
+}
+
+// A pipe takes a write of up to this many bytes whole, and may put another command's inside a
+// longer one.
+const max_whole_write = 4096
+
+fn print_lines(lines: [Text]) {
+  // A line that's within the limit is never part of a write that's over it.
+  claim before io.write_stdout(piece) {
+    piece.size <= 4096 or lines.any(line => line.bytes == piece)
+  }
+
+  var piece = ""
+  for line in lines {
+    if piece.size + line.size > max_whole_write {
+      io.write_stdout(piece)
+      piece.clear()
+    }
+
+    piece.add(line)
+  }
+
+  io.write_stdout(piece)
 }
