@@ -523,6 +523,43 @@ test "the control room's cancellation isn't skipped for the timetable's seq" wit
   })
 }
 
+test "a cancellation that was refused doesn't remove a train when it's sent again" with scenarios {
+  scenarios.run(main, autostart: false, () => {
+    expect run_command("init db --rows 1") == CommandResult {}
+    input = sent_by("ops", 1, line("cancel", 15, 12)) + sent_by("plan", 1, schedule(15, 12, 17))
+    outcome = run_command("apply db", input: input)
+    expect outcome.exit_code == 1 and outcome.stderr == "boards: line 1: {unknown_train}\n"
+    expect outcome.stdout.lines().size == 4
+
+    again = run_command("apply db", input: input)
+    expect trains_shown() == [15]
+    expect again == CommandResult { stderr: skipped(2) } and last_seq_of("ops") == 1
+
+    // A line that's wrong in itself leaves its seq free, and one that's wrong for the store
+    // doesn't.
+    retries = sent_by("ops", 2, line("delay", 15, 12, `,"minutes":9,"until":"京都"`))
+      + sent_by("ops", 2, delay(15, 12, 5))
+      + sent_by("ops", 3, line("cancel", 15, 12, until("京都")))
+      + sent_by("ops", 3, line("cancel", 15, 12))
+      + sent_by("ops", 9, line("depart", 15, 12, onward))
+    retried = run_command("apply db", input: retries)
+    expect retried.exit_code == 1 and retried.stdout.lines().size == 4
+    expect retried.stderr
+      == """
+        boards: line 1: until needs onward to be true
+        boards: line 3: no later departure in the journey is from the until station
+        boards: line 5: unknown field onward
+
+        """
+        + skipped(1)
+    expect last_seq_of("ops") == 3
+    expect run_command("show db 東京").stdout.contains("08:12     +5     15")
+
+    expect run_command("apply db", input: sent_by("ops", 4, line("cancel", 15, 12))).exit_code == 0
+    expect run_command("show db 東京").stdout == "No departures\n"
+  })
+}
+
 // One name begins with another, and one differs from it only in case.
 const senders: List<Text?> = [none, "a", "A", "a1"]
 
