@@ -226,7 +226,7 @@ fn Batch.run(edit self, edit store: Store, updates: [Update]) -> List<Outcome> {
   // The last number and seq are saved with them, and so is each board that has changed.
   claim if succeeds { @is_saved_in(store) }
 
-  // Each sender's series ends at the last seq that was applied from it, whatever the others sent.
+  // Each sender's series ends at the last seq that was tried from it, whatever the others sent.
   claim if succeeds {
     taken = updates.first_items(result.size)
     @summary.last_seq == (last_seq_taken(taken, result, none) else old @summary.last_seq)
@@ -269,8 +269,8 @@ fn Batch.apply(edit self, edit store: Store, update: Update) -> Outcome {
     }
   }
 
-  // Every update that's applied advances its own series, even one that leaves its row as it was.
-  // It advances no other.
+  // Every update that isn't skipped advances its own series, even one that's refused or leaves its
+  // row as it was. It advances no other.
   claim if succeeds {
     @summary.last_seq == (seq_taken(update, result, none) else old @summary.last_seq)
       and every name: Name {

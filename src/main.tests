@@ -1,5 +1,6 @@
 // These tests run the real main on a simulated machine.
 import file_details
+import random
 import sim
 import system
 import server/scenarios {
@@ -619,6 +620,69 @@ test "each sender's updates fare as they would if it were the only sender" (batc
 
     expect trains_shown() == trains
     for at, sender in senders { expect last_seq_of(sender) == (applied[at].max() else 0) }
+  })
+}
+
+// Returns an update that may be wrong for the store at one time and right at another, or else one
+// that's wrong in itself.
+fn any_update(edit rng: random.Rng) -> Text {
+  id = last_train[rng.below(2)]
+  updates = [
+    schedule_all([id]),
+    schedule_all([id]),
+    delay_at(id, rng.below(9)),
+    delay_at(id, 10, onward),
+    update_at(id, "move", `,"platform":"2"`),
+    update_at(id, "cancel"),
+    update_at(id, "cancel", until("新宿")),
+    update_at(id, "depart", and_earlier),
+    update_at(id, "depart", onward),
+  ]
+
+  updates[rng.below(updates.size)]
+}
+
+fn state_of(store: Str) -> List<CommandResult> {
+  queries = ["changes {store}", "train {store} 1", "status {store}"]
+    + senders.filter_map(sender => "status {store} --sender {try sender}")
+  queries.map(query => run_command(query))
+}
+
+// A kill leaves some number of the lines saved.
+test "sending lines again ends as sending them once does, however many were saved" with scenarios {
+  set_time_limit(120s)
+  var rng = random.new(each(0..30))
+
+  // Each sender's numbers mostly rise.
+  lines = List.filled_by(10, at => {
+    sent_by(senders[rng.below(senders.size)], 1 + at + rng.below(3), any_update(edit rng))
+  })
+
+  scenarios.run(main, autostart: false, () => {
+    expect run_command("init once") == CommandResult {}
+    _ = run_command("apply once", input: lines.join(""))
+    expected = state_of("once")
+    for saved in 1..=lines.size {
+      expect run_command("init again{saved}") == CommandResult {}
+      _ = run_command("apply again{saved}", input: lines[..saved].join(""))
+      _ = run_command("apply again{saved}", input: lines.join(""))
+      expect state_of("again{saved}") == expected
+    }
+  })
+}
+
+test "whatever fails, refused lines that are sent again end as if they were sent once"
+    with scenarios {
+  set_time_limit(120s)
+  input = sent_by("a", 1, line("cancel", 6, 15))
+    + sent_by(none, 1, delay(6, 15, 9))
+    + sent_by("A", 1, schedule(6, 15))
+  with_timetable(() => {
+    simulate(() => { _ = run_command("apply db", input: input) })
+    power_loss()
+    _ = run_command("apply db", input: input)
+    expect trains_shown() == [1, 6] and run_command("changes db --after 8").stdout.lines().size == 4
+    expect [last_seq_of("a"), last_seq_of("A"), last_seq_of(none)] == [1, 1, 1]
   })
 }
 

@@ -22,9 +22,10 @@ spec fn keeps_changes(was: Store, now: Store, through: Int) -> Bool {
   }
 }
 
-// The seq that an update with this outcome uses up in a sender's series, if it uses one.
+// The seq that an update with this outcome uses up in a sender's series, if it uses one. Any that's
+// tried does, or sending it again could find other departures and end differently.
 spec fn seq_taken(update: Update, outcome: Outcome, sender: Name?) -> Int? {
-  if outcome is :applied(_) and update.sender == sender and update.seq is some(seq) {
+  if outcome is not :repeated and update.sender == sender and update.seq is some(seq) {
     seq
   } else {
     none
