@@ -18,8 +18,8 @@ None.
 7. A file that's damaged, or isn't the one that the store committed, is reported and never shown as
    a board. A run that an earlier version wrote may lack the second protection until it's rewritten.
 8. One sender's numbers never cause another sender's update to be skipped.
-9. A sender's `seq` is saved together with its update, so sending again after a kill never applies
-   an update twice or loses one.
+9. Sending the same lines again, each with its `seq`, ends as sending them once does, wherever a kill
+   falls. A `seq` is saved together with its update, or with the batch that refused it.
 10. A whole copy of a store opens anywhere, and so does a store that an earlier version wrote. Its
     departures have journeys without being sent again, and a kill in its first `apply` does no harm.
 11. An update to a journey alters exactly the departures that README.md gives for it, and never
@@ -46,13 +46,16 @@ None.
 - An update doesn't alter a departure that it leaves as it was, so that one reaches no board.
 - A `schedule` for an existing departure resets its delay, unless it gives one.
 - A line that's malformed, has an unknown field, or names a departure that isn't there is reported
-  with its line number and changes nothing. Later lines are still applied. Blank lines are ignored.
+  with its line number and changes no departure. Later lines are still applied. Blank lines are
+  ignored.
+- A delay that takes the named departure past the year 9999 is wrong in itself. One that only takes
+  a later stop past it is wrong for the store, and so uses up its `seq`.
 - `apply` stops if it can't print a batch's changes. That batch is saved, and its refused lines are
   still reported.
-- A refusal needn't survive a kill, since it changed nothing.
-- A sender's series may have gaps, and only an applied update advances it. An update that leaves its
-  row as it was still counts as applied. Skipped updates are counted on standard error, for all
-  senders together, and don't affect the exit code.
+- A refusal's report needn't survive a kill.
+- A sender's series may have gaps. An update that leaves its row as it was still counts as applied.
+  Skipped updates are counted on standard error, for all senders together, and don't affect the exit
+  code.
 - A store never forgets a sender's last `seq`, even in a trim.
 - An update makes at most one change for each board, and none for a board whose shown rows stay the
   same. The changes and their numbers don't depend on how updates fall into batches.

@@ -65,8 +65,11 @@ also name its `sender`, and each sender has its own series. Those that name none
 update is skipped just when its `seq` isn't above its own sender's last, so one with no `seq` never
 is.
 
+A line that's only wrong for the departures in the store is refused, and still uses up its `seq`, so
+its sender tries again with a higher one. A line that's wrong in itself uses up nothing.
+
 A sender that has used too large a `seq` recovers by taking a new name. That starts a new series, so
-it should only send the updates that haven't been applied.
+it should only send the updates that haven't been applied or refused.
 
 ## Journeys
 
@@ -159,8 +162,8 @@ the whole table.
 - The engine reads no clock. A train stays on its boards until an update cancels it or says that it
   has departed.
 - If `apply` is killed, or the disk fails, just after a batch is saved, that batch's refused lines
-  may go unreported. They changed nothing. One that's sent again is skipped if a later `seq` from
-  its sender was applied, and is otherwise tried afresh.
+  may go unreported. One that used up its `seq` is skipped if it's sent again, and isn't reported
+  then either.
 - After restoring a backup, restart every display from `show --json`. The store gives its change
   numbers out again, and doesn't detect that it was restored.
 - Boards are meant to be short, as the work for a change grows with the square of `--rows`. A day of
@@ -211,9 +214,10 @@ Proved, of the table and the index:
 - A batch takes its updates once each, in order, until they run out or it's full. That `apply` gives
   the rest to the next batch is only tested. A delay or a move changes just its own field, and only
   a cancellation or a departure removes a row.
-- An update is skipped just when its `seq` isn't above its own sender's last. Every one that's
-  applied with a `seq` advances that sender's series, even if it changes nothing, and advances no
-  other. One that's skipped or refused writes nothing.
+- An update is skipped just when its `seq` isn't above its own sender's last. Any other that has a
+  `seq` advances that sender's series, even if it's refused or changes nothing, and advances no
+  other. One that's skipped writes nothing, and one that's refused writes nothing else. That a line
+  that's wrong in itself never gets that far is only tested.
 - A row's change replaces that row, its stop and its index entries, and writes nothing else.
 - No two records share a key. A board's index keys are together, and sort in the board's order.
 

@@ -280,9 +280,17 @@ fn Batch.apply(edit self, edit store: Store, update: Update) -> Outcome {
 
   claim keeps_settings(old @summary, @summary)
 
-  // One that's skipped or refused changes nothing.
-  claim if succeeds and result is not :applied(_) {
+  // One that's skipped changes nothing, and one that's refused changes nothing but its series.
+  claim if succeeds and result is :repeated {
     identical(self, old self) and Store.put never called and Store.remove never called
+  }
+
+  claim if succeeds and result is :refused(_) {
+    summary = Summary { ..old @summary, last_seq: @summary.last_seq }
+    identical(self, Batch { ..old self, summary }) and every key: List<u8> {
+      (update.sender is some(name) and key == keys.sender(name))
+        or store.pending(key) == (old store).pending(key)
+    }
   }
 
   // Its board changes take the next numbers, and are saved.
@@ -308,12 +316,19 @@ fn Batch.apply(edit self, edit store: Store, update: Update) -> Outcome {
     return :repeated
   }
 
-  changes = plan_changes(store, update.action.value) catch Refusal(why) { return :refused(why) }
+  changes = plan_changes(store, update.action.value) catch Refusal(why) {
+    @use_up_seq(edit store, update)
+    return :refused(why)
+  }
+
+  @use_up_seq(edit store, update)
+  :applied(@change_rows(edit store, changes))
+}
+
+fn Batch.use_up_seq(edit self, edit store: Store, update: Update) {
   if update.seq is some(seq) {
     records.write_last_seq(edit store, edit @summary, update.sender, seq)
   }
-
-  :applied(@change_rows(edit store, changes))
 }
 
 // Works out all that an action does to the table before any of it is done, so that a refusal at a

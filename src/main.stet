@@ -269,7 +269,7 @@ fn apply_lines(edit boards: Engine, lines: [List<u8>], first_line_number: Int) -
   }
 
   // These come first, in case the output fails. The changes can be printed again, but a refused
-  // update that's sent again may just be skipped.
+  // update that's sent again is just skipped, if it has a seq.
   refusals.sort_by(refusal => refusal.0)
   for (position, reason) in refusals {
     Log.line("boards: line {first_line_number + position}: {reason}")

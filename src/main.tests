@@ -461,9 +461,11 @@ test "an update that changes nothing still uses up its seq" with scenarios {
   })
 }
 
-test "a refused update leaves its seq free, and one with no seq is never skipped" with scenarios {
+test "a refused update uses up its seq, and one with no seq is never skipped" with scenarios {
   with_timetable(() => {
-    expect run_command("apply db", input: line("cancel", 9, 10, `,"seq":8`)).exit_code == 1
+    expect run_command("apply db", input: line("cancel", 9, 10, `,"seq":6`)).exit_code == 1
+    expect run_command("apply db", input: line("cancel", 3, 30, `,"seq":6`))
+      == CommandResult { stderr: skipped(1) }
     input =
       line("cancel", 1, 10, `,"seq":7`) + line("cancel", 2, 20) + line("cancel", 3, 30, `,"seq":7`)
     expect run_command("apply db", input: input).stderr
@@ -508,7 +510,7 @@ test "the control room's cancellation isn't skipped for the timetable's seq" wit
     expect delayed.stderr == skipped(1) and delayed.exit_code == 0
     expect delayed.stdout.lines().size == 4 and run_command("show db 東京").stdout.contains("+5")
 
-    // A sender's name follows the rules for names, and a refused update advances no series.
+    // A sender's name follows the rules for names, and a refused update advances its own series.
     mistakes =
       sent_by("", 5, line("cancel", 15, 12)) + sent_by("Control", 7, line("cancel", 203, 0))
     expect run_command("apply db", input: mistakes) == CommandResult {
@@ -516,7 +518,7 @@ test "the control room's cancellation isn't skipped for the timetable's seq" wit
       stderr: "boards: line 1: \"sender\": can't be empty\nboards: line 2: {unknown_train}\n",
     }
 
-    for (option, last_seq) in [("--sender control", 9_000_000), ("--sender Control", 0), ("", 1)] {
+    for (option, last_seq) in [("--sender control", 9_000_000), ("--sender Control", 7), ("", 1)] {
       stdout = "\{\"rows\":2,\"departures\":1,\"last_seq\":{last_seq},\"last_change\":16,"
         + "\"trimmed_through\":0,\"refills\":0,\"rows_reread\":0}\n"
       expect run_command("status db {option}") == CommandResult { stdout }
@@ -591,7 +593,7 @@ test "each sender's updates fare as they would if it were the only sender" (batc
     expect run_command("apply db", input: schedule(0, 0)).exit_code == 0
 
     // Each update has a train of its own, so the board shows which were applied.
-    var applied = List.filled(senders.size, List<Int>()), trains: List<Int> = [0], train = 0
+    var used = List.filled(senders.size, List<Int>()), trains: List<Int> = [0], train = 0
     for batch in batches {
       var input = "", refusals = "", repeats = 0
       for at, sent in batch {
@@ -602,13 +604,16 @@ test "each sender's updates fare as they would if it were the only sender" (batc
           :is_refused => line("cancel", train, 0)
         }))
 
-        if sent.seq is some(seq) and applied[sent.sender].any(earlier => earlier >= seq.number) {
+        if sent.seq is some(seq) and used[sent.sender].any(earlier => earlier >= seq.number) {
           repeats += 1
-        } else if sent.effect is :is_refused {
+          continue
+        }
+
+        if sent.seq is some(seq) { used[sent.sender].push(seq.number) }
+        if sent.effect is :is_refused {
           refusals.add("boards: line {at + 1}: {unknown_train}\n")
         } else {
           trains.push(train)
-          if sent.seq is some(seq) { applied[sent.sender].push(seq.number) }
         }
       }
 
@@ -619,7 +624,7 @@ test "each sender's updates fare as they would if it were the only sender" (batc
     }
 
     expect trains_shown() == trains
-    for at, sender in senders { expect last_seq_of(sender) == (applied[at].max() else 0) }
+    for at, sender in senders { expect last_seq_of(sender) == (used[at].max() else 0) }
   })
 }
 
@@ -1190,21 +1195,27 @@ test "a board has one change for an update, even where a loop line calls twice" 
   })
 }
 
-test "a refused update to a journey changes no stop, and leaves its seq free" with scenarios {
+test "a refused update to a journey changes nothing, but may use up its seq" with scenarios {
   kyoto = night_train[2]
   no_stop = "no later departure in the journey is from the until station"
-  (input, reason) = each(
-    (update_at(kyoto, "cancel", until("東京")), no_stop),
-    (delay_at(kyoto, 3, until("京都")), no_stop),
-    (delay_at(kyoto, 3, `,"until":"広島"`), "until needs onward to be true"),
-    (update_at(kyoto, "cancel", `,"onward":false,"until":"広島"`), "until needs onward to be true"),
-    (update_at(kyoto, "depart", onward), "unknown field onward"),
-    (update_at(stop("京都", 15, "08T00:16"), "cancel", onward), unknown_train),
-    (delay_at(last_train[0], 10, onward), "the delay goes past the year 9999"),
+  (input, reason, last_seq) = each(
+    (update_at(kyoto, "cancel", until("東京")), no_stop, 1),
+    (delay_at(kyoto, 3, until("京都")), no_stop, 1),
+    (delay_at(kyoto, 3, `,"until":"広島"`), "until needs onward to be true", 0),
+    (
+      update_at(kyoto, "cancel", `,"onward":false,"until":"広島"`),
+      "until needs onward to be true",
+      0,
+    ),
+    (update_at(kyoto, "depart", onward), "unknown field onward", 0),
+    (update_at(stop("京都", 15, "08T00:16"), "cancel", onward), unknown_train, 1),
+    (delay_at(last_train[0], 10, onward), "the delay goes past the year 9999", 1),
+    (delay_at(last_train[1], 10, onward), "the delay goes past the year 9999", 0),
   )
   with_journeys(() => {
     queries = ["train db 15", "train db 1", "status db"]
-    answers = queries.map(query => run_command(query))
+    var answers = queries.map(query => run_command(query))
+    answers[2].stdout = answers[2].stdout.replace(`"last_seq":0`, "\"last_seq\":{last_seq}")
     expect run_command("apply db", input: sent_by(none, 1, input))
       == CommandResult { exit_code: 1, stderr: "boards: line 1: {reason}\n" }
     expect queries.map(query => run_command(query)) == answers

@@ -17,7 +17,7 @@ pub data Summary {
   rows_shown: RowCount,
   reserve_size: Size,
   departures: Size = 0,
-  last_seq: Int = 0,  // The highest `seq` that was applied with no sender.
+  last_seq: Int = 0,  // The highest `seq` that was used up with no sender.
   refills: Size = 0,
   rows_reread: Size = 0,  // How many rows those refills have read from the table.
   feed: Feed = Feed.new(),
@@ -41,7 +41,7 @@ pub data Sender { last_seq: Int }
 
 pub Sender is Bytes { is_saved = true }
 
-// Returns the highest `seq` that was applied in this sender's series, or 0 if there's none.
+// Returns the highest `seq` that was used up in this sender's series, or 0 if there's none.
 pub fn read_last_seq(store: Store, summary: Summary, sender: Name?) -> Int {
   // The answer comes from the sender's own record, and from nothing that another has sent.
   claim if sender is none { succeeds and result == summary.last_seq }
