@@ -34,8 +34,8 @@ None.
 - A departure is on four boards: its station's, its platform's, its direction's, and the one for its
   platform and direction.
 - Train numbers are whole numbers, so 9 comes before 10.
-- Only an update takes a train off a board. The engine reads no clock, and a cancelled train isn't
-  shown as cancelled.
+- Only an update takes a train off a board. The engine doesn't know the time of day, and a cancelled
+  train isn't shown as cancelled.
 - Names are compared byte for byte, so platform "１" isn't platform "1". A name can't be empty, and
   has to be UTF-8, on the command line too.
 - A board that has never had a train is empty. Asking for one isn't an error.
@@ -64,6 +64,7 @@ None.
   never shrinks.
 - `changes` fails, and doesn't skip ahead, if changes that it should print have been trimmed. It and
   `trim` fail for a number that hasn't been given yet.
+- Another sender waits about 2 s at most behind a closure on a loop line, whatever its lines' order.
 - A long trim pauses after each 100,000 changes, so that updates can be applied.
 - A long trim that's stopped may have deleted only the oldest of its changes. Running it again
   finishes it.

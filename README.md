@@ -144,9 +144,13 @@ its next, however much later, it exits with 3 and says that the store was moved 
 
 With a million departures at 2,000 stations, one core applied about 10,000 updates a second in 150
 MB of memory, and `show` took 20 ms. A commit that merges the largest run delays updates by some
-seconds at that size, though not readers. `train` is as quick as `show`, and an update to a journey
-is about as quick as the lines that it replaces. A batch ends after 10,000 lines, or with the update
-that brings it to 10,000 changed rows. `show --rows 12` takes about 1 ms more than `show`.
+seconds at that size, though not readers. `train` is as quick as `show`, and an update to a day's
+journey is about as quick as the lines that it replaces. `show --rows 12` takes about 1 ms more than
+`show`.
+
+A batch ends after 10,000 lines, or with the update that brings it to 10,000 changed rows. It also
+ends once its `apply` has spent a second on updates to journeys, and that `apply` then pauses for
+0.1 s to let other senders in.
 
 A store from an earlier version gets its stops in one commit, as its first `apply` starts, even if
 there are no lines. With a million departures, that took 2.5 s and 225 MB. Until then, `train` reads
@@ -159,7 +163,7 @@ the whole table.
 - A reserve doubles if its board refills twice within 32 changes. That number is fixed, and a
   reserve never shrinks.
 - Train numbers are whole numbers. One such as 1234M is refused, so the sender has to map it.
-- The engine reads no clock. A train stays on its boards until an update cancels it or says that it
+- The engine doesn't know the time. A train stays on its boards until an update cancels it or says that it
   has departed.
 - If `apply` is killed, or the disk fails, just after a batch is saved, that batch's refused lines
   may go unreported. One that used up its `seq` is skipped if it's sent again, and isn't reported
@@ -170,6 +174,10 @@ the whole table.
   8,000 updates at one station takes 0.1 s with 5 rows, 0.7 s with 100, and 26 s with 1,000.
 - An update to a journey is held in memory whole. One that delayed 495,000 departures took 5 s and
   840 MB.
+- An onward cancel reads all the earlier stops of its journey, so its time grows with the journey's
+  length. On a train that runs round the clock for a year, 1,168 of them took 9 s, and another
+  sender waited about 1 s at most. Senders aren't served in order, so one may wait longer behind
+  several such closures at once, or behind one update that itself takes seconds.
 - `show --rows` holds its trains in memory. Printing a million from one board took 7 s and 500 MB.
 - A trim frees disk space at a later merge, and takes a little more until then. It can't rescue a
   full disk.
@@ -211,9 +219,10 @@ Proved, of the boards:
   rows that they lack, from that board's boundary on.
 
 Proved, of the table and the index:
-- A batch takes its updates once each, in order, until they run out or it's full. That `apply` gives
-  the rest to the next batch is only tested. A delay or a move changes just its own field, and only
-  a cancellation or a departure removes a row.
+- A batch takes its updates once each, in order, until they run out, it's full, or it has counted a
+  second's work on journeys. It starts none after that second. Counting the time, the pause, and that
+  `apply` gives the rest to the next batch are only tested.
+- A delay or a move changes just its own field, and only a cancellation or a departure removes a row.
 - An update is skipped just when its `seq` isn't above its own sender's last. Any other that has a
   `seq` advances that sender's series, even if it's refused or changes nothing, and advances no
   other. One that's skipped writes nothing, and one that's refused writes nothing else. That a line

@@ -15,7 +15,10 @@ import ./updates { Action, Refusal, Update }
 
 part saving
 
-pub type Engine { store: Store }
+pub type Engine {
+  store: Store,
+  time_on_journeys: Duration = 0s,  // Since it last paused for other writers.
+}
 
 pub fn create(folder: Path, rows_shown: RowCount, reserve_size: Size) {
   summary = Summary { rows_shown, reserve_size, has_stops: true }
@@ -150,8 +153,13 @@ pub type Outcome = applied(List<BoardChange>) | repeated | refused(Refusal)
 // memory, or how long it keeps other writers waiting.
 pub const max_batch_rows = 10_000
 
+// Nor does a count of rows, since an update may read a long journey and change little of it. So a
+// writer that has spent this long on journeys, over any number of batches, lets the others in.
+const longest_turn = 1s
+
 // Applies the updates in order, in one transaction, and returns an outcome for each once it's
-// durable. Once they've changed `max_batch_rows` rows, it leaves the rest for another call.
+// durable. Once they've changed `max_batch_rows` rows, or its turn is over, it leaves the rest for
+// another call.
 pub fn Engine.apply(edit self, updates: [Update]) -> List<Outcome> {
   // The index is only read for a board that can't fill itself, and then only as it planned. The
   // other scans are for journeys.
@@ -171,6 +179,7 @@ pub fn Engine.apply(edit self, updates: [Update]) -> List<Outcome> {
     given == updates
       and batch.boards.is_empty()
       and batch.rows_changed == 0
+      and batch.time_on_journeys < longest_turn
       and any records.read_summary(source) returned summary {
         identical(source, store) and summary == batch.summary
       }
@@ -184,10 +193,17 @@ pub fn Engine.apply(edit self, updates: [Update]) -> List<Outcome> {
   claim Store.commit.calls.size <= 1
   claim if succeeds { Store.commit returned _ and Batch.run returned result }
 
+  if @time_on_journeys >= longest_turn {
+    _ = tasks.sleep(pause_for_other_writers)
+    @time_on_journeys = 0s
+  }
+
   @store.transact(work: (edit store) => {
     records.add_missing_stops(edit store)
-    var batch = Batch { summary: records.read_summary(store) }
-    batch.run(edit store, updates)
+    var batch = Batch { summary: records.read_summary(store), time_on_journeys: @time_on_journeys }
+    outcomes = batch.run(edit store, updates)
+    @time_on_journeys = batch.time_on_journeys
+    outcomes
   })
 }
 
@@ -197,7 +213,12 @@ pub fn Engine.upgrade(edit self) {
 }
 
 // The records that many updates in a transaction may change, which are read and written just once.
-type Batch { summary: Summary, boards: Map<BoardId, OpenBoard> = Map(), rows_changed: Size = 0 }
+type Batch {
+  summary: Summary,
+  boards: Map<BoardId, OpenBoard> = Map(),
+  rows_changed: Size = 0,
+  time_on_journeys: Duration,
+}
 
 type OpenBoard {
   board: Board,
@@ -207,12 +228,15 @@ type OpenBoard {
 
 // Applies the updates, and puts all that they change in the transaction.
 fn Batch.run(edit self, edit store: Store, updates: [Update]) -> List<Outcome> {
-  // Each update is applied once, in order, until the batch is full.
+  // Each update is applied once, in order, until the batch is full or its turn is over.
   claim before Batch.apply(_, _, update) { updates.get(Batch.apply.calls.size) == update }
   claim if succeeds {
     Batch.apply.calls.size == result.size
-      and (result.size == updates.size or (result.size < updates.size and @rows_changed >= 10_000))
+      and (result.size == updates.size
+        or (result.size < updates.size and (@rows_changed >= 10_000 or @time_on_journeys >= 1s)))
   }
+
+  claim before Batch.apply(batch) { batch.time_on_journeys < 1s }
 
   // Every number that's taken belongs to a change that's both returned and saved. No earlier change
   // is touched.
@@ -247,8 +271,10 @@ fn Batch.run(edit self, edit store: Store, updates: [Update]) -> List<Outcome> {
       saves_seq(old store, store, name, last_seq_taken(updates[..at], outcomes, name))
     }
 
-    if @rows_changed >= max_batch_rows { break }
+    if @rows_changed >= max_batch_rows or @time_on_journeys >= longest_turn { break }
+    start = Clock.monotonic()
     outcomes.push(@apply(edit store, update))
+    if update.action.value.is_along_journey() { @time_on_journeys += Clock.monotonic() - start }
   }
 
   @write(edit store)
@@ -369,7 +395,7 @@ fn plan_changes(store: Store, action: Action) -> List<RowChange> {
   claim (fails Refusal) == (Action.change_to returned none or Action.changes_along failed)
 
   before = records.read_row(store, action.target())
-  if before is some(named) and (action.reaches_earlier() or action.reaches_later()) {
+  if before is some(named) and action.is_along_journey() {
     var stops = List<Departure>()
     if action.reaches_earlier() { stops = records.read_earlier_stops(store, named) }
     position = stops.size

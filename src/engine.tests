@@ -356,3 +356,33 @@ test "an update to a journey sees the earlier updates in its batch" {
     expect together.journeys_of(train) == railway.journeys(train)
   }
 }
+
+// By this clock, every update takes 400 ms.
+shared type SlowClock { readings: Int = 0 }
+
+SlowClock is Clock {
+  fn now(self) -> Moment { panic("the engine never asks for the time of day") }
+
+  fn monotonic(edit self) -> MonotonicTime {
+    @readings += 1
+    MonotonicTime.distant_past() + 400ms * @readings
+  }
+
+  fn monotonic_micros(self) -> Int { 400_000 * @readings }
+}
+
+test "a second's work on journeys ends a batch and brings a pause, and plain updates never do" {
+  var rng = random.new(1), railway = Railway {}
+  plain = List.filled_by(24, _ => updates.parse(railway.add_stop(edit rng)))
+  along = List.filled_by(4, _ => updates.parse(railway.change_journey(edit rng).line))
+  create("db", 2, 1)
+  var engine = open("db"), turns = List<(Size, Bool)>()
+  for batch in [plain, along, along[..2], along, plain, plain] {
+    start = Clock.monotonic()
+    var taken = 0
+    with Clock = SlowClock {} { taken = engine.apply(batch).size }
+    turns.push((taken, Clock.monotonic() - start >= pause_for_other_writers))
+  }
+
+  expect turns == [(24, false), (3, false), (2, true), (1, false), (24, true), (24, false)]
+}

@@ -78,6 +78,8 @@ pub fn Action.reaches_later(self) -> Bool {
   (self is :cancel(cancel) and cancel.onward) or (self is :delay(delay) and delay.onward)
 }
 
+pub fn Action.is_along_journey(self) -> Bool { @reaches_earlier() or @reaches_later() }
+
 pub fn Action.until(self) -> Name? {
   match self {
     :delay(it) => it.until
@@ -127,7 +129,7 @@ pub fn Action.change_to(self, before: Departure?) -> RowChange? {
 // Returns what an action with `onward` or `earlier` does to each of these stops of a journey. Its
 // target is at the position `named`.
 pub fn Action.changes_along(self, stops: [Departure], named: Size) -> List<RowChange> {
-  require @reaches_earlier() or @reaches_later()
+  require @is_along_journey()
   require journeys.is_unbroken(stops) and named < stops.size and stops[named].id() == @target()
 
   // It's refused just when `until` isn't a later stop, or a stop can't be that late.

@@ -78,3 +78,11 @@ waits["a closure from a pipe"] = longest_wait(shuffled, True)
 too_long = {name: round(wait, 1) for name, wait in waits.items() if wait > LONGEST_WAIT}
 print(waits)
 assert not too_long, f"live updates waited too many seconds: {too_long}"
+
+# However its lines fall into batches, the closure is all made.
+apply("year", closure)
+[journey] = subprocess.check_output([PROGRAM, "train", "year", "1"]).splitlines()
+assert [(row["station"], row["destination"]) for row in json.loads(journey)["departures"]] == [
+    (f"S{at % 30}", "S10" if at < STOPS - 20 else "Z")
+    for at in range(STOPS) if at % 30 not in (10, 11)
+]
