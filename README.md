@@ -175,7 +175,7 @@ the whole table.
 - An update to a journey is held in memory whole. One that delayed 495,000 departures took 5 s and
   840 MB.
 - An onward cancel reads all the earlier stops of its journey, so its time grows with the journey's
-  length. On a train that runs round the clock for a year, 1,168 of them took 9 s, and another
+  length. On a train that runs round the clock for a year, 1,168 of them took 6 s, and another
   sender waited about 1 s at most. Senders aren't served in order, so one may wait longer behind
   several such closures at once, or behind one update that itself takes seconds.
 - `show --rows` holds its trains in memory. Printing a million from one board took 7 s and 500 MB.

@@ -173,10 +173,14 @@ pub fn read_later_stops(store: Store, start: Departure, through: Name?) -> List<
 pub fn read_earlier_stops(store: Store, start: Departure) -> List<Departure> {
   var latest_first = List<Departure>()
   loop {
-    found = read_stops_just_before(store, (latest_first.last() else start).id())
-    if found.is_empty() { return latest_first.reversed() }
-    latest_first.append(found.reversed())
+    var found = read_stops_just_before(store, (latest_first.last() else start).id())
+    if found.is_empty() { break }
+    found.reverse()
+    latest_first.append(found)
   }
+
+  latest_first.reverse()
+  latest_first
 }
 
 fn read_stops_just_before(store: Store, id: DepartureId) -> List<Departure> {
