@@ -1469,3 +1469,14 @@ test "whenever its store is replaced, a command keeps to the one that it started
     panic("the command has more file operations than were tried")
   })
 }
+
+test "a user's files in the store's folder are left alone, even if they end in .run"
+    with scenarios {
+  with_timetable(() => {
+    files = [("db/20270107.run", line("cancel", 1, 10)), ("db/007.run", line("cancel", 2, 20))]
+    for (name, contents) in files { write_file(name, contents) }
+    for (name, _) in files { expect run_command("apply db {name}").exit_code == 0 }
+    expect trains_shown() == [3, 4]
+    for (name, contents) in files { expect scenarios.read_file(name) == contents }
+  })
+}
