@@ -254,6 +254,13 @@ fn Store.commit(edit self, recent_limit: Size) {
   claim if succeeds { io.Folder.save returned _ }
   claim before io.Folder.remove { io.Folder.save returned _ }
 
+  // It only removes a file that's named just as one of the store's runs is, up to its next.
+  claim before io.Folder.remove(_, name) {
+    last runs.number_in returned some(found)
+      and 1 <= found <= ((old @runs).first()?.info.number else 0) + 1
+      and name == "{found}.run"
+  }
+
   // Neither the manifest nor a new run is saved in the quick way that skips the syncs.
   claim before io.Folder.save(durable: durable) { durable }
   claim before io.Folder.save_with(durable: durable) { durable }

@@ -101,6 +101,34 @@ test "a commit leaves alone the files that aren't runs" {
   expect names.all(name => Fs.files.has("db/{name}"))
 }
 
+type RunCount = Int where 0 <= it <= 12
+
+test "a commit clears away just the unused names from 1.run to the next run's" (
+  runs_written: RunCount,
+  writes_run: Bool,
+  far_number: u64,
+) {
+  var store = new_store()
+  for _ in 0..runs_written { _ = store.count_up() }
+
+  var names = List<Text>()
+  for number in List.filled_by(16, i => "{i}") + ["{far_number}", "9".repeat(30), ""] {
+    for prefix in ["", "0", "00", "+", "-", " "] { names.push("{prefix}{number}.run") }
+  }
+
+  names.retain(name => not Fs.files.has("db/{name}"))
+  for name in names { Fs.files["db/{name}"] = copy "mine".bytes }
+  store.transact(if writes_run { 0 } else { 1000 }, (edit open_store) => open_store.put([99], [99]))
+
+  own = List.filled_by(runs_written + 1, i => "{i + 1}.run")
+  for name in names {
+    expect (Fs.files.get("db/{name}") == "mine".bytes) == not own.has(name)
+  }
+
+  expect own.count(name => Fs.files.has("db/{name}")) == store.runs.size
+  expect open("db").get([99]) == [99]
+}
+
 test "a transaction that fails changes nothing" {
   var store = new_store()
   expect store.transact(work: (edit open_store) => {
