@@ -26,7 +26,8 @@ None.
     another train's or another journey's.
 12. Asking for a board changes nothing in the store, however many rows are asked for.
 13. `show` prints the same with the store's own number of rows as it does without `--rows`.
-14. No command harms a store that it didn't start on, and none that only reads mixes two stores.
+14. No command harms a store that it didn't start on, or a file whose name isn't the store's. None
+    that only reads mixes two stores.
 15. If no line is over 4,096 bytes, every line that a follower reads from standard output is a saved
     change, however many `apply` and `changes` commands share its pipe.
 

@@ -134,6 +134,15 @@ and a batch of updates commits by replacing it. Everything has a checksum. A run
 depend on its *fingerprint*, a hash of what went into it, which the manifest keeps. So a run, or a
 part of one, from another copy of the store is reported as damage.
 
+These names in the folder are the store's, and it may replace or delete a file that has one:
+- `manifest`.
+- `N.run`, where N has no leading zero, and is from 1 to the number of the store's next run. That's
+  one more than its newest run's, so the range grows as the store is used.
+- A hidden name for one of those while it's being saved, such as `.manifest.a1f6d4953bacabe4.saving~`.
+
+It leaves any other file alone. A run that a kill left behind is cleared away by the next commit.
+New runs take their mode from the umask of the command that writes them, which may be a `trim`.
+
 A whole copy of a store opens anywhere. To copy one that's in use, hold its lock, as in
 `flock data cp -r data backup`.
 
@@ -264,7 +273,8 @@ Proved, of the files:
   notices a folder that was moved or replaced is only tested.
 - A commit succeeds only once it has saved a file, deletes no run before then, and never skips a
   save's syncs. That this file is the manifest, and lists the right runs, is only tested.
-- A commit only picks a run to delete if it's not among those that the commit uses.
+- A commit only deletes a file that's named as a run from 1 to the store's next, and that's not among
+  the runs that the commit uses. Which names it saves to is only tested.
 - A reader syncs the folder before it uses a commit. `show` does nothing but read and sync.
 - Looking up a row or a board fails if it meets a wrong checksum. `show` prints nothing if it meets
   one, there or in the index. That other scans stop at one is only tested. Each checksum in a run is

@@ -26,7 +26,12 @@ pub type Run { pub readonly info: RunInfo, file: io.File, blocks: List<Block> }
 fn file_name(number: Size) -> Text { "{number}.run" }
 
 // Returns the number of the run that has this file name, or none if it isn't a run's name.
-pub fn number_in(name: [u8]) -> u64? { (try name.strip_suffix(".run")).to_u64() }
+pub fn number_in(name: Str) -> Size? {
+  claim if result is some(number) { number >= 1 and name == "{number}.run" }
+
+  number = try Size.of(try (try name.strip_suffix(".run")).to_int())
+  if number >= 1 and name == file_name(number) { number } else { none }
+}
 
 // Every checksum in a run depends on its fingerprint, which is only kept in the manifest. So each
 // part is known to be from the committed run as it's read, without reading the rest.

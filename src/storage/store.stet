@@ -265,10 +265,11 @@ fn Store.commit(edit self, recent_limit: Size) {
   claim before io.Folder.save(durable: durable) { durable }
   claim before io.Folder.save_with(durable: durable) { durable }
 
+  next_run = if @runs.first() is some(newest) { newest.info.number + 1 } else { 1 }
   var recent_size = 0
   for entry in @recent.iter() { recent_size += entry.key.size + (entry.value?.size else 0) }
   if recent_size > recent_limit {
-    @write_run(runs_to_merge(@runs.map(run => run.info.size), recent_size))
+    @write_run(next_run, runs_to_merge(@runs.map(run => run.info.size), recent_size))
   }
 
   var manifest = bytes.encode(Manifest {
@@ -279,7 +280,7 @@ fn Store.commit(edit self, recent_limit: Size) {
   seal(edit manifest, 0)
   @folder.save(manifest_name, manifest)
   @manifest = manifest
-  @remove_unlisted_runs()
+  @remove_unlisted_runs(next_run)
 }
 
 // Returns how many of the newest runs to merge with the recent entries. Each run that's left is
@@ -299,8 +300,7 @@ expect runs_to_merge([10, 100], 10) == 1
 expect runs_to_merge([20, 25, 100], 10) == 2
 
 // Replaces the recent entries and the newest `run_count` runs with one run.
-fn Store.write_run(edit self, run_count: Size) {
-  number = if @runs.first() is some(newest) { newest.info.number + 1 } else { 1 }
+fn Store.write_run(edit self, number: Size, run_count: Size) {
   has_older_runs = run_count < @runs.size
   fingerprint = @fingerprint_of_merge(run_count)
   info = runs.write(@folder, number, fingerprint, add => @merge(run_count, [], (key, value) => {
@@ -327,7 +327,8 @@ fn Store.fingerprint_of_merge(self, run_count: Size) -> u64 {
 }
 
 // This also finds the runs that a crash left behind. A reader that has one open can go on with it.
-fn Store.remove_unlisted_runs(self) {
+// The store hasn't used a number above `highest`, so a file with such a name is someone else's.
+fn Store.remove_unlisted_runs(self, highest: Size) {
   // It never removes a run that the store still uses, or a file that isn't a run.
   claim before io.Folder.remove {
     last runs.number_in returned some(found) and every run in @runs { run.info.number != found }
@@ -335,6 +336,8 @@ fn Store.remove_unlisted_runs(self) {
 
   for name in @folder.list_names() {
     number = runs.number_in(name) else continue
-    if not @runs.any(run => run.info.number == number) { @folder.remove(name) }
+    if number <= highest and not @runs.any(run => run.info.number == number) {
+      @folder.remove(name)
+    }
   }
 }
