@@ -46,6 +46,9 @@ claim never uses files except [
   read_batch,
 ]
 
+// A commit is only loaded by the function that makes it durable.
+claim never uses Store.load except [Store.catch_up]
+
 // A run's bytes are only read by the function that tests their checksum.
 claim never uses io.File.read_exact except [Run.read_sealed]
 
@@ -242,6 +245,7 @@ data Progress { lines_taken: Size, refusals: Size }
 fn apply_lines(edit boards: Engine, lines: [List<u8>], first_line_number: Int) -> Progress {
   claim before io.write_stdout { Engine.apply returned _ }
   claim never uses Stdout except [io.write_stdout]
+  claim never uses io.write_stdout except [print_lines]
 
   var parsed = List<Update>(), positions = List<Size>(), refusals = List<(Size, LogLine)>()
   for position, line in lines {

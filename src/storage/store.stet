@@ -62,11 +62,15 @@ pub fn create(path: Path, key: [u8], value: [u8]) {
 
 // Returns the latest commit, which stays readable whatever is committed later.
 pub fn open(path: Path) -> Store {
+  claim if succeeds { Store.catch_up returned _ }
+
   open_in(path, io.Folder.open_to_edit(path) catch e { fail no_manifest(path, e) })
 }
 
 // The same, for a caller that makes no transaction.
 pub fn open_to_read(path: Path) -> Store {
+  claim if succeeds { Store.catch_up returned _ }
+
   open_in(path, io.Folder.open_to_read(path) catch e { fail no_manifest(path, e) })
 }
 
@@ -76,9 +80,6 @@ fn no_manifest(path: Path, why: io.Error) -> io.Error {
 }
 
 fn open_in(path: Path, take folder: io.Folder) -> Store {
-  claim if succeeds { Store.catch_up returned _ }
-  claim never uses Store.load except [Store.catch_up]
-
   var store = Store { path, folder }
   store.catch_up() catch io.Error(e) { fail store.explain(e) }
   store
