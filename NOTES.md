@@ -18,8 +18,8 @@ None.
 7. A file that's damaged, or isn't the one that the store committed, is reported and never shown as
    a board. A run that an earlier version wrote may lack the second protection until it's rewritten.
 8. One sender's numbers never cause another sender's update to be skipped.
-9. Sending the same lines again, each with its `seq`, ends as sending them once does, wherever a kill
-   falls. A `seq` is saved together with its update, or with the batch that refused it.
+9. Sending the same lines again, each with its `seq`, ends as sending them once does, wherever a
+   kill falls. A `seq` is saved together with its update, or with the batch that refused it.
 10. A whole copy of a store opens anywhere, and so does a store that an earlier version wrote. Its
     departures have journeys without being sent again, and a kill in its first `apply` does no harm.
 11. An update to a journey alters exactly the departures that README.md gives for it, and never

@@ -138,10 +138,11 @@ These names in the folder are the store's, and it may replace or delete a file t
 - `manifest`.
 - `N.run`, where N has no leading zero, and is from 1 to the number of the store's next run. That's
   one more than its newest run's, so the range grows as the store is used.
-- A hidden name for one of those while it's being saved, such as `.manifest.a1f6d4953bacabe4.saving~`.
+- A hidden name for one of those as it's being saved, such as `.manifest.a1f6d4953bacabe4.saving~`.
 
-It leaves any other file alone. A run that a kill left behind is cleared away by the next commit.
-New runs take their mode from the umask of the command that writes them, which may be a `trim`.
+It leaves any other file alone. A run that a kill left behind is cleared away by the next commit, or
+if it was unfinished, when the next run is written. New runs take their mode from the umask of the
+command that writes them, which may be a `trim`.
 
 A whole copy of a store opens anywhere. To copy one that's in use, hold its lock, as in
 `flock data cp -r data backup`.
@@ -159,7 +160,7 @@ journey is about as quick as the lines that it replaces. `show --rows 12` takes 
 
 A batch ends after 10,000 lines, or with the update that brings it to 10,000 changed rows. It also
 ends once its `apply` has spent a second on updates to journeys, and that `apply` then pauses for
-0.1 s to let other senders in.
+0.1 s to let other senders in. So a flood of such updates takes up to a tenth longer.
 
 A store from an earlier version gets its stops in one commit, as its first `apply` starts, even if
 there are no lines. With a million departures, that took 2.5 s and 225 MB. Until then, `train` reads
@@ -229,9 +230,10 @@ Proved, of the boards:
 
 Proved, of the table and the index:
 - A batch takes its updates once each, in order, until they run out, it's full, or it has counted a
-  second's work on journeys. It starts none after that second. Counting the time, the pause, and that
-  `apply` gives the rest to the next batch are only tested.
-- A delay or a move changes just its own field, and only a cancellation or a departure removes a row.
+  second's work on journeys. It starts none after that second. Counting the time, the pause, and
+  that `apply` gives the rest to the next batch are only tested.
+- A delay or a move changes just its own field, and only a cancellation or a departure removes a
+  row.
 - An update is skipped just when its `seq` isn't above its own sender's last. Any other that has a
   `seq` advances that sender's series, even if it's refused or changes nothing, and advances no
   other. One that's skipped writes nothing, and one that's refused writes nothing else. That a line
@@ -273,8 +275,8 @@ Proved, of the files:
   notices a folder that was moved or replaced is only tested.
 - A commit succeeds only once it has saved a file, deletes no run before then, and never skips a
   save's syncs. That this file is the manifest, and lists the right runs, is only tested.
-- A commit only deletes a file that's named as a run from 1 to the store's next, and that's not among
-  the runs that the commit uses. Which names it saves to is only tested.
+- A commit only deletes a file that's named as a run from 1 to the store's next, and that's not
+  among the runs that the commit uses. Which names it saves to is only tested.
 - A reader syncs the folder before it uses a commit. `show` does nothing but read and sync.
 - Looking up a row or a board fails if it meets a wrong checksum. `show` prints nothing if it meets
   one, there or in the index. That other scans stop at one is only tested. Each checksum in a run is

@@ -1,5 +1,7 @@
 # Reviews
 
+The bugs below, and named gap 1, have since been fixed. README.md has the limits that remain.
+
 ## 2027-01-07, at ff84445
 
 ### Bug: switching stores under a busy `apply` can destroy the store that's switched in
