@@ -173,8 +173,8 @@ the whole table.
 - A reserve doubles if its board refills twice within 32 changes. That number is fixed, and a
   reserve never shrinks.
 - Train numbers are whole numbers. One such as 1234M is refused, so the sender has to map it.
-- The engine doesn't know the time. A train stays on its boards until an update cancels it or says that it
-  has departed.
+- The engine doesn't know the time. A train stays on its boards until an update cancels it or says
+  that it has departed.
 - If `apply` is killed, or the disk fails, just after a batch is saved, that batch's refused lines
   may go unreported. One that used up its `seq` is skipped if it's sent again, and isn't reported
   then either.

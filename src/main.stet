@@ -144,6 +144,7 @@ fn main() -> u8 {
 
 fn run(command: Command) -> u8 {
   // A command never opens a folder again once it has begun to read a store.
+  claim before io.Folder.open_or_create { Store.catch_up never called }
   claim before io.Folder.open_to_edit { Store.catch_up never called }
   claim before io.Folder.open_to_read { Store.catch_up never called }
 
