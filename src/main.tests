@@ -7,27 +7,15 @@ import server/scenarios {
   CommandResult, becomes_true, check_all_or_nothing, check_concurrent, main_host, power_loss,
   run_command, start_command, write_file,
 }
-
-// Returns a line of input for the train that leaves 東京 at this minute past 8.
-fn line(op: Str, train: Int, minute: Int, fields: Str = "") -> Text {
-  "\{\"op\":\"{op}\",\"station\":\"東京\",\"train\":{train},"
-    + "\"scheduled\":\"2027-01-07T08:{minute.zero_pad(2)}\"{fields}}\n"
-}
-
-fn schedule(train: Int, minute: Int, platform: Int = 14, direction: Str = "down") -> Text {
-  fields = ",\"platform\":\"{platform}\",\"direction\":\"{direction}\",\"destination\":\"新大阪\""
-  line("schedule", train, minute, fields)
-}
-
-fn delay(train: Int, minute: Int, minutes: Int) -> Text {
-  line("delay", train, minute, ",\"minutes\":{minutes}")
+import ./commands/lines {
+  Stop, and_earlier, journey_json, onward, schedule_all, sent_by, stop, tokyo, until,
 }
 
 // Starts with boards that show two trains and keep one more. Train n of 1 to 5 leaves at 08:n0.
 fn with_timetable(scene: fn()) {
   scenarios.run(main, autostart: false, () => {
     expect run_command("init db --rows 2 --reserve 1") == CommandResult {}
-    timetable = List.filled_by(5, i => schedule(i + 1, 10 * (i + 1))).join("")
+    timetable = List.filled_by(5, i => tokyo(i + 1, 10 * (i + 1)).schedule()).join("")
     expect run_command("apply db", input: timetable).exit_code == 0
     scene()
   })
@@ -43,7 +31,7 @@ fn trains_shown(options: Str = "") -> List<Int> {
 
 test "a board is printed as a table" with scenarios {
   with_timetable(() => {
-    _ = run_command("apply db", input: delay(1, 10, 12))
+    _ = run_command("apply db", input: tokyo(1, 10).delay(12))
     expect run_command("show db 東京").stdout == """
       Time              Delay  Train  Platform  Direction  Destination
       2027-01-07T08:20             2  14        down       新大阪
@@ -56,7 +44,7 @@ test "a board is printed as a table" with scenarios {
 
 test "each platform and direction has its board" with scenarios {
   with_timetable(() => {
-    write_file("in", schedule(6, 15, 15, "up") + line("move", 1, 10, `,"platform":"15"`))
+    write_file("in", tokyo(6, 15, 15, "up").schedule() + tokyo(1, 10).move(15))
     expect run_command("apply db in").exit_code == 0
     expect trains_shown() == [1, 6]
     expect trains_shown("--platform 14") == [2, 3]
@@ -69,22 +57,16 @@ test "each platform and direction has its board" with scenarios {
 // Starts with the five trains at 京都. Its own board keeps four, and train 10 ties with train 9.
 fn with_concourse(scene: fn()) {
   timetable = [
-    (1, "09:00", 13, "down", "博多"),
-    (10, "09:03", 11, "up", "東京"),
-    (205, "09:06", 13, "down", "新大阪"),
-    (9, "09:10", 14, "down", "広島"),
-    (7, "09:20", 13, "down", "岡山"),
-  ].map(
-    ((train, time, platform, direction, destination)) => update_at(
-      stop("京都", train, "07T{time}"),
-      "schedule",
-      ",\"platform\":\"{platform}\",\"direction\":\"{direction}\",\"destination\":\"{destination}\"",
-    )
-  )
+    stop("京都", 1, "07T09:00", 13).bound_for("博多"),
+    stop("京都", 10, "07T09:03", 11, "up").bound_for("東京"),
+    stop("京都", 205, "07T09:06", 13).bound_for("新大阪"),
+    stop("京都", 9, "07T09:10", 14).bound_for("広島"),
+    stop("京都", 7, "07T09:20", 13).bound_for("岡山"),
+  ]
 
   scenarios.run(main, autostart: false, () => {
     expect run_command("init hall --rows 2 --reserve 2") == CommandResult {}
-    input = timetable.join("") + delay_at(stop("京都", 10, "07T09:03"), 7)
+    input = schedule_all(timetable) + timetable[1].delay(7)
     outcome = run_command("apply hall", input: input)
     expect outcome.exit_code == 0 and outcome.stdout.lines().size == 17
     scene()
@@ -128,11 +110,11 @@ test "a screen that's longer than the reserve gets the trains past the boundary 
   with_timetable(() => {
     expect run_command("show db 東京 --rows 4 --json").stdout
       == `{"board":{"station":"東京"},"last_change":8,"rows":[`
-        + List.filled_by(4, i => row_json(i + 1, 10 * (i + 1))).join(",")
+        + List.filled_by(4, i => tokyo(i + 1, 10 * (i + 1)).row()).join(",")
         + "]}\n"
 
     // Train 1 leaves the board's reserve, and ties with train 5.
-    input = delay(1, 10, 40) + schedule(6, 45, 15) + schedule(7, 46, 14, "up")
+    input = tokyo(1, 10).delay(40) + tokyo(6, 45, 15).schedule() + tokyo(7, 46, 14, "up").schedule()
     expect run_command("apply db", input: input).exit_code == 0
     expect trains_shown("--rows 6") == [2, 3, 4, 6, 7, 1]
     expect trains_shown("--rows 12") == [2, 3, 4, 6, 7, 1, 5]
@@ -173,9 +155,9 @@ test "show's number of rows is a whole number from 1, however large" with scenar
 }
 
 test "a name in Shift_JIS is refused, and isn't shown as a board with no trains" with scenarios {
-  tokyo = system.decode_file_name([0x93, 0x8c, 0x8b, 0x9e])
+  station = system.decode_file_name([0x93, 0x8c, 0x8b, 0x9e])
   with_timetable(() => {
-    outcome = run_command("show db {tokyo}")
+    outcome = run_command("show db {station}")
     expect outcome.stdout == "" and outcome.exit_code == 2
   })
 }
@@ -208,7 +190,7 @@ test "a name on the command line means just what it does in an update" (
 
   scenarios.run(main, autostart: false, () => {
     expect run_command("init db") == CommandResult {}
-    sent = run_command("apply db", input: schedule(1, 10).bytes.replace(usual, name))
+    sent = run_command("apply db", input: tokyo(1, 10).schedule().bytes.replace(usual, name))
     asked = run_command("{query.name} db {arguments}")
     if name.utf8() is none {
       expect sent.exit_code == 1 and asked.exit_code == 2 and asked.stdout == ""
@@ -221,13 +203,11 @@ test "a name on the command line means just what it does in an update" (
 test "board changes are numbered, printed and kept" with scenarios {
   with_timetable(() => {
     // The timetable made 8 changes. One to a train that no board shows makes none.
-    expect run_command("apply db", input: delay(3, 30, 1) + delay(5, 50, 1)) == CommandResult {}
+    expect run_command("apply db", input: tokyo(3, 30).delay(1) + tokyo(5, 50).delay(1))
+      == CommandResult {}
 
-    printed = run_command("apply db", input: line("cancel", 1, 10)).stdout
-    place = `"platform":"14","direction":"down","destination":"新大阪"}`
-    first = `{"station":"東京","train":1,"scheduled":"2027-01-07T08:10","delay":0,` + place
-    second = `{"station":"東京","train":2,"scheduled":"2027-01-07T08:20","delay":0,` + place
-    third = `{"station":"東京","train":3,"scheduled":"2027-01-07T08:30","delay":1,` + place
+    printed = run_command("apply db", input: tokyo(1, 10).cancel()).stdout
+    (first, second, third) = (tokyo(1, 10).row(), tokyo(2, 20).row(), tokyo(3, 30).row(1))
     expect printed.lines().size == 4
     expect printed.lines()[0]
       == `{"number":9,"board":{"station":"東京"},` + "\"removed\":[{first}],\"added\":[{third}]}"
@@ -252,14 +232,14 @@ test "a follower is told if it has missed trimmed changes" with scenarios {
 
     // The numbers go on, even when none is kept.
     expect run_command("trim db --through 8") == CommandResult {}
-    expect run_command("apply db", input: line("cancel", 1, 10)).stdout.starts_with(`{"number":9,`)
+    expect run_command("apply db", input: tokyo(1, 10).cancel()).stdout.starts_with(`{"number":9,`)
   })
 }
 
 test "the table is reread only once the reserve is used up" with scenarios {
   with_timetable(() => {
     // Train 1 goes past the boundary, and the reserve takes its place.
-    _ = run_command("apply db", input: delay(1, 10, 45))
+    _ = run_command("apply db", input: tokyo(1, 10).delay(45))
     expect run_command("status db").stdout
       == `{"rows":2,"departures":5,"last_seq":0,"last_change":12,"trimmed_through":0,`
         + `"refills":0,"rows_reread":0}`
@@ -271,7 +251,7 @@ test "the table is reread only once the reserve is used up" with scenarios {
     )
 
     // Each of the four boards now reads trains 4 and 5, and train 1 for its boundary.
-    _ = run_command("apply db", input: line("cancel", 2, 20, `,"seq":3`))
+    _ = run_command("apply db", input: tokyo(2, 20).cancel(`,"seq":3`))
     expect trains_shown() == [3, 4]
     expect run_command("status db").stdout
       == `{"rows":2,"departures":4,"last_seq":3,"last_change":16,"trimmed_through":0,`
@@ -282,20 +262,14 @@ test "the table is reread only once the reserve is used up" with scenarios {
   })
 }
 
-// A row as it's printed, for a train that `schedule` added with its defaults.
-fn row_json(train: Int, minute: Int) -> Text {
-  "\{\"station\":\"東京\",\"train\":{train},\"scheduled\":\"2027-01-07T08:{minute}\",\"delay\":0,"
-    + `"platform":"14","direction":"down","destination":"新大阪"}`
-}
-
 test "inspect shows a board's reserve, and that it doubled after two quick refills" with scenarios {
   with_timetable(() => {
-    cancellations = List.filled_by(4, i => line("cancel", i + 1, 10 * (i + 1))).join("")
-    input = schedule(6, 51) + schedule(7, 52) + cancellations
+    cancellations = List.filled_by(4, i => tokyo(i + 1, 10 * (i + 1)).cancel()).join("")
+    input = tokyo(6, 51).schedule() + tokyo(7, 52).schedule() + cancellations
     expect run_command("apply db", input: input).exit_code == 0
     expect run_command("inspect db 東京 --platform 14 --direction down").stdout
       == `{"board":{"station":"東京","platform":"14","direction":"down"},`
-        + "\"rows\":[{row_json(5, 50)},{row_json(6, 51)}],\"reserve\":[{row_json(7, 52)}],"
+        + "\"rows\":[{tokyo(5, 50).row()},{tokyo(6, 51).row()}],\"reserve\":[{tokyo(7, 52).row()}],"
         + `"boundary":null,"reserve_size":2,"refills":2}`
         + "\n"
   })
@@ -305,7 +279,8 @@ test "a board shows five trains and keeps four more, and changes starts at the f
     with scenarios {
   scenarios.run(main, autostart: false, () => {
     expect run_command("init db") == CommandResult {}
-    input = List.filled_by(10, i => schedule(i + 1, 10 + i)).join("") + delay(1, 10, 1)
+    input =
+      List.filled_by(10, i => tokyo(i + 1, 10 + i).schedule()).join("") + tokyo(1, 10).delay(1)
     printed = run_command("apply db", input: input).stdout
     expect run_command("changes db") == CommandResult { stdout: printed }
     expect trains_shown() == [1, 2, 3, 4, 5]
@@ -319,7 +294,7 @@ test "a sender is told if changes couldn't be printed, and they're still kept" w
   with_timetable(() => {
     sender = start_command("apply db")
     sender.close_output()
-    sender.type_text(line("cancel", 1, 10))
+    sender.type_text(tokyo(1, 10).cancel())
     sender.close_input()
     expect sender.wait_for_exit(1m) == 3
     expect run_command("changes db --after 8").stdout.lines().size == 4
@@ -328,7 +303,7 @@ test "a sender is told if changes couldn't be printed, and they're still kept" w
 
 test "a refused line is reported, and the others are applied" with scenarios {
   with_timetable(() => {
-    input = line("cancel", 9, 10) + "\n" + delay(1, 10, -1) + line("depart", 1, 10).trim()
+    input = tokyo(9, 10).cancel() + "\n" + tokyo(1, 10).delay(-1) + tokyo(1, 10).depart().trim()
     outcome = run_command("apply db", input: input)
     expect outcome.exit_code == 1
     expect outcome.stderr == """
@@ -342,10 +317,10 @@ test "a refused line is reported, and the others are applied" with scenarios {
 
 test "an unknown field is reported by its name, with just the one line number" with scenarios {
   with_timetable(() => {
-    input = "\n\n\n" + line("delay", 1, 10, `,"minutes":5,"dealy":5`)
+    input = "\n\n\n" + tokyo(1, 10).delay(5, `,"dealy":5`)
     expect run_command("apply db", input: input)
       == CommandResult { exit_code: 1, stderr: "boards: line 4: unknown field dealy\n" }
-    expect run_command("apply db", input: line("delay", 1, 10, `,"minuts":5`)).stderr
+    expect run_command("apply db", input: tokyo(1, 10).update("delay", `,"minuts":5`)).stderr
       == "boards: line 1: unknown field minuts. Did you mean minutes?\n"
   })
 }
@@ -358,7 +333,7 @@ test "a refused update is reported even if its batch's changes can't be printed"
   with_timetable(() => {
     sender = start_command("apply db")
     sender.close_output()
-    sender.type_text(line("cancel", 9, 10, `,"seq":1`) + line("cancel", 1, 10, `,"seq":2`))
+    sender.type_text(tokyo(9, 10).cancel(`,"seq":1`) + tokyo(1, 10).cancel(`,"seq":2`))
     sender.close_input()
     expect sender.wait_for_exit(1m) == 3
 
@@ -378,17 +353,17 @@ test "every refused line is reported, whatever becomes of the output" (
   var input = "", refusals = ""
   for at, kind in kinds {
     input.add(match kind {
-      :good => delay(1, 10, 1 + at)
+      :good => tokyo(1, 10).delay(1 + at)
       :blank => "\n"
       :malformed => "[]\n"
-      :unknown => line("cancel", 9, 10)
+      :unknown => tokyo(9, 10).cancel()
     })
 
     if kind is :malformed { refusals.add("boards: line {at + 1}: must be an object\n") }
     if kind is :unknown { refusals.add("boards: line {at + 1}: {unknown_train}\n") }
   }
 
-  input.add(line("depart", 1, 10))  // So there's always something to print.
+  input.add(tokyo(1, 10).depart())  // So there's always something to print.
   with_timetable(() => {
     sender = start_command("apply db")
     if is_output_closed { sender.close_output() }
@@ -405,7 +380,7 @@ test "refused lines keep their numbers, however many batches a sender's lines fa
     sender = start_command("apply db")
     var expected = "", lines_sent = 0
     for blank_lines in [2, 0, 4, 1] {
-      sender.type_text(" \r\n".repeat(blank_lines) + line("cancel", 9, 10) + delay(1, 10, -1))
+      sender.type_text(" \r\n".repeat(blank_lines) + tokyo(9, 10).cancel() + tokyo(1, 10).delay(-1))
       lines_sent += blank_lines + 2
       expected.add("boards: line {lines_sent - 1}: {unknown_train}\n")
       expected.add("boards: line {lines_sent}: \"minutes\": must be 0 to 5259491999\n")
@@ -413,7 +388,7 @@ test "refused lines keep their numbers, however many batches a sender's lines fa
     }
 
     // A last batch that's all good doesn't clear the exit code.
-    sender.type_text(line("cancel", 1, 10))
+    sender.type_text(tokyo(1, 10).cancel())
     sender.close_input()
     expect sender.wait_for_exit(1m) == 1
     expect sender.stderr() == expected and trains_shown() == [2, 3]
@@ -424,7 +399,7 @@ test "a long file loses no line and misnumbers none where its batches meet" with
   size = max_batch_lines
   numbers = [1, size, size + 1, 2 * size, 2 * size + 1, 3 * size + 1]
   var lines = List<Text>.filled(3 * size + 1, "\n")
-  for number in numbers { lines[number - 1] = line("cancel", 9, 10) }
+  for number in numbers { lines[number - 1] = tokyo(9, 10).cancel() }
   with_timetable(() => {
     write_file("in", lines.join(""))
     stderr = numbers.map(number => "boards: line {number}: {unknown_train}\n").join("")
@@ -434,25 +409,25 @@ test "a long file loses no line and misnumbers none where its batches meet" with
 
 test "updates with a seq can be sent again" with scenarios {
   with_timetable(() => {
-    sent = line("delay", 1, 10, `,"minutes":30,"seq":7`) + line("cancel", 1, 10, `,"seq":8`)
+    sent = tokyo(1, 10).delay(30, `,"seq":7`) + tokyo(1, 10).cancel(`,"seq":8`)
     expect run_command("apply db", input: sent).exit_code == 0
     expect run_command("apply db", input: sent) == CommandResult {
       stderr: "boards: skipped 2 of the updates, as the store is already past their seq\n",
     }
 
-    expect run_command("apply db", input: sent + line("cancel", 2, 20, `,"seq":9`)).exit_code == 0
+    expect run_command("apply db", input: sent + tokyo(2, 20).cancel(`,"seq":9`)).exit_code == 0
     expect trains_shown() == [3, 4]
   })
 }
 
 test "an update that changes nothing still uses up its seq" with scenarios {
   with_timetable(() => {
-    on_time = line("delay", 1, 10, `,"minutes":0,"seq":7`)
+    on_time = tokyo(1, 10).delay(0, `,"seq":7`)
     expect run_command("apply db", input: on_time) == CommandResult {}
     expect run_command("status db").stdout.contains(`"last_seq":7,`)
 
     // If it were applied again, it would wipe out this later delay.
-    expect run_command("apply db", input: delay(1, 10, 45)).exit_code == 0
+    expect run_command("apply db", input: tokyo(1, 10).delay(45)).exit_code == 0
     expect run_command("apply db", input: on_time) == CommandResult {
       stderr: "boards: skipped 1 of the updates, as the store is already past their seq\n",
     }
@@ -463,24 +438,16 @@ test "an update that changes nothing still uses up its seq" with scenarios {
 
 test "a refused update uses up its seq, and one with no seq is never skipped" with scenarios {
   with_timetable(() => {
-    expect run_command("apply db", input: line("cancel", 9, 10, `,"seq":6`)).exit_code == 1
-    expect run_command("apply db", input: line("cancel", 3, 30, `,"seq":6`))
+    expect run_command("apply db", input: tokyo(9, 10).cancel(`,"seq":6`)).exit_code == 1
+    expect run_command("apply db", input: tokyo(3, 30).cancel(`,"seq":6`))
       == CommandResult { stderr: skipped(1) }
     input =
-      line("cancel", 1, 10, `,"seq":7`) + line("cancel", 2, 20) + line("cancel", 3, 30, `,"seq":7`)
+      tokyo(1, 10).cancel(`,"seq":7`) + tokyo(2, 20).cancel() + tokyo(3, 30).cancel(`,"seq":7`)
     expect run_command("apply db", input: input).stderr
       == "boards: skipped 1 of the updates, as the store is already past their seq\n"
     expect trains_shown() == [3, 4]
     expect run_command("status db").stdout.contains(`"last_seq":7,`)
   })
-}
-
-// Adds a sender and a seq to a line of input.
-fn sent_by(sender: Text?, seq: Int?, update: Str) -> Text {
-  var fields = "\{"
-  if sender is some(name) { fields.add("\"sender\":\"{name}\",") }
-  if seq is some(number) { fields.add("\"seq\":{number},") }
-  fields + update.trim_prefix("\{")
 }
 
 fn skipped(count: Int) -> Text {
@@ -490,29 +457,29 @@ fn skipped(count: Int) -> Text {
 test "the control room's cancellation isn't skipped for the timetable's seq" with scenarios {
   scenarios.run(main, autostart: false, () => {
     expect run_command("init db --rows 2") == CommandResult {}
-    first = sent_by("timetable", 1, schedule(203, 0))
-    second = sent_by("timetable", 2, schedule(15, 12, 17))
-    cancel = sent_by("control", 1, line("cancel", 203, 0))
+    first = sent_by("timetable", 1, tokyo(203, 0).schedule())
+    second = sent_by("timetable", 2, tokyo(15, 12, 17).schedule())
+    cancel = sent_by("control", 1, tokyo(203, 0).cancel())
     outcome = run_command("apply db", input: first + second + cancel)
     expect outcome.stderr == "" and outcome.exit_code == 0 and outcome.stdout.lines().size == 12
     expect trains_shown() == [15]
 
     // Each is skipped if it's sent again, and the unnamed series is still at 0.
-    expect run_command("apply db", input: first + cancel + sent_by(none, 1, delay(15, 12, 0)))
+    expect run_command("apply db", input: first + cancel + sent_by(none, 1, tokyo(15, 12).delay(0)))
       == CommandResult { stderr: skipped(2) }
 
     // A mistaken large seq only holds up its own sender's numbered updates.
-    input = sent_by("control", 9_000_000, delay(15, 12, 0))
-      + sent_by("control", 2, line("cancel", 15, 12))
-      + sent_by("timetable", 3, delay(15, 12, 0))
-      + sent_by("control", none, delay(15, 12, 5))
+    input = sent_by("control", 9_000_000, tokyo(15, 12).delay(0))
+      + sent_by("control", 2, tokyo(15, 12).cancel())
+      + sent_by("timetable", 3, tokyo(15, 12).delay(0))
+      + sent_by("control", none, tokyo(15, 12).delay(5))
     delayed = run_command("apply db", input: input)
     expect delayed.stderr == skipped(1) and delayed.exit_code == 0
     expect delayed.stdout.lines().size == 4 and run_command("show db 東京").stdout.contains("+5")
 
     // A sender's name follows the rules for names, and a refused update advances its own series.
     mistakes =
-      sent_by("", 5, line("cancel", 15, 12)) + sent_by("Control", 7, line("cancel", 203, 0))
+      sent_by("", 5, tokyo(15, 12).cancel()) + sent_by("Control", 7, tokyo(203, 0).cancel())
     expect run_command("apply db", input: mistakes) == CommandResult {
       exit_code: 1,
       stderr: "boards: line 1: \"sender\": can't be empty\nboards: line 2: {unknown_train}\n",
@@ -529,7 +496,8 @@ test "the control room's cancellation isn't skipped for the timetable's seq" wit
 test "a cancellation that was refused doesn't remove a train when it's sent again" with scenarios {
   scenarios.run(main, autostart: false, () => {
     expect run_command("init db --rows 1") == CommandResult {}
-    input = sent_by("ops", 1, line("cancel", 15, 12)) + sent_by("plan", 1, schedule(15, 12, 17))
+    input =
+      sent_by("ops", 1, tokyo(15, 12).cancel()) + sent_by("plan", 1, tokyo(15, 12, 17).schedule())
     outcome = run_command("apply db", input: input)
     expect outcome.exit_code == 1 and outcome.stderr == "boards: line 1: {unknown_train}\n"
     expect outcome.stdout.lines().size == 4
@@ -540,11 +508,11 @@ test "a cancellation that was refused doesn't remove a train when it's sent agai
 
     // A line that's wrong in itself leaves its seq free, and one that's wrong for the store
     // doesn't.
-    retries = sent_by("ops", 2, line("delay", 15, 12, `,"minutes":9,"until":"京都"`))
-      + sent_by("ops", 2, delay(15, 12, 5))
-      + sent_by("ops", 3, line("cancel", 15, 12, until("京都")))
-      + sent_by("ops", 3, line("cancel", 15, 12))
-      + sent_by("ops", 9, line("depart", 15, 12, onward))
+    retries = sent_by("ops", 2, tokyo(15, 12).delay(9, `,"until":"京都"`))
+      + sent_by("ops", 2, tokyo(15, 12).delay(5))
+      + sent_by("ops", 3, tokyo(15, 12).cancel(until("京都")))
+      + sent_by("ops", 3, tokyo(15, 12).cancel())
+      + sent_by("ops", 9, tokyo(15, 12).depart(onward))
     retried = run_command("apply db", input: retries)
     expect retried.exit_code == 1 and retried.stdout.lines().size == 4
     expect retried.stderr
@@ -558,7 +526,7 @@ test "a cancellation that was refused doesn't remove a train when it's sent agai
     expect last_seq_of("ops") == 3
     expect run_command("show db 東京").stdout.contains("08:12     +5     15")
 
-    expect run_command("apply db", input: sent_by("ops", 4, line("cancel", 15, 12))).exit_code == 0
+    expect run_command("apply db", input: sent_by("ops", 4, tokyo(15, 12).cancel())).exit_code == 0
     expect run_command("show db 東京").stdout == "No departures\n"
   })
 }
@@ -590,7 +558,7 @@ test "each sender's updates fare as they would if it were the only sender" (batc
     with scenarios {
   scenarios.run(main, autostart: false, () => {
     expect run_command("init db --rows 99") == CommandResult {}
-    expect run_command("apply db", input: schedule(0, 0)).exit_code == 0
+    expect run_command("apply db", input: tokyo(0, 0).schedule()).exit_code == 0
 
     // Each update has a train of its own, so the board shows which were applied.
     var used = List.filled(senders.size, List<Int>()), trains: List<Int> = [0], train = 0
@@ -599,9 +567,9 @@ test "each sender's updates fare as they would if it were the only sender" (batc
       for at, sent in batch {
         train += 1
         input.add(sent_by(senders[sent.sender], sent.seq?.number, match sent.effect {
-          :adds_train => schedule(train, 0)
-          :adds_bulky_train => schedule(train, 0).replace("新大阪", "x".repeat(4000))
-          :is_refused => line("cancel", train, 0)
+          :adds_train => tokyo(train, 0).schedule()
+          :adds_bulky_train => tokyo(train, 0).bound_for("x".repeat(4000)).schedule()
+          :is_refused => tokyo(train, 0).cancel()
         }))
 
         if sent.seq is some(seq) and used[sent.sender].any(earlier => earlier >= seq.number) {
@@ -631,17 +599,17 @@ test "each sender's updates fare as they would if it were the only sender" (batc
 // Returns an update that may be wrong for the store at one time and right at another, or else one
 // that's wrong in itself.
 fn any_update(edit rng: random.Rng) -> Text {
-  id = last_train[rng.below(2)]
+  departure = last_train[rng.below(2)]
   updates = [
-    schedule_all([id]),
-    schedule_all([id]),
-    delay_at(id, rng.below(9)),
-    delay_at(id, 10, onward),
-    update_at(id, "move", `,"platform":"2"`),
-    update_at(id, "cancel"),
-    update_at(id, "cancel", until("新宿")),
-    update_at(id, "depart", and_earlier),
-    update_at(id, "depart", onward),
+    departure.schedule(),
+    departure.schedule(),
+    departure.delay(rng.below(9)),
+    departure.delay(10, onward),
+    departure.move(2),
+    departure.cancel(),
+    departure.cancel(until("新宿")),
+    departure.depart(and_earlier),
+    departure.depart(onward),
   ]
 
   updates[rng.below(updates.size)]
@@ -679,9 +647,9 @@ test "sending lines again ends as sending them once does, however many were save
 test "whatever fails, refused lines that are sent again end as if they were sent once"
     with scenarios {
   set_time_limit(120s)
-  input = sent_by("a", 1, line("cancel", 6, 15))
-    + sent_by(none, 1, delay(6, 15, 9))
-    + sent_by("A", 1, schedule(6, 15))
+  input = sent_by("a", 1, tokyo(6, 15).cancel())
+    + sent_by(none, 1, tokyo(6, 15).delay(9))
+    + sent_by("A", 1, tokyo(6, 15).schedule())
   with_timetable(() => {
     simulate(() => { _ = run_command("apply db", input: input) })
     power_loss()
@@ -694,12 +662,12 @@ test "whatever fails, refused lines that are sent again end as if they were sent
 test "an update shows at once, while its sender stays connected" with scenarios {
   with_timetable(() => {
     sender = start_command("apply db")
-    sender.type_text(line("cancel", 1, 10) + `{"op":`)
+    sender.type_text(tokyo(1, 10).cancel() + `{"op":`)
     expect becomes_true(1s, () => trains_shown() == [2, 3])
 
     // Another sender needn't wait for the first to end, and the first sees what it did.
-    expect run_command("apply db", input: line("cancel", 2, 20)).exit_code == 0
-    sender.type_text(line("cancel", 3, 30).trim_prefix(`{"op":`))
+    expect run_command("apply db", input: tokyo(2, 20).cancel()).exit_code == 0
+    sender.type_text(tokyo(3, 30).cancel().trim_prefix(`{"op":`))
     sender.close_input()
     expect sender.wait_for_exit(1m) == 0
     expect trains_shown() == [4, 5]
@@ -710,8 +678,8 @@ test "the largest numbers and the last time work" with scenarios {
   scenarios.run(main, autostart: false, () => {
     largest = 1 << 56
     expect run_command("init db --rows {largest} --reserve {largest}") == CommandResult {}
-    last = schedule(Int.max_value(), 59).replace("2027-01-07T08", "9999-12-31T23")
-    input = last.replace("}", ",\"seq\":{Int.max_value()}}") + schedule(0, 0)
+    last = Stop { ..tokyo(Int.max_value(), 0), scheduled: "9999-12-31T23:59" }
+    input = last.schedule(",\"seq\":{Int.max_value()}") + tokyo(0, 0).schedule()
     expect run_command("apply db", input: input).exit_code == 0
     expect trains_shown() == [0, Int.max_value()]
     expect run_command("verify db").exit_code == 0
@@ -740,9 +708,11 @@ test "a wrong command line or folder is refused" with scenarios {
 // Returns updates with a seq from `first` on, each of which puts a train at the top of its boards.
 // Their long destination makes a few of them enough to write a run.
 fn bulky_updates(first: Int) -> Text {
-  place = `,"platform":"14","direction":"down","destination":"` + "遠".repeat(700)
+  destination = "遠".repeat(700)
   List
-    .filled_by(3, i => line("schedule", 90 - first - i, 0, "{place}\",\"seq\":{first + i}"))
+    .filled_by(3, i => {
+      tokyo(90 - first - i, 0).bound_for(destination).schedule(",\"seq\":{first + i}")
+    })
     .join("")
 }
 
@@ -755,7 +725,7 @@ table Workload | input: Str {
 fn with_workloads(scene: fn()) {
   with_timetable(() => {
     expect run_command("apply db", input: bulky_updates(1)).exit_code == 0
-    write_file("small", line("cancel", 89, 0, `,"seq":4`) + line("cancel", 88, 0, `,"seq":5`))
+    write_file("small", tokyo(89, 0).cancel(`,"seq":4`) + tokyo(88, 0).cancel(`,"seq":5`))
     write_file("bulky", bulky_updates(6))
     scene()
   })
@@ -803,7 +773,8 @@ test "a command beside a writer acts as if one ran after the other" with scenari
 
 // Returns two delays from a sender, which would make more changes if they were applied again.
 fn two_delays(sender: Text?, train: Int) -> Text {
-  sent_by(sender, 1, delay(train, 10 * train, 1)) + sent_by(sender, 2, delay(train, 10 * train, 2))
+  sent_by(sender, 1, tokyo(train, 10 * train).delay(1))
+    + sent_by(sender, 2, tokyo(train, 10 * train).delay(2))
 }
 
 test "whatever fails, senders that send again have each update applied just once" with scenarios {
@@ -894,7 +865,7 @@ test "verify finds a changed byte in any file, and no command shows a wrong answ
 test "a long screen reports damage past the boundary, and one that the reserve fills reads none"
     with scenarios {
   // Each train is large enough to end its block, so no two rows of the table share one.
-  timetable = List.filled_by(6, i => schedule(i + 1, 10 + i).replace("新大阪", "x".repeat(4096)))
+  timetable = List.filled_by(6, i => tokyo(i + 1, 10 + i).bound_for("x".repeat(4096)).schedule())
   scenarios.run(main, autostart: false, () => {
     expect run_command("init db --rows 1 --reserve 1") == CommandResult {}
     write_file("in", timetable.join(""))  // A file is one batch, so all of it goes in the run.
@@ -924,7 +895,7 @@ test "a damaged line is applied or refused with one line number, and the store s
   position: u16,
   new_byte: u8?,
 ) with scenarios {
-  var input = copy schedule(6, 15).bytes
+  var input = copy tokyo(6, 15).schedule().bytes
   at = Int(position) % input.size
   if new_byte is some(byte) { input[at] = byte } else { input.truncate(at) }
   with_timetable(() => {
@@ -952,12 +923,12 @@ test "a store from the first version still works" with scenarios {
     expect trains_shown() == [203, 633]
 
     // Its seq is the unnamed series, and no named sender's.
-    input = sent_by(none, 7, delay(203, 0, 0)) + sent_by("a", 1, delay(203, 0, 12))
+    input = sent_by(none, 7, tokyo(203, 0).delay(0)) + sent_by("a", 1, tokyo(203, 0).delay(12))
     expect run_command("apply db", input: input) == CommandResult { stderr: skipped(1) }
     expect [last_seq_of(none), last_seq_of("a")] == [7, 1]
 
     // This finds the row by its key, and refills from the index.
-    printed = run_command("apply db", input: line("depart", 203, 0)).stdout
+    printed = run_command("apply db", input: tokyo(203, 0).depart()).stdout
     expect printed.starts_with(`{"number":23,`) and trains_shown() == [633, 709]
     expect run_command("verify db").exit_code == 0
 
@@ -982,31 +953,8 @@ test "a store with senders and a fingerprint still works" with scenarios {
   })
 }
 
-// The fields that name a departure in January 2027, at a time such as 07T22:00.
-fn stop(station: Str, train: Int, time: Str) -> Text {
-  "\"station\":\"{station}\",\"train\":{train},\"scheduled\":\"2027-01-{time}\""
-}
-
-fn update_at(id: Str, op: Str, fields: Str = "") -> Text { "\{\"op\":\"{op}\",{id}{fields}}\n" }
-
-fn bound_for(destination: Str) -> Text {
-  ",\"platform\":\"1\",\"direction\":\"down\",\"destination\":\"{destination}\""
-}
-
-fn schedule_all(ids: [Text]) -> Text {
-  ids.map(id => update_at(id, "schedule", bound_for("博多"))).join("")
-}
-
-fn row_at(id: Str, minutes: Int = 0, destination: Str = "博多") -> Text {
-  "\{{id},\"delay\":{minutes}{bound_for(destination)}}"
-}
-
-fn journey_json(train: Int, rows: [Text]) -> Text {
-  "\{\"train\":{train},\"departures\":[{rows.join(",")}]}\n"
-}
-
 // Train 15 runs through midnight, and has a gap of just 360 minutes. It runs again 361 later.
-const night_train: List<Text> = [
+const night_train: List<Stop> = [
   stop("東京", 15, "07T22:00"),
   stop("名古屋", 15, "07T23:40"),
   stop("京都", 15, "08T00:15"),
@@ -1016,19 +964,19 @@ const night_train: List<Text> = [
 
 const next_run = stop("東京", 15, "08T12:31")
 
-const loop_train: List<Text> = [
+const loop_train: List<Stop> = [
   stop("大崎", 900, "07T08:00"),
   stop("新宿", 900, "07T08:15"),
   stop("大崎", 900, "07T09:00"),
   stop("新宿", 900, "07T09:15"),
 ]
 
-const last_train: List<Text> = [
-  `"station":"大崎","train":1,"scheduled":"9999-12-31T23:00"`,
-  `"station":"新宿","train":1,"scheduled":"9999-12-31T23:50"`,
+const last_train: List<Stop> = [
+  Stop { station: "大崎", train: 1, scheduled: "9999-12-31T23:00" },
+  Stop { station: "新宿", train: 1, scheduled: "9999-12-31T23:50" },
 ]
 
-const rivals: List<Text> = [stop("名古屋", 9, "07T23:50"), stop("名古屋", 17, "07T23:45")]
+const rivals: List<Stop> = [stop("名古屋", 9, "07T23:50"), stop("名古屋", 17, "07T23:45")]
 
 fn with_journeys(scene: fn()) {
   scenarios.run(main, autostart: false, () => {
@@ -1042,13 +990,13 @@ fn with_journeys(scene: fn()) {
 
 // Expects these rows on train 15's first journey, and its second to be as it was scheduled.
 fn expect_night_train(rows: [Text]) {
-  stdout = journey_json(15, rows) + journey_json(15, [row_at(next_run)])
+  stdout = journey_json(15, rows) + journey_json(15, [next_run.row()])
   expect run_command("train db 15") == CommandResult { stdout }
 }
 
 test "train prints a line for each journey" with scenarios {
   with_journeys(() => {
-    expect_night_train(night_train.map(id => row_at(id)))
+    expect_night_train(night_train.map(it => it.row()))
     expect run_command("train db 16") == CommandResult {}
     expect run_command("train db {Int.max_value()}") == CommandResult {}
     for number in ["-1", "15M", ""] { expect run_command("train db {number}").exit_code == 2 }
@@ -1056,10 +1004,10 @@ test "train prints a line for each journey" with scenarios {
 }
 
 test "stops in the same minute go by their names' bytes, and not their lengths" with scenarios {
-  ids = ["B", "a", "aa", "b", "東"].map(station => stop(station, 2, "07T08:00"))
+  stops = ["B", "a", "aa", "b", "東"].map(station => stop(station, 2, "07T08:00"))
   with_journeys(() => {
-    expect run_command("apply db", input: schedule_all(ids.reversed())).exit_code == 0
-    expect run_command("train db 2").stdout == journey_json(2, ids.map(id => row_at(id)))
+    expect run_command("apply db", input: schedule_all(stops.reversed())).exit_code == 0
+    expect run_command("train db 2").stdout == journey_json(2, stops.map(it => it.row()))
   })
 }
 
@@ -1075,8 +1023,7 @@ fn with_old_store(is_first: Bool, scene: fn()) {
 
 test "train works on an earlier version's store, which even an empty apply brings up to date"
     with scenarios {
-  row = `{"station":"東京","train":203,"scheduled":"2027-01-07T08:00","delay":12,`
-    + `"platform":"14","direction":"down","destination":"新大阪"}`
+  row = tokyo(203, 0).row(12)
   with_old_store(each(true, false), () => {
     manifest = scenarios.read_file_bytes("db/manifest")
     for is_upgraded in [false, true] {
@@ -1099,15 +1046,6 @@ test "a long screen works on an earlier version's store, and changes none of its
       expect scenarios.read_file_bytes("db/{name}") == contents
     }
   })
-}
-
-const onward = `,"onward":true`
-const and_earlier = `,"earlier":true`
-
-fn until(station: Str) -> Text { "{onward},\"until\":\"{station}\"" }
-
-fn delay_at(id: Str, minutes: Int, fields: Str = "") -> Text {
-  update_at(id, "delay", ",\"minutes\":{minutes}{fields}")
 }
 
 // Here a station has one platform and one direction, so its four boards change alike.
@@ -1137,60 +1075,52 @@ fn replaced(station: Str, was: Str, now: Str) -> StationChange {
 }
 
 test "a night train is delayed along its journey, and then cut short" with scenarios {
-  [tokyo, nagoya, kyoto, osaka, hiroshima] = night_train else panic("it has five stops")
+  [origin, nagoya, kyoto, osaka, hiroshima] = night_train else panic("it has five stops")
   with_journeys(() => {
-    input = sent_by("control", 1, delay_at(nagoya, 10, onward))
-      + sent_by("control", 1, update_at(nagoya, "cancel", onward))
+    input =
+      sent_by("control", 1, nagoya.delay(10, onward)) + sent_by("control", 1, nagoya.cancel(onward))
     expect_changes(
       input,
       49,
       [
-        replaced("名古屋", row_at(nagoya), row_at(rivals[0])),
-        replaced("京都", row_at(kyoto), row_at(kyoto, 10)),
-        replaced("新大阪", row_at(osaka), row_at(osaka, 10)),
-        replaced("広島", row_at(hiroshima), row_at(hiroshima, 10)),
+        replaced("名古屋", nagoya.row(), rivals[0].row()),
+        replaced("京都", kyoto.row(), kyoto.row(10)),
+        replaced("新大阪", osaka.row(), osaka.row(10)),
+        replaced("広島", hiroshima.row(), hiroshima.row(10)),
       ],
       skipped(1),
     )
-    expect_night_train([row_at(tokyo)] + night_train[1..].map(id => row_at(id, 10)))
+    expect_night_train([origin.row()] + night_train[1..].map(it => it.row(10)))
 
-    cuts = update_at(nagoya, "cancel", until("新大阪")) + update_at(hiroshima, "cancel", onward)
+    cuts = nagoya.cancel(until("新大阪")) + hiroshima.cancel(onward)
     expect_changes(cuts, 65, [
-      replaced("東京", row_at(tokyo), row_at(tokyo, 0, "名古屋")),
-      StationChange { station: "京都", removed: [row_at(kyoto, 10)] },
-      replaced("新大阪", row_at(osaka, 10), row_at(osaka, 10, "広島")),
-      StationChange { station: "広島", removed: [row_at(hiroshima, 10)] },
+      replaced("東京", origin.row(), origin.bound_for("名古屋").row()),
+      StationChange { station: "京都", removed: [kyoto.row(10)] },
+      replaced("新大阪", osaka.row(10), osaka.bound_for("広島").row(10)),
+      StationChange { station: "広島", removed: [hiroshima.row(10)] },
     ])
-    expect_night_train([row_at(tokyo, 0, "名古屋"), row_at(osaka, 10, "広島")])
+    expect_night_train([origin.bound_for("名古屋").row(), osaka.bound_for("広島").row(10)])
   })
 }
 
 test "a board has one change for an update, even where a loop line calls twice" with scenarios {
   [a, b, c, d] = loop_train else panic("it has four stops")
   with_journeys(() => {
-    expect_changes(delay_at(a, 5, onward), 49, [
+    expect_changes(a.delay(5, onward), 49, [
+      StationChange { station: "大崎", removed: [a.row(), c.row()], added: [a.row(5), c.row(5)] },
+      StationChange { station: "新宿", removed: [b.row(), d.row()], added: [b.row(5), d.row(5)] },
+    ])
+    expect_changes(a.delay(7, until("大崎")), 57, [
+      replaced("大崎", a.row(5), a.row(7)),
+      replaced("新宿", b.row(5), b.row(7)),
+    ])
+    expect_changes(c.depart(and_earlier), 65, [
       StationChange {
         station: "大崎",
-        removed: [row_at(a), row_at(c)],
-        added: [row_at(a, 5), row_at(c, 5)],
+        removed: [a.row(7), c.row(5)],
+        added: [last_train[0].row()],
       },
-      StationChange {
-        station: "新宿",
-        removed: [row_at(b), row_at(d)],
-        added: [row_at(b, 5), row_at(d, 5)],
-      },
-    ])
-    expect_changes(delay_at(a, 7, until("大崎")), 57, [
-      replaced("大崎", row_at(a, 5), row_at(a, 7)),
-      replaced("新宿", row_at(b, 5), row_at(b, 7)),
-    ])
-    expect_changes(update_at(c, "depart", and_earlier), 65, [
-      StationChange {
-        station: "大崎",
-        removed: [row_at(a, 7), row_at(c, 5)],
-        added: [row_at(last_train[0])],
-      },
-      replaced("新宿", row_at(b, 7), row_at(last_train[1])),
+      replaced("新宿", b.row(7), last_train[1].row()),
     ])
   })
 }
@@ -1199,18 +1129,14 @@ test "a refused update to a journey changes nothing, but may use up its seq" wit
   kyoto = night_train[2]
   no_stop = "no later departure in the journey is from the until station"
   (input, reason, last_seq) = each(
-    (update_at(kyoto, "cancel", until("東京")), no_stop, 1),
-    (delay_at(kyoto, 3, until("京都")), no_stop, 1),
-    (delay_at(kyoto, 3, `,"until":"広島"`), "until needs onward to be true", 0),
-    (
-      update_at(kyoto, "cancel", `,"onward":false,"until":"広島"`),
-      "until needs onward to be true",
-      0,
-    ),
-    (update_at(kyoto, "depart", onward), "unknown field onward", 0),
-    (update_at(stop("京都", 15, "08T00:16"), "cancel", onward), unknown_train, 1),
-    (delay_at(last_train[0], 10, onward), "the delay goes past the year 9999", 1),
-    (delay_at(last_train[1], 10, onward), "the delay goes past the year 9999", 0),
+    (kyoto.cancel(until("東京")), no_stop, 1),
+    (kyoto.delay(3, until("京都")), no_stop, 1),
+    (kyoto.delay(3, `,"until":"広島"`), "until needs onward to be true", 0),
+    (kyoto.cancel(`,"onward":false,"until":"広島"`), "until needs onward to be true", 0),
+    (kyoto.depart(onward), "unknown field onward", 0),
+    (stop("京都", 15, "08T00:16").cancel(onward), unknown_train, 1),
+    (last_train[0].delay(10, onward), "the delay goes past the year 9999", 1),
+    (last_train[1].delay(10, onward), "the delay goes past the year 9999", 0),
   )
   with_journeys(() => {
     queries = ["train db 15", "train db 1", "status db"]
@@ -1225,10 +1151,10 @@ test "a refused update to a journey changes nothing, but may use up its seq" wit
 test "a delay may go up to the end of 9999, or stop before a departure that it would take past it"
     with scenarios {
   with_journeys(() => {
-    input = delay_at(last_train[0], 9, onward) + delay_at(last_train[0], 59, until("新宿"))
+    input = last_train[0].delay(9, onward) + last_train[0].delay(59, until("新宿"))
     expect run_command("apply db", input: input).exit_code == 0
     expect run_command("train db 1").stdout
-      == journey_json(1, [row_at(last_train[0], 59), row_at(last_train[1], 9)])
+      == journey_json(1, [last_train[0].row(59), last_train[1].row(9)])
   })
 }
 
@@ -1237,32 +1163,33 @@ test "long journeys end a batch early, and no line is lost, repeated or misnumbe
   set_time_limit(120s)
 
   // Every third delay fills a batch.
-  ids = List.filled_by(engine.max_batch_rows / 3 + 1, i => stop("駅{i.zero_pad(5)}", 2, "07T08:00"))
+  stops =
+    List.filled_by(engine.max_batch_rows / 3 + 1, i => stop("駅{i.zero_pad(5)}", 2, "07T08:00"))
   var input = "", stderr = ""
   for round in 0..4 {
-    input.add(sent_by(none, round + 1, delay_at(ids[0], round + 1, onward)))
-    input.add("[]\n\n" + line("cancel", 9, 10))
+    input.add(sent_by(none, round + 1, stops[0].delay(round + 1, onward)))
+    input.add("[]\n\n" + tokyo(9, 10).cancel())
     stderr.add("boards: line {4 * round + 2}: must be an object\n")
     stderr.add("boards: line {4 * round + 4}: {unknown_train}\n")
   }
 
   scenarios.run(main, autostart: false, () => {
     expect run_command("init db") == CommandResult {}
-    write_file("timetable", schedule_all(ids))
+    write_file("timetable", schedule_all(stops))
     write_file("in", input)
     expect run_command("apply db timetable").exit_code == 0
 
     if each(true, false) {
       outcome = run_command("apply db in")
       expect outcome.stderr == stderr and outcome.exit_code == 1
-      expect outcome.stdout.count("\n") == 4 * 4 * ids.size
-      expect run_command("train db 2").stdout == journey_json(2, ids.map(id => row_at(id, 4)))
+      expect outcome.stdout.count("\n") == 4 * 4 * stops.size
+      expect run_command("train db 2").stdout == journey_json(2, stops.map(it => it.row(4)))
     } else {
       // With nowhere to print, it stops after its first batch.
       sender = start_command("apply db in")
       sender.close_output()
       expect sender.wait_for_exit(1m) == 3 and last_seq_of(none) == 3
-      expect run_command("train db 2").stdout == journey_json(2, ids.map(id => row_at(id, 3)))
+      expect run_command("train db 2").stdout == journey_json(2, stops.map(it => it.row(3)))
     }
   })
 }
@@ -1271,11 +1198,7 @@ const journey_reads: List<Text> = ["train db 15", "changes db --after 48", "stat
 
 fn each_journey_update() -> Text {
   kyoto = night_train[2]
-  update = each(
-    delay_at(kyoto, 10, onward),
-    update_at(kyoto, "cancel", onward),
-    update_at(kyoto, "depart", and_earlier),
-  )
+  update = each(kyoto.delay(10, onward), kyoto.cancel(onward), kyoto.depart(and_earlier))
   sent_by(none, 1, update)
 }
 
@@ -1292,7 +1215,7 @@ test "a command beside an update to a journey finds all of it or none" with scen
   (first, second) = each(("apply db in", other), (other, "apply db in"))
   with_journeys(() => {
     write_file("in", input)
-    write_file("other", delay_at(night_train[0], 30, until("新大阪")))
+    write_file("other", night_train[0].delay(30, until("新大阪")))
     check_concurrent(first, second, reads: journey_reads)
   })
 }
@@ -1302,7 +1225,7 @@ test "a command beside an update to a journey finds all of it or none" with scen
 fn with_first_apply(scene: fn()) {
   ueno = stop("上野", 203, "07T07:50")
   with_old_store(false, () => {
-    input = sent_by("a", 1, schedule_all([ueno])) + sent_by("a", 2, delay_at(ueno, 40, onward))
+    input = sent_by("a", 1, schedule_all([ueno])) + sent_by("a", 2, ueno.delay(40, onward))
     write_file("in", input + bulky_updates(1))
     scene()
   })
@@ -1339,9 +1262,9 @@ test "a store with journeys still works" with scenarios {
   scenarios.run(main, autostart: false, () => {
     for (name, contents) in third_store { write_file("db/{name}", contents) }
     expect run_command("verify db").stdout == "ok: 4 departures on 8 boards\n"
-    expect run_command("train db 900").stdout == journey_json(900, loop_train.map(id => row_at(id)))
+    expect run_command("train db 900").stdout == journey_json(900, loop_train.map(it => it.row()))
     expect run_command("show db 大崎 --rows 12 --json").stdout
-      .ends_with("\"rows\":[{row_at(loop_train[0])},{row_at(loop_train[2])}]}\n")
+      .ends_with("\"rows\":[{loop_train[0].row()},{loop_train[2].row()}]}\n")
   })
 }
 
@@ -1366,13 +1289,13 @@ test "a sender whose store was replaced stops, and leaves the new one alone" wit
   with_two_stores(() => {
     tomorrow = run_command("changes next")
     sender = start_command("apply data")
-    sender.type_text(schedule(1, 10))
+    sender.type_text(tokyo(1, 10).schedule())
     expect becomes_true(1s, () => sender.stdout() != "")
 
     move_folder("data", "old")
     move_folder("next", "data")
     today = run_command("changes old")
-    sender.type_text(schedule(2, 10))
+    sender.type_text(tokyo(2, 10).schedule())
     sender.close_input()
     exit_code = sender.wait_for_exit(1m)
     expect run_command("changes data") == tomorrow and run_command("changes old") == today
@@ -1473,7 +1396,7 @@ test "whenever its store is replaced, a command keeps to the one that it started
 test "a user's files in the store's folder are left alone, even if they end in .run"
     with scenarios {
   with_timetable(() => {
-    files = [("db/20270107.run", line("cancel", 1, 10)), ("db/007.run", line("cancel", 2, 20))]
+    files = [("db/20270107.run", tokyo(1, 10).cancel()), ("db/007.run", tokyo(2, 20).cancel())]
     for (name, contents) in files { write_file(name, contents) }
     for (name, _) in files { expect run_command("apply db {name}").exit_code == 0 }
     expect trains_shown() == [3, 4]
