@@ -3,6 +3,7 @@ import sim
 import system { FakeDisk }
 import tasks
 import ./model { Displays, Railway, all_boards, journey_trains }
+import ./old_stores { OldStore }
 
 with Fs, Disk, FileInfo, FileControl = FakeDisk.new()
 
@@ -267,11 +268,9 @@ test "however long an update has waited, a trim goes ahead of it by at most one 
   })
 }
 
-const store_without_stops = embed "second_store/"
-
 fn restore_store_without_stops() {
   io.make_folders("db")
-  for (name, contents) in store_without_stops { io.save("db/{name}", contents) }
+  OldStore.second.for_each_file((name, contents) => io.save("db/{name}", contents))
 }
 
 test "an earlier version's store gets its stops, and nothing else about it changes" {

@@ -10,24 +10,13 @@ import server/scenarios {
 import ./commands/lines {
   Stop, and_earlier, journey_json, onward, schedule_all, sent_by, stop, tokyo, until,
 }
-
-// Starts with boards that show two trains and keep one more. Train n of 1 to 5 leaves at 08:n0.
-fn with_timetable(scene: fn()) {
-  scenarios.run(main, autostart: false, () => {
-    expect run_command("init db --rows 2 --reserve 1") == CommandResult {}
-    timetable = List.filled_by(5, i => tokyo(i + 1, 10 * (i + 1)).schedule()).join("")
-    expect run_command("apply db", input: timetable).exit_code == 0
-    scene()
-  })
+import ./commands/scenes {
+  bulky_updates, last_seq_of, loop_train, skipped, trains_shown, unknown_train, with_store,
+  with_timetable,
 }
+import ./old_stores { OldStore }
 
-fn trains_shown(options: Str = "") -> List<Int> {
-  table = run_command("show db 東京 {options}").stdout
-  table.lines()[1..].map(row => {
-    words = row.words().list()
-    words[words.size - 4].to_int() else panic("the fourth column from the right is the train")
-  })
-}
+pub fn on_machine(scene: fn()) { scenarios.run(main, autostart: false, scene) }
 
 test "a board is printed as a table" with scenarios {
   with_timetable(() => {
@@ -64,7 +53,7 @@ fn with_concourse(scene: fn()) {
     stop("京都", 7, "07T09:20", 13).bound_for("岡山"),
   ]
 
-  scenarios.run(main, autostart: false, () => {
+  on_machine(() => {
     expect run_command("init hall --rows 2 --reserve 2") == CommandResult {}
     input = schedule_all(timetable) + timetable[1].delay(7)
     outcome = run_command("apply hall", input: input)
@@ -188,8 +177,7 @@ test "a name on the command line means just what it does in an update" (
     :direction => ("down", "東京 --direction {typed}")
   }
 
-  scenarios.run(main, autostart: false, () => {
-    expect run_command("init db") == CommandResult {}
+  with_store("", () => {
     sent = run_command("apply db", input: tokyo(1, 10).schedule().bytes.replace(usual, name))
     asked = run_command("{query.name} db {arguments}")
     if name.utf8() is none {
@@ -277,8 +265,7 @@ test "inspect shows a board's reserve, and that it doubled after two quick refil
 
 test "a board shows five trains and keeps four more, and changes starts at the first"
     with scenarios {
-  scenarios.run(main, autostart: false, () => {
-    expect run_command("init db") == CommandResult {}
+  with_store("", () => {
     input =
       List.filled_by(10, i => tokyo(i + 1, 10 + i).schedule()).join("") + tokyo(1, 10).delay(1)
     printed = run_command("apply db", input: input).stdout
@@ -324,8 +311,6 @@ test "an unknown field is reported by its name, with just the one line number" w
       == "boards: line 1: unknown field minuts. Did you mean minutes?\n"
   })
 }
-
-const unknown_train = "there's no such departure"
 
 const lost_output = "boards: \"standard output\": it's closed\n"
 
@@ -411,10 +396,7 @@ test "updates with a seq can be sent again" with scenarios {
   with_timetable(() => {
     sent = tokyo(1, 10).delay(30, `,"seq":7`) + tokyo(1, 10).cancel(`,"seq":8`)
     expect run_command("apply db", input: sent).exit_code == 0
-    expect run_command("apply db", input: sent) == CommandResult {
-      stderr: "boards: skipped 2 of the updates, as the store is already past their seq\n",
-    }
-
+    expect run_command("apply db", input: sent) == CommandResult { stderr: skipped(2) }
     expect run_command("apply db", input: sent + tokyo(2, 20).cancel(`,"seq":9`)).exit_code == 0
     expect trains_shown() == [3, 4]
   })
@@ -428,10 +410,7 @@ test "an update that changes nothing still uses up its seq" with scenarios {
 
     // If it were applied again, it would wipe out this later delay.
     expect run_command("apply db", input: tokyo(1, 10).delay(45)).exit_code == 0
-    expect run_command("apply db", input: on_time) == CommandResult {
-      stderr: "boards: skipped 1 of the updates, as the store is already past their seq\n",
-    }
-
+    expect run_command("apply db", input: on_time) == CommandResult { stderr: skipped(1) }
     expect trains_shown() == [2, 3]
   })
 }
@@ -443,20 +422,14 @@ test "a refused update uses up its seq, and one with no seq is never skipped" wi
       == CommandResult { stderr: skipped(1) }
     input =
       tokyo(1, 10).cancel(`,"seq":7`) + tokyo(2, 20).cancel() + tokyo(3, 30).cancel(`,"seq":7`)
-    expect run_command("apply db", input: input).stderr
-      == "boards: skipped 1 of the updates, as the store is already past their seq\n"
+    expect run_command("apply db", input: input).stderr == skipped(1)
     expect trains_shown() == [3, 4]
     expect run_command("status db").stdout.contains(`"last_seq":7,`)
   })
 }
 
-fn skipped(count: Int) -> Text {
-  "boards: skipped {count} of the updates, as the store is already past their seq\n"
-}
-
 test "the control room's cancellation isn't skipped for the timetable's seq" with scenarios {
-  scenarios.run(main, autostart: false, () => {
-    expect run_command("init db --rows 2") == CommandResult {}
+  with_store("--rows 2", () => {
     first = sent_by("timetable", 1, tokyo(203, 0).schedule())
     second = sent_by("timetable", 2, tokyo(15, 12, 17).schedule())
     cancel = sent_by("control", 1, tokyo(203, 0).cancel())
@@ -494,8 +467,7 @@ test "the control room's cancellation isn't skipped for the timetable's seq" wit
 }
 
 test "a cancellation that was refused doesn't remove a train when it's sent again" with scenarios {
-  scenarios.run(main, autostart: false, () => {
-    expect run_command("init db --rows 1") == CommandResult {}
+  with_store("--rows 1", () => {
     input =
       sent_by("ops", 1, tokyo(15, 12).cancel()) + sent_by("plan", 1, tokyo(15, 12, 17).schedule())
     outcome = run_command("apply db", input: input)
@@ -534,12 +506,6 @@ test "a cancellation that was refused doesn't remove a train when it's sent agai
 // One name begins with another, and one differs from it only in case.
 const senders: List<Text?> = [none, "a", "A", "a1"]
 
-fn last_seq_of(sender: Text?) -> Int? {
-  option = if sender is some(name) { "--sender {name}" } else { "" }
-  (_, rest) = run_command("status db {option}").stdout.cut_text(`"last_seq":`)
-  (try rest).cut(',').0.to_int()
-}
-
 table Seq | number: Int {
   one     | 1
   two     | 2
@@ -556,8 +522,7 @@ type SentBatches = List<SentBatch> where it.size <= 4
 
 test "each sender's updates fare as they would if it were the only sender" (batches: SentBatches)
     with scenarios {
-  scenarios.run(main, autostart: false, () => {
-    expect run_command("init db --rows 99") == CommandResult {}
+  with_store("--rows 99", () => {
     expect run_command("apply db", input: tokyo(0, 0).schedule()).exit_code == 0
 
     // Each update has a train of its own, so the board shows which were applied.
@@ -631,7 +596,7 @@ test "sending lines again ends as sending them once does, however many were save
     sent_by(senders[rng.below(senders.size)], 1 + at + rng.below(3), any_update(edit rng))
   })
 
-  scenarios.run(main, autostart: false, () => {
+  on_machine(() => {
     expect run_command("init once") == CommandResult {}
     _ = run_command("apply once", input: lines.join(""))
     expected = state_of("once")
@@ -675,7 +640,7 @@ test "an update shows at once, while its sender stays connected" with scenarios 
 }
 
 test "the largest numbers and the last time work" with scenarios {
-  scenarios.run(main, autostart: false, () => {
+  on_machine(() => {
     largest = 1 << 56
     expect run_command("init db --rows {largest} --reserve {largest}") == CommandResult {}
     last = Stop { ..tokyo(Int.max_value(), 0), scheduled: "9999-12-31T23:59" }
@@ -703,17 +668,6 @@ test "a wrong command line or folder is refused" with scenarios {
     expect run_command("show db 東京")
       == CommandResult { exit_code: 3, stderr: "boards: the store is damaged: manifest\n" }
   })
-}
-
-// Returns updates with a seq from `first` on, each of which puts a train at the top of its boards.
-// Their long destination makes a few of them enough to write a run.
-fn bulky_updates(first: Int) -> Text {
-  destination = "遠".repeat(700)
-  List
-    .filled_by(3, i => {
-      tokyo(90 - first - i, 0).bound_for(destination).schedule(",\"seq\":{first + i}")
-    })
-    .join("")
 }
 
 // The small update only replaces the manifest. The bulky one also merges a run, and removes it.
@@ -830,7 +784,7 @@ test "a command beside a trim acts as if one ran after the other" with scenarios
 }
 
 test "whatever fails, init can be run again" with scenarios {
-  scenarios.run(main, autostart: false, () => {
+  on_machine(() => {
     simulate(() => { _ = run_command("init db") })
     _ = run_command("init db")
     expect run_command("show db 東京") == CommandResult { stdout: "No departures\n" }
@@ -838,7 +792,7 @@ test "whatever fails, init can be run again" with scenarios {
 }
 
 test "of two inits at once, just one makes the store" with scenarios {
-  scenarios.run(main, autostart: false, () => {
+  on_machine(() => {
     check_concurrent("init db --rows 2", "init db --rows 3", reads: ["status db"])
   })
 }
@@ -866,8 +820,7 @@ test "a long screen reports damage past the boundary, and one that the reserve f
     with scenarios {
   // Each train is large enough to end its block, so no two rows of the table share one.
   timetable = List.filled_by(6, i => tokyo(i + 1, 10 + i).bound_for("x".repeat(4096)).schedule())
-  scenarios.run(main, autostart: false, () => {
-    expect run_command("init db --rows 1 --reserve 1") == CommandResult {}
+  with_store("--rows 1 --reserve 1", () => {
     write_file("in", timetable.join(""))  // A file is one batch, so all of it goes in the run.
     expect run_command("apply db in").exit_code == 0
     (short, long) = (run_command("show db 東京 --json --rows 2"), run_command(long_show))
@@ -906,14 +859,8 @@ test "a damaged line is applied or refused with one line number, and the store s
   })
 }
 
-// The first version wrote these files, with a lower max_recent_bytes to get a small run. It applied
-// demo/morning.jsonl with --rows 2 --reserve 1, trimmed through 3, and cancelled train 15 as seq 7.
-// Don't make them again: if this test fails, a change has cut users off from their stores.
-const first_store = embed "first_store/"
-
 test "a store from the first version still works" with scenarios {
-  scenarios.run(main, autostart: false, () => {
-    for (name, contents) in first_store { write_file("db/{name}", contents) }
+  with_old_store(:first, () => {
     expect run_command("verify db").stdout == "ok: 4 departures on 8 boards\n"
     expect run_command("status db").stdout
       == `{"rows":2,"departures":4,"last_seq":7,"last_change":22,"trimmed_through":3,`
@@ -940,13 +887,8 @@ test "a store from the first version still works" with scenarios {
   })
 }
 
-// The first version with senders and fingerprints wrote these, in the same way. 時刻表 sent the
-// demo's six updates, and 指令 cancelled train 15 as its seq 1. Don't make these again either.
-const second_store = embed "second_store/"
-
 test "a store with senders and a fingerprint still works" with scenarios {
-  scenarios.run(main, autostart: false, () => {
-    for (name, contents) in second_store { write_file("db/{name}", contents) }
+  with_old_store(:second, () => {
     expect run_command("verify db").stdout == "ok: 4 departures on 8 boards\n"
     expect [last_seq_of("時刻表"), last_seq_of("指令"), last_seq_of(none)] == [6, 1, 0]
     expect trains_shown() == [203, 633]
@@ -964,13 +906,6 @@ const night_train: List<Stop> = [
 
 const next_run = stop("東京", 15, "08T12:31")
 
-const loop_train: List<Stop> = [
-  stop("大崎", 900, "07T08:00"),
-  stop("新宿", 900, "07T08:15"),
-  stop("大崎", 900, "07T09:00"),
-  stop("新宿", 900, "07T09:15"),
-]
-
 const last_train: List<Stop> = [
   Stop { station: "大崎", train: 1, scheduled: "9999-12-31T23:00" },
   Stop { station: "新宿", train: 1, scheduled: "9999-12-31T23:50" },
@@ -979,8 +914,7 @@ const last_train: List<Stop> = [
 const rivals: List<Stop> = [stop("名古屋", 9, "07T23:50"), stop("名古屋", 17, "07T23:45")]
 
 fn with_journeys(scene: fn()) {
-  scenarios.run(main, autostart: false, () => {
-    expect run_command("init db --rows 2 --reserve 0") == CommandResult {}
+  with_store("--rows 2 --reserve 0", () => {
     timetable = schedule_all(night_train + [next_run] + rivals + loop_train + last_train)
     outcome = run_command("apply db", input: timetable)
     expect outcome.exit_code == 0 and outcome.stdout.lines().size == 48
@@ -1011,12 +945,9 @@ test "stops in the same minute go by their names' bytes, and not their lengths" 
   })
 }
 
-fn with_old_store(is_first: Bool, scene: fn()) {
-  scenarios.run(main, autostart: false, () => {
-    for (name, contents) in if is_first { first_store } else { second_store } {
-      write_file("db/{name}", contents)
-    }
-
+fn with_old_store(store: OldStore, scene: fn()) {
+  on_machine(() => {
+    store.for_each_file((name, contents) => write_file("db/{name}", contents))
     scene()
   })
 }
@@ -1024,7 +955,7 @@ fn with_old_store(is_first: Bool, scene: fn()) {
 test "train works on an earlier version's store, which even an empty apply brings up to date"
     with scenarios {
   row = tokyo(203, 0).row(12)
-  with_old_store(each(true, false), () => {
+  with_old_store(each(:first, :second), () => {
     manifest = scenarios.read_file_bytes("db/manifest")
     for is_upgraded in [false, true] {
       expect run_command("train db 203") == CommandResult { stdout: journey_json(203, [row]) }
@@ -1037,14 +968,14 @@ test "train works on an earlier version's store, which even an empty apply bring
 
 test "a long screen works on an earlier version's store, and changes none of its files"
     with scenarios {
-  is_first = each(true, false)
-  with_old_store(is_first, () => {
+  store: OldStore = each(:first, :second)
+  with_old_store(store, () => {
     expect run_command("inspect db 東京").stdout.contains(`"reserve":[],"boundary":{`)
     expect trains_shown("--rows 1") == [203]
     expect trains_shown("--rows 12") == [203, 633, 709, 17]
-    for (name, contents) in if is_first { first_store } else { second_store } {
+    store.for_each_file((name, contents) => {
       expect scenarios.read_file_bytes("db/{name}") == contents
-    }
+    })
   })
 }
 
@@ -1173,8 +1104,7 @@ test "long journeys end a batch early, and no line is lost, repeated or misnumbe
     stderr.add("boards: line {4 * round + 4}: {unknown_train}\n")
   }
 
-  scenarios.run(main, autostart: false, () => {
-    expect run_command("init db") == CommandResult {}
+  with_store("", () => {
     write_file("timetable", schedule_all(stops))
     write_file("in", input)
     expect run_command("apply db timetable").exit_code == 0
@@ -1224,7 +1154,7 @@ test "a command beside an update to a journey finds all of it or none" with scen
 // the commit merge the old run.
 fn with_first_apply(scene: fn()) {
   ueno = stop("上野", 203, "07T07:50")
-  with_old_store(false, () => {
+  with_old_store(:second, () => {
     input = sent_by("a", 1, schedule_all([ueno])) + sent_by("a", 2, ueno.delay(40, onward))
     write_file("in", input + bulky_updates(1))
     scene()
@@ -1254,13 +1184,8 @@ test "a command beside an old store's first apply acts as if one ran after the o
   with_first_apply(() => check_concurrent(first, second, reads: upgrade_reads))
 }
 
-// The first version with journeys wrote this, from `schedule_all(loop_train)` with --rows 1 and
-// --reserve 0, and trimmed all its changes. Don't make it again either.
-const third_store = embed "third_store/"
-
 test "a store with journeys still works" with scenarios {
-  scenarios.run(main, autostart: false, () => {
-    for (name, contents) in third_store { write_file("db/{name}", contents) }
+  with_old_store(:third, () => {
     expect run_command("verify db").stdout == "ok: 4 departures on 8 boards\n"
     expect run_command("train db 900").stdout == journey_json(900, loop_train.map(it => it.row()))
     expect run_command("show db 大崎 --rows 12 --json").stdout
@@ -1270,7 +1195,7 @@ test "a store with journeys still works" with scenarios {
 
 // The store `data` is today's, and `next` is tomorrow's. Each has a run, with its own trains.
 fn with_two_stores(scene: fn()) {
-  scenarios.run(main, autostart: false, () => {
+  on_machine(() => {
     for (store, first) in [("data", 1), ("next", 21)] {
       write_file("in", bulky_updates(first))
       expect run_command("init {store}") == CommandResult {}
