@@ -206,7 +206,7 @@ fn print_changes(boards: Engine, after: Size) {
 }
 
 // This bounds a transaction's memory, and how long it keeps other writers waiting.
-const max_batch_lines = 10_000
+pub const max_batch_lines = 10_000
 
 // A refused line doesn't stop the ones after it, since the trains keep running.
 fn apply(dir: Path, file: Path?) -> u8 {

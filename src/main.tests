@@ -1,5 +1,6 @@
-// These tests run the real main on a simulated machine.
+// The command line. The other tests of whole commands are in commands/, by topic.
 import file_details
+import io
 import random
 import sim
 import system
@@ -7,6 +8,7 @@ import server/scenarios {
   CommandResult, becomes_true, check_all_or_nothing, check_concurrent, main_host, power_loss,
   run_command, start_command, write_file,
 }
+import ./old_stores { OldStore }
 import ./commands/lines {
   Stop, and_earlier, journey_json, onward, schedule_all, sent_by, stop, tokyo, until,
 }
@@ -14,112 +16,9 @@ import ./commands/scenes {
   bulky_updates, last_seq_of, loop_train, skipped, trains_shown, unknown_train, with_store,
   with_timetable,
 }
-import ./old_stores { OldStore }
 
+// Runs the scene on a simulated machine, where each command runs the real main.
 pub fn on_machine(scene: fn()) { scenarios.run(main, autostart: false, scene) }
-
-test "a board is printed as a table" with scenarios {
-  with_timetable(() => {
-    _ = run_command("apply db", input: tokyo(1, 10).delay(12))
-    expect run_command("show db 東京").stdout == """
-      Time              Delay  Train  Platform  Direction  Destination
-      2027-01-07T08:20             2  14        down       新大阪
-      2027-01-07T08:10    +12      1  14        down       新大阪
-
-      """
-    expect run_command("show db 品川") == CommandResult { stdout: "No departures\n" }
-  })
-}
-
-test "each platform and direction has its board" with scenarios {
-  with_timetable(() => {
-    write_file("in", tokyo(6, 15, 15, "up").schedule() + tokyo(1, 10).move(15))
-    expect run_command("apply db in").exit_code == 0
-    expect trains_shown() == [1, 6]
-    expect trains_shown("--platform 14") == [2, 3]
-    expect trains_shown("--platform 15") == [1, 6]
-    expect trains_shown("--direction down") == [1, 2]
-    expect trains_shown("--platform 15 --direction up") == [6]
-  })
-}
-
-// Starts with the five trains at 京都. Its own board keeps four, and train 10 ties with train 9.
-fn with_concourse(scene: fn()) {
-  timetable = [
-    stop("京都", 1, "07T09:00", 13).bound_for("博多"),
-    stop("京都", 10, "07T09:03", 11, "up").bound_for("東京"),
-    stop("京都", 205, "07T09:06", 13).bound_for("新大阪"),
-    stop("京都", 9, "07T09:10", 14).bound_for("広島"),
-    stop("京都", 7, "07T09:20", 13).bound_for("岡山"),
-  ]
-
-  on_machine(() => {
-    expect run_command("init hall --rows 2 --reserve 2") == CommandResult {}
-    input = schedule_all(timetable) + timetable[1].delay(7)
-    outcome = run_command("apply hall", input: input)
-    expect outcome.exit_code == 0 and outcome.stdout.lines().size == 17
-    scene()
-  })
-}
-
-test "show prints as many trains as a screen asks for" with scenarios {
-  with_concourse(() => {
-    expect run_command("show hall 京都 --rows 4").stdout == """
-      Time              Delay  Train  Platform  Direction  Destination
-      2027-01-07T09:00             1  13        down       博多
-      2027-01-07T09:06           205  13        down       新大阪
-      2027-01-07T09:10             9  14        down       広島
-      2027-01-07T09:03     +7     10  11        up         東京
-
-      """
-    expect run_command("show hall 京都 --platform 13 --rows 12").stdout == """
-      Time              Delay  Train  Platform  Direction  Destination
-      2027-01-07T09:00             1  13        down       博多
-      2027-01-07T09:06           205  13        down       新大阪
-      2027-01-07T09:20             7  13        down       岡山
-
-      """
-    expect run_command("show hall 京都 --rows 1").stdout == """
-      Time              Delay  Train  Platform  Direction  Destination
-      2027-01-07T09:00             1  13        down       博多
-
-      """
-    expect run_command("show hall 京都 --direction up --json --rows 2").stdout
-      == `{"board":{"station":"京都","direction":"up"},"last_change":17,"rows":[`
-        + `{"station":"京都","train":10,"scheduled":"2027-01-07T09:03","delay":7,`
-        + `"platform":"11","direction":"up","destination":"東京"}]}`
-        + "\n"
-    expect run_command("show hall 京都 --platform 12 --rows 8")
-      == CommandResult { stdout: "No departures\n" }
-  })
-}
-
-test "a screen that's longer than the reserve gets the trains past the boundary too"
-    with scenarios {
-  with_timetable(() => {
-    expect run_command("show db 東京 --rows 4 --json").stdout
-      == `{"board":{"station":"東京"},"last_change":8,"rows":[`
-        + List.filled_by(4, i => tokyo(i + 1, 10 * (i + 1)).row()).join(",")
-        + "]}\n"
-
-    // Train 1 leaves the board's reserve, and ties with train 5.
-    input = tokyo(1, 10).delay(40) + tokyo(6, 45, 15).schedule() + tokyo(7, 46, 14, "up").schedule()
-    expect run_command("apply db", input: input).exit_code == 0
-    expect trains_shown("--rows 6") == [2, 3, 4, 6, 7, 1]
-    expect trains_shown("--rows 12") == [2, 3, 4, 6, 7, 1, 5]
-    expect trains_shown("--rows 12 --platform 14") == [2, 3, 4, 7, 1, 5]
-    expect trains_shown("--rows 12 --direction down") == [2, 3, 4, 6, 1, 5]
-    expect trains_shown("--rows 4 --platform 14 --direction down") == [2, 3, 4, 1]
-  })
-}
-
-test "show prints the same with the store's own number of rows" with scenarios {
-  with_timetable(() => {
-    for board in ["東京", "東京 --json", "東京 --platform 14", "品川", "品川 --json"] {
-      expect run_command("show db {board} --rows 2") == run_command("show db {board}")
-    }
-  })
-}
 
 test "show's number of rows is a whole number from 1, however large" with scenarios {
   with_timetable(() => {
@@ -185,210 +84,6 @@ test "a name on the command line means just what it does in an update" (
     } else {
       expect sent.exit_code == 0 and asked.exit_code == 0 and asked.stdout.contains("新大阪")
     }
-  })
-}
-
-test "board changes are numbered, printed and kept" with scenarios {
-  with_timetable(() => {
-    // The timetable made 8 changes. One to a train that no board shows makes none.
-    expect run_command("apply db", input: tokyo(3, 30).delay(1) + tokyo(5, 50).delay(1))
-      == CommandResult {}
-
-    printed = run_command("apply db", input: tokyo(1, 10).cancel()).stdout
-    (first, second, third) = (tokyo(1, 10).row(), tokyo(2, 20).row(), tokyo(3, 30).row(1))
-    expect printed.lines().size == 4
-    expect printed.lines()[0]
-      == `{"number":9,"board":{"station":"東京"},` + "\"removed\":[{first}],\"added\":[{third}]}"
-    expect run_command("show db 東京 --json").stdout
-      == `{"board":{"station":"東京"},"last_change":12,"rows":[` + "{second},{third}]}\n"
-
-    expect run_command("changes db --after 8") == CommandResult { stdout: printed }
-    expect run_command("changes db --after 12") == CommandResult {}
-    expect run_command("changes db --after 13")
-      == CommandResult { exit_code: 3, stderr: "boards: there's no change 13 yet\n" }
-  })
-}
-
-test "a follower is told if it has missed trimmed changes" with scenarios {
-  with_timetable(() => {
-    kept = run_command("changes db --after 6")
-    expect run_command("trim db --through 6") == CommandResult {}
-    expect run_command("changes db --after 6") == kept
-    expect run_command("changes db --after 5")
-      == CommandResult { exit_code: 3, stderr: "boards: the changes up to 6 have been trimmed\n" }
-    expect run_command("trim db --through 9").exit_code == 3
-
-    // The numbers go on, even when none is kept.
-    expect run_command("trim db --through 8") == CommandResult {}
-    expect run_command("apply db", input: tokyo(1, 10).cancel()).stdout.starts_with(`{"number":9,`)
-  })
-}
-
-test "the table is reread only once the reserve is used up" with scenarios {
-  with_timetable(() => {
-    // Train 1 goes past the boundary, and the reserve takes its place.
-    _ = run_command("apply db", input: tokyo(1, 10).delay(45))
-    expect run_command("status db").stdout
-      == `{"rows":2,"departures":5,"last_seq":0,"last_change":12,"trimmed_through":0,`
-        + `"refills":0,"rows_reread":0}`
-        + "\n"
-    expect run_command("inspect db 東京").stdout.ends_with(
-      `"reserve":[],"boundary":{"expected":"2027-01-07T08:40","train":4,`
-        + `"scheduled":"2027-01-07T08:40"},"reserve_size":1,"refills":0}`
-        + "\n"
-    )
-
-    // Each of the four boards now reads trains 4 and 5, and train 1 for its boundary.
-    _ = run_command("apply db", input: tokyo(2, 20).cancel(`,"seq":3`))
-    expect trains_shown() == [3, 4]
-    expect run_command("status db").stdout
-      == `{"rows":2,"departures":4,"last_seq":3,"last_change":16,"trimmed_through":0,`
-        + `"refills":4,"rows_reread":12}`
-        + "\n"
-    expect run_command("inspect db 東京 --platform 14").stdout
-      .contains(`"boundary":{"expected":"2027-01-07T08:55","train":1,`)
-  })
-}
-
-test "inspect shows a board's reserve, and that it doubled after two quick refills" with scenarios {
-  with_timetable(() => {
-    cancellations = List.filled_by(4, i => tokyo(i + 1, 10 * (i + 1)).cancel()).join("")
-    input = tokyo(6, 51).schedule() + tokyo(7, 52).schedule() + cancellations
-    expect run_command("apply db", input: input).exit_code == 0
-    expect run_command("inspect db 東京 --platform 14 --direction down").stdout
-      == `{"board":{"station":"東京","platform":"14","direction":"down"},`
-        + "\"rows\":[{tokyo(5, 50).row()},{tokyo(6, 51).row()}],\"reserve\":[{tokyo(7, 52).row()}],"
-        + `"boundary":null,"reserve_size":2,"refills":2}`
-        + "\n"
-  })
-}
-
-test "a board shows five trains and keeps four more, and changes starts at the first"
-    with scenarios {
-  with_store("", () => {
-    input =
-      List.filled_by(10, i => tokyo(i + 1, 10 + i).schedule()).join("") + tokyo(1, 10).delay(1)
-    printed = run_command("apply db", input: input).stdout
-    expect run_command("changes db") == CommandResult { stdout: printed }
-    expect trains_shown() == [1, 2, 3, 4, 5]
-    expect run_command("show db 東京").stdout.contains("08:10     +1      1")
-    expect run_command("inspect db 東京").stdout
-      .contains(`"train":10,"scheduled":"2027-01-07T08:19"},"reserve_size":4,`)
-  })
-}
-
-test "a sender is told if changes couldn't be printed, and they're still kept" with scenarios {
-  with_timetable(() => {
-    sender = start_command("apply db")
-    sender.close_output()
-    sender.type_text(tokyo(1, 10).cancel())
-    sender.close_input()
-    expect sender.wait_for_exit(1m) == 3
-    expect run_command("changes db --after 8").stdout.lines().size == 4
-  })
-}
-
-test "a refused line is reported, and the others are applied" with scenarios {
-  with_timetable(() => {
-    input = tokyo(9, 10).cancel() + "\n" + tokyo(1, 10).delay(-1) + tokyo(1, 10).depart().trim()
-    outcome = run_command("apply db", input: input)
-    expect outcome.exit_code == 1
-    expect outcome.stderr == """
-      boards: line 1: there's no such departure
-      boards: line 3: "minutes": must be 0 to 5259491999
-
-      """
-    expect trains_shown() == [2, 3]
-  })
-}
-
-test "an unknown field is reported by its name, with just the one line number" with scenarios {
-  with_timetable(() => {
-    input = "\n\n\n" + tokyo(1, 10).delay(5, `,"dealy":5`)
-    expect run_command("apply db", input: input)
-      == CommandResult { exit_code: 1, stderr: "boards: line 4: unknown field dealy\n" }
-    expect run_command("apply db", input: tokyo(1, 10).update("delay", `,"minuts":5`)).stderr
-      == "boards: line 1: unknown field minuts. Did you mean minutes?\n"
-  })
-}
-
-const lost_output = "boards: \"standard output\": it's closed\n"
-
-test "a refused update is reported even if its batch's changes can't be printed" with scenarios {
-  with_timetable(() => {
-    sender = start_command("apply db")
-    sender.close_output()
-    sender.type_text(tokyo(9, 10).cancel(`,"seq":1`) + tokyo(1, 10).cancel(`,"seq":2`))
-    sender.close_input()
-    expect sender.wait_for_exit(1m) == 3
-
-    // Sending them again wouldn't tell the sender, since the store is now past both.
-    expect run_command("status db").stdout.contains(`"last_seq":2,`)
-    expect sender.stderr() == "boards: line 1: {unknown_train}\n" + lost_output
-  })
-}
-
-type LineKind = good | blank | malformed | unknown
-type LineKinds = List<LineKind> where it.size <= 8
-
-test "every refused line is reported, whatever becomes of the output" (
-  kinds: LineKinds,
-  is_output_closed: Bool,
-) with scenarios {
-  var input = "", refusals = ""
-  for at, kind in kinds {
-    input.add(match kind {
-      :good => tokyo(1, 10).delay(1 + at)
-      :blank => "\n"
-      :malformed => "[]\n"
-      :unknown => tokyo(9, 10).cancel()
-    })
-
-    if kind is :malformed { refusals.add("boards: line {at + 1}: must be an object\n") }
-    if kind is :unknown { refusals.add("boards: line {at + 1}: {unknown_train}\n") }
-  }
-
-  input.add(tokyo(1, 10).depart())  // So there's always something to print.
-  with_timetable(() => {
-    sender = start_command("apply db")
-    if is_output_closed { sender.close_output() }
-    sender.type_text(input)
-    sender.close_input()
-    expect sender.wait_for_exit(1m) == if is_output_closed { 3 } else { Int(refusals != "") }
-    expect sender.stderr() == refusals + if is_output_closed { lost_output } else { "" }
-  })
-}
-
-test "refused lines keep their numbers, however many batches a sender's lines fall into"
-    with scenarios {
-  with_timetable(() => {
-    sender = start_command("apply db")
-    var expected = "", lines_sent = 0
-    for blank_lines in [2, 0, 4, 1] {
-      sender.type_text(" \r\n".repeat(blank_lines) + tokyo(9, 10).cancel() + tokyo(1, 10).delay(-1))
-      lines_sent += blank_lines + 2
-      expected.add("boards: line {lines_sent - 1}: {unknown_train}\n")
-      expected.add("boards: line {lines_sent}: \"minutes\": must be 0 to 5259491999\n")
-      expect becomes_true(1s, () => sender.stderr() == expected)
-    }
-
-    // A last batch that's all good doesn't clear the exit code.
-    sender.type_text(tokyo(1, 10).cancel())
-    sender.close_input()
-    expect sender.wait_for_exit(1m) == 1
-    expect sender.stderr() == expected and trains_shown() == [2, 3]
-  })
-}
-
-test "a long file loses no line and misnumbers none where its batches meet" with scenarios {
-  size = max_batch_lines
-  numbers = [1, size, size + 1, 2 * size, 2 * size + 1, 3 * size + 1]
-  var lines = List<Text>.filled(3 * size + 1, "\n")
-  for number in numbers { lines[number - 1] = tokyo(9, 10).cancel() }
-  with_timetable(() => {
-    write_file("in", lines.join(""))
-    stderr = numbers.map(number => "boards: line {number}: {unknown_train}\n").join("")
-    expect run_command("apply db in") == CommandResult { exit_code: 1, stderr }
   })
 }
 
@@ -841,21 +536,6 @@ test "a long screen reports damage past the boundary, and one that the reserve f
 
     // Four trains are past the boundary, each in a block of its own.
     expect only_long_failed >= 4
-  })
-}
-
-test "a damaged line is applied or refused with one line number, and the store stays sound" (
-  position: u16,
-  new_byte: u8?,
-) with scenarios {
-  var input = copy tokyo(6, 15).schedule().bytes
-  at = Int(position) % input.size
-  if new_byte is some(byte) { input[at] = byte } else { input.truncate(at) }
-  with_timetable(() => {
-    outcome = run_command("apply db", input: input)
-    expect outcome.exit_code is 0 | 1
-    expect outcome.stderr.lines().all(report => report.count("line ") == 1)
-    expect run_command("verify db").exit_code == 0
   })
 }
 
