@@ -27,6 +27,11 @@ pub const loop_train: List<Stop> = [
   stop("新宿", 900, "07T09:15"),
 ]
 
+pub const last_train: List<Stop> = [
+  Stop { station: "大崎", train: 1, scheduled: "9999-12-31T23:00" },
+  Stop { station: "新宿", train: 1, scheduled: "9999-12-31T23:50" },
+]
+
 // Returns updates with a seq from `first` on, each of which puts a train at the top of its boards.
 // Their long destination makes a few of them enough to write a run.
 pub fn bulky_updates(first: Int) -> Text {
