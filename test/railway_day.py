@@ -14,7 +14,8 @@ import subprocess
 import sys
 import time
 
-PROGRAM = os.environ["PROGRAM"]
+from program import as_line, run, schedule, start
+
 STATIONS = int(sys.argv[1]) if len(sys.argv) > 1 else 100
 DEPARTURES_PER_STATION = 500
 ROWS = 5
@@ -50,7 +51,7 @@ def day(table):
                 "destination": f"駅{rng.randrange(STATIONS)}",
             }
             table[row["station"]].append(row)
-            yield {"op": "schedule", **row}
+            yield schedule(**row)
 
     for rows in table.values():
         rows.sort(key=rank)
@@ -68,15 +69,11 @@ def day(table):
             yield {"op": kind, **identity(rows.pop(0 if kind == "depart" else position))}
 
 
-def run(*arguments):
-    return subprocess.run([PROGRAM, *arguments], check=True, stdout=subprocess.PIPE).stdout
-
-
 def apply_with_kills(last_seq):
     """Returns the lines that were printed, by their numbers."""
     printed = {}
     for attempt in range(KILLS + 1):
-        process = subprocess.Popen([PROGRAM, "apply", "db", "updates"], stdout=open("out", "wb"))
+        process = start("apply", "db", "updates", stdout=open("out", "wb"))
         if attempt < KILLS:
             target = last_seq * (attempt + 1) // (KILLS + 2)
             while process.poll() is None and status("last_seq") < target:
@@ -125,17 +122,17 @@ def change_journeys_with_kills(table):
             before[row["train"]].append(row)
         rows.clear()
 
-    with open("journeys", "w", encoding="utf-8") as file:
+    with open("journeys", "wb") as file:
         for seq, (train, journey) in enumerate(before.items(), 1):
             journey.sort(key=lambda row: (row["scheduled"], row["station"].encode()))
             update, after[train] = change_journey(journey)
-            print(json.dumps({**update, "sender": "運行", "seq": seq}), file=file)
+            file.write(as_line({**update, "sender": "運行", "seq": seq}))
             for row in after[train]:
                 table[row["station"]].append(row)
 
     trains = list(before)
     for attempt in range(KILLS + 1):
-        process = subprocess.Popen([PROGRAM, "apply", "db", "journeys"], stdout=subprocess.DEVNULL)
+        process = start("apply", "db", "journeys", stdout=subprocess.DEVNULL)
         if attempt < KILLS:
             time.sleep(0.05 * 1.6**attempt)
             process.kill()
@@ -151,7 +148,7 @@ def change_journeys_with_kills(table):
 
 def follow_changes(printed):
     displays = collections.defaultdict(list)
-    process = subprocess.Popen([PROGRAM, "changes", "db"], stdout=subprocess.PIPE)
+    process = start("changes", "db", stdout=subprocess.PIPE)
     for number, line in enumerate(process.stdout, 1):
         change = json.loads(line)
         assert change["number"] == number
@@ -175,18 +172,13 @@ def trim_with_kills():
     through = status("last_change") - 1000
     kept = run("changes", "db", "--after", str(through))
     for attempt in range(KILLS + 1):
-        trim = subprocess.Popen([PROGRAM, "trim", "db", "--through", str(through)])
-        update = {
-            "op": "schedule", "station": "臨時", "train": KILLS - attempt, "scheduled": clock(0),
-            "platform": "1", "direction": "上り", "destination": "駅0",
-        }
-        sender = subprocess.Popen(
-            [PROGRAM, "apply", "db"], stdin=subprocess.PIPE, stdout=subprocess.PIPE
-        )
+        trim = start("trim", "db", "--through", str(through))
+        update = schedule("臨時", KILLS - attempt, clock(0), direction="上り", destination="駅0")
+        sender = start("apply", "db", stdin=subprocess.PIPE, stdout=subprocess.PIPE)
         if attempt < KILLS:
             time.sleep(0.01 * 1.6**attempt)
             trim.kill()
-        printed, _ = sender.communicate(json.dumps(update).encode())
+        printed, _ = sender.communicate(as_line(update))
         assert sender.returncode == 0 and printed.count(b"\n") == 4
         kept += printed
         assert run("changes", "db", "--after", str(through)) == kept
@@ -225,10 +217,10 @@ def check_other_screens(table):
 
 def main():
     table = collections.defaultdict(list)
-    with open("updates", "w", encoding="utf-8") as file:
+    with open("updates", "wb") as file:
         for position, update in enumerate(day(table)):
             seq, sender = position // len(SENDERS) + 1, SENDERS[position % len(SENDERS)]
-            print(json.dumps({**update, **sender, "seq": seq}, ensure_ascii=False), file=file)
+            file.write(as_line({**update, **sender, "seq": seq}, ensure_ascii=False))
 
     run("init", "db", "--rows", str(ROWS))
     printed = apply_with_kills(seq)

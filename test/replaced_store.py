@@ -1,30 +1,19 @@
 #!/usr/bin/env python3
 """Replaces a store under the built program, $PROGRAM, while it's busy and while it's idle."""
-import json
 import os
 import pathlib
 import shutil
 import subprocess
 
-PROGRAM = os.environ["PROGRAM"]
+from program import as_input, run, schedule, start
+
 MOVED = b"boards: the store was moved or replaced\n"
 
 
 def timetable(day, count):
-    return "".join(
-        json.dumps({
-            "op": "schedule", "station": f"S{train % 1000}", "train": train,
-            "scheduled": f"2027-01-{day:02}T08:00",
-            "platform": "1", "direction": "up", "destination": "Z",
-        }) + "\n"
-        for train in range(count)
-    ).encode()
-
-
-def run(*arguments, input=b""):
-    return subprocess.run(
-        [PROGRAM, *arguments], input=input, check=True, stdout=subprocess.PIPE
-    ).stdout
+    return as_input(
+        schedule(f"S{train % 1000}", train, f"2027-01-{day:02}T08:00") for train in range(count)
+    )
 
 
 def files_in(folder):
@@ -53,8 +42,8 @@ def check(how, is_busy):
     run("apply", "next", input=timetable(8, 5000))
     tomorrow = files_in("next")
 
-    sender = subprocess.Popen(
-        [PROGRAM, "apply", "data", *(["../today"] if is_busy else [])],
+    sender = start(
+        "apply", "data", *(["../today"] if is_busy else []),
         stdin=subprocess.PIPE, stdout=subprocess.PIPE, stderr=subprocess.PIPE, bufsize=0,
     )
     if not is_busy:

@@ -8,34 +8,16 @@ import signal
 import subprocess
 import time
 
-PROGRAM = os.environ["PROGRAM"]
+from program import run, schedule, start, write_input
+
 LIMIT = 4096
 rng = random.Random(1)
-
-
-def schedule(station, destination="Z"):
-    return json.dumps({
-        "op": "schedule", "station": station, "train": 1, "scheduled": "2027-01-07T08:00",
-        "platform": "1", "direction": "up", "destination": destination,
-    }) + "\n"
-
-
-def write(name, lines):
-    with open(name, "w") as file:
-        file.writelines(lines)
-
-
-def run(*arguments):
-    return subprocess.run([PROGRAM, *arguments], check=True, stdout=subprocess.PIPE).stdout
 
 
 def follow(*commands):
     """Returns the lines that the commands print to one pipe, and their exit codes."""
     reader, writer = os.pipe()
-    processes = [
-        subprocess.Popen([PROGRAM, *command.split()], stdout=writer, stderr=writer)
-        for command in commands
-    ]
+    processes = [start(*command.split(), stdout=writer, stderr=writer) for command in commands]
     os.close(writer)
     pieces = []
     while piece := os.read(reader, 5000):
@@ -54,7 +36,7 @@ def expect_same_lines(lines, expected):
 def two_senders():
     run("init", "two")
     for sender in "ab":
-        write(sender, (schedule(f"{sender}{number}") for number in range(2000)))
+        write_input(sender, (schedule(f"{sender}{number}") for number in range(2000)))
     lines, codes = follow("apply two a", "apply two b")
     assert codes == [0, 0] and len(lines) == 16_000
     expect_same_lines(lines, run("changes", "two").splitlines(keepends=True))
@@ -64,19 +46,19 @@ def lines_of_any_length(sender, longest):
     """Each update makes four changes, and the longest of them is often at the limit."""
     for number in range(600):
         length = rng.choice([longest, longest - 1, longest // 2, rng.randint(1, longest), 1, 1])
-        yield schedule(f"{sender}{number:03}", "x" * length)
+        yield schedule(f"{sender}{number:03}", destination="x" * length)
         if number % 10 == 0:
-            yield "[]\n"
+            yield []  # This is refused.
 
 
 def every_kind_of_line():
     # This finds the destination that brings a line to the limit, if its number has four digits.
-    write("probe", [schedule("a000", "x")])
+    write_input("probe", [schedule("a000", destination="x")])
     run("init", "probed")
     longest = LIMIT - len(run("apply", "probed", "probe").splitlines(keepends=True)[-1]) - 2
 
     for name in "abc":
-        write(name, lines_of_any_length(name, longest))
+        write_input(name, lines_of_any_length(name, longest))
     run("init", "earlier")
     refusals = [line for line in follow("apply earlier c")[0] if line.startswith(b"boards:")]
     earlier = run("changes", "earlier").splitlines(keepends=True)
@@ -97,7 +79,7 @@ def beside_longer_lines():
     """A line past the limit may be split by another command's, but no line near it is."""
     run("init", "long")
     sizes = [rng.choice([1, 500, 2000, rng.randint(1, 2 * LIMIT)]) for _ in range(1500)]
-    write("in", (schedule(f"a{at}", "x" * size) for at, size in enumerate(sizes)))
+    write_input("in", (schedule(f"a{at}", destination="x" * size) for at, size in enumerate(sizes)))
     saved, codes = follow("apply long in")
     assert codes == [0] and [json.loads(line)["number"] for line in saved] == list(range(1, 6001))
     assert follow("changes long") == (saved, [0])
@@ -112,15 +94,12 @@ def beside_longer_lines():
 
 def readers_that_stop():
     run("init", "stalled")
-    write("in", (schedule(f"a{number}") for number in range(9000)))
-    write("one", [schedule("b")])
+    write_input("in", (schedule(f"a{number}") for number in range(9000)))
+    write_input("one", [schedule("b")])
     for command, exit_code in [("apply stalled in", 3), ("changes stalled", -signal.SIGPIPE)]:
-        process = subprocess.Popen(
-            [PROGRAM, *command.split()], stdout=subprocess.PIPE, stderr=subprocess.DEVNULL
-        )
+        process = start(*command.split(), stdout=subprocess.PIPE, stderr=subprocess.DEVNULL)
         process.stdout.read(1)
-        subprocess.run([PROGRAM, "apply", "stalled", "one"], check=True, timeout=60,
-                       stdout=subprocess.DEVNULL)
+        run("apply", "stalled", "one", timeout=60)
         assert process.poll() is None
         process.stdout.close()
         assert process.wait() == exit_code
