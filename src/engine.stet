@@ -1,13 +1,13 @@
 // Applies updates to the table, and keeps the boards that they affect up to date.
 import bytes
 import io
-import tasks
 import ./audit
 import ./boards { Board, RowCount }
 import ./departures { BoardId, Departure, Name, RowChange, Train }
 import ./feed { BoardChange, Feed }
 import ./journeys
 import ./keys
+import ./pacing { Turn }
 import ./records { Summary }
 import ./storage/sealing { Damaged }
 import ./storage/store as storage { Store }
@@ -15,10 +15,7 @@ import ./updates { Action, Refusal, Update }
 
 part saving
 
-pub type Engine {
-  store: Store,
-  time_on_journeys: Duration = 0s,  // Since it last paused for other writers.
-}
+pub type Engine { store: Store, turn: Turn = Turn {} }
 
 pub fn create(folder: Path, rows_shown: RowCount, reserve_size: Size) {
   summary = Summary { rows_shown, reserve_size, has_stops: true }
@@ -98,9 +95,6 @@ pub fn Engine.for_each_change<E>(
   records.for_each_board_change(@store, after, visit)
 }
 
-// The lock has no queue, and a writer that's waiting for it may only try every 64 ms.
-const pause_for_other_writers = 100ms
-
 // Deletes the board changes up to this number, oldest first. It takes them a step at a time, so
 // that updates can be applied in between.
 pub fn Engine.trim(edit self, through: Size, step: Size = 100_000) {
@@ -122,7 +116,7 @@ pub fn Engine.trim(edit self, through: Size, step: Size = 100_000) {
       trim_step(edit store, summary, through, step)
     })
 
-    if @summary().trimmed_through < through { _ = tasks.sleep(pause_for_other_writers) }
+    if @summary().trimmed_through < through { pacing.let_other_writers_in() }
   }
 }
 
@@ -149,17 +143,8 @@ fn trim_step(edit store: Store, summary: Summary, through: Size, step: Size) {
 
 pub type Outcome = applied(List<BoardChange>) | repeated | refused(Refusal)
 
-// One update may change a whole journey, so a count of updates doesn't bound a transaction's
-// memory, or how long it keeps other writers waiting.
-pub const max_batch_rows = 10_000
-
-// Nor does a count of rows, since an update may read a long journey and change little of it. So a
-// writer that has spent this long on journeys, over any number of batches, lets the others in.
-const longest_turn = 1s
-
 // Applies the updates in order, in one transaction, and returns an outcome for each once it's
-// durable. Once they've changed `max_batch_rows` rows, or its turn is over, it leaves the rest for
-// another call.
+// durable. If `pacing.ends_batch` stops it early, it leaves the rest for another call.
 pub fn Engine.apply(edit self, updates: [Update]) -> List<Outcome> {
   // The index is only read for a board that can't fill itself, and then only as it planned. The
   // other scans are for journeys.
@@ -175,35 +160,33 @@ pub fn Engine.apply(edit self, updates: [Update]) -> List<Outcome> {
   ]
 
   // The batch starts from the counts in its own transaction, and is committed just as it ends.
-  claim before Batch.run(batch, store, given) {
+  claim before Batch.run(batch, store, turn, given) {
     given == updates
       and batch.boards.is_empty()
       and batch.rows_changed == 0
-      and batch.time_on_journeys < longest_turn
+      and turn.time_on_journeys < pacing.longest_turn
       and any records.read_summary(source) returned summary {
         identical(source, store) and summary == batch.summary
       }
   }
 
   claim before Store.commit(store, _) {
-    any Batch.run(_, left, _) returned _ { identical(left, store) }
+    any Batch.run(_, left, _, _) returned _ { identical(left, store) }
   }
 
   // There's just one commit, and no outcome is returned until it has succeeded.
   claim Store.commit.calls.size <= 1
   claim if succeeds { Store.commit returned _ and Batch.run returned result }
 
-  if @time_on_journeys >= longest_turn {
-    _ = tasks.sleep(pause_for_other_writers)
-    @time_on_journeys = 0s
+  if @turn.is_over() {
+    pacing.let_other_writers_in()
+    @turn = Turn {}
   }
 
   @store.transact(work: (edit store) => {
     records.add_missing_stops(edit store)
-    var batch = Batch { summary: records.read_summary(store), time_on_journeys: @time_on_journeys }
-    outcomes = batch.run(edit store, updates)
-    @time_on_journeys = batch.time_on_journeys
-    outcomes
+    var batch = Batch { summary: records.read_summary(store) }
+    batch.run(edit store, edit @turn, updates)
   })
 }
 
@@ -213,12 +196,7 @@ pub fn Engine.upgrade(edit self) {
 }
 
 // The records that many updates in a transaction may change, which are read and written just once.
-type Batch {
-  summary: Summary,
-  boards: Map<BoardId, OpenBoard> = Map(),
-  rows_changed: Size = 0,
-  time_on_journeys: Duration,
-}
+type Batch { summary: Summary, boards: Map<BoardId, OpenBoard> = Map(), rows_changed: Size = 0 }
 
 type OpenBoard {
   board: Board,
@@ -227,16 +205,19 @@ type OpenBoard {
 }
 
 // Applies the updates, and puts all that they change in the transaction.
-fn Batch.run(edit self, edit store: Store, updates: [Update]) -> List<Outcome> {
+fn Batch.run(edit self, edit store: Store, edit turn: Turn, updates: [Update]) -> List<Outcome> {
   // Each update is applied once, in order, until the batch is full or its turn is over.
   claim before Batch.apply(_, _, update) { updates.get(Batch.apply.calls.size) == update }
   claim if succeeds {
     Batch.apply.calls.size == result.size
       and (result.size == updates.size
-        or (result.size < updates.size and (@rows_changed >= 10_000 or @time_on_journeys >= 1s)))
+        or (result.size < updates.size
+          and (@rows_changed >= 10_000 or turn.time_on_journeys >= 1s)))
   }
 
-  claim before Batch.apply(batch) { batch.time_on_journeys < 1s }
+  // No update starts once the turn is over.
+  claim before Batch.apply_timed(_, _, so_far, _) { so_far.time_on_journeys < 1s }
+  claim never uses Batch.apply except [Batch.apply_timed]
 
   // Every number that's taken belongs to a change that's both returned and saved. No earlier change
   // is touched.
@@ -271,14 +252,24 @@ fn Batch.run(edit self, edit store: Store, updates: [Update]) -> List<Outcome> {
       saves_seq(old store, store, name, last_seq_taken(updates[..at], outcomes, name))
     }
 
-    if @rows_changed >= max_batch_rows or @time_on_journeys >= longest_turn { break }
-    start = Clock.monotonic()
-    outcomes.push(@apply(edit store, update))
-    if update.action.value.is_along_journey() { @time_on_journeys += Clock.monotonic() - start }
+    if pacing.ends_batch(@rows_changed, turn) { break }
+    outcomes.push(@apply_timed(edit store, edit turn, update))
   }
 
   @write(edit store)
   outcomes
+}
+
+inline fn Batch.apply_timed(
+  edit self,
+  edit store: Store,
+  edit turn: Turn,
+  update: Update,
+) -> Outcome {
+  start = Clock.monotonic()
+  outcome = @apply(edit store, update)
+  if update.action.value.is_along_journey() { turn.time_on_journeys += Clock.monotonic() - start }
+  outcome
 }
 
 fn Batch.apply(edit self, edit store: Store, update: Update) -> Outcome {

@@ -177,7 +177,7 @@ test "two trims, a sender and a follower at the same time lose no change" {
       1 => engine.trim(10, step: 4)
       2 => for batch in batches { emitted.append(changes_in(engine.apply(batch))) }
       else => for attempt in 0..6 {
-        if attempt >= 3 { _ = tasks.sleep(pause_for_other_writers) }
+        if attempt >= 3 { _ = tasks.sleep(pacing.pause_for_other_writers) }
 
         // It gets every change that it asks for, or is told that it can't.
         seen = open("db").changes_after(8) catch NoSuchChange(reason) {
@@ -380,7 +380,7 @@ test "a second's work on journeys ends a batch and brings a pause, and plain upd
     start = Clock.monotonic()
     var taken = 0
     with Clock = SlowClock {} { taken = engine.apply(batch).size }
-    turns.push((taken, Clock.monotonic() - start >= pause_for_other_writers))
+    turns.push((taken, Clock.monotonic() - start >= pacing.pause_for_other_writers))
   }
 
   expect turns == [(24, false), (3, false), (2, true), (1, false), (24, true), (24, false)]

@@ -6,6 +6,7 @@ import system
 import ./boards { RowCount }
 import ./departures { BoardId, Name, Train }
 import ./engine { Engine }
+import ./pacing { max_batch_lines }
 import ./reports
 import ./storage/runs { Run }
 import ./storage/sealing { met_no_damage }
@@ -204,9 +205,6 @@ fn print_journeys(boards: Engine, train: Train) {
 fn print_changes(boards: Engine, after: Size) {
   io.with_stdout(add => boards.for_each_change(after, change => add(reports.change_line(change))))
 }
-
-// This bounds a transaction's memory, and how long it keeps other writers waiting.
-pub const max_batch_lines = 10_000
 
 // A refused line doesn't stop the ones after it, since the trains keep running.
 fn apply(dir: Path, file: Path?) -> u8 {

@@ -2,7 +2,7 @@
 import server/scenarios {
   CommandResult, check_all_or_nothing, check_concurrent, run_command, start_command, write_file,
 }
-import ../engine
+import ../pacing { max_batch_rows }
 import ./lines {
   Stop, and_earlier, journey_json, onward, schedule_all, sent_by, stop, tokyo, until,
 }
@@ -168,8 +168,7 @@ test "long journeys end a batch early, and no line is lost, repeated or misnumbe
   set_time_limit(120s)
 
   // Every third delay fills a batch.
-  stops =
-    List.filled_by(engine.max_batch_rows / 3 + 1, i => stop("駅{i.zero_pad(5)}", 2, "07T08:00"))
+  stops = List.filled_by(max_batch_rows / 3 + 1, i => stop("駅{i.zero_pad(5)}", 2, "07T08:00"))
   var input = "", stderr = ""
   for round in 0..4 {
     input.add(sent_by(none, round + 1, stops[0].delay(round + 1, onward)))

@@ -1,6 +1,6 @@
 // The lines that `apply` refuses, and how it reports them.
 import server/scenarios { CommandResult, becomes_true, run_command, start_command, write_file }
-import ../main { max_batch_lines }
+import ../pacing { max_batch_lines }
 import ./lines { tokyo }
 import ./scenes { trains_shown, unknown_train, with_timetable }
 
