@@ -319,33 +319,30 @@ fn Batch.apply(edit self, edit store: Store, update: Update) -> Outcome {
 
   claim if succeeds and (old self).is_announced_except([]) { @is_announced_except([]) }
 
-  // One that's applied makes all the changes that were planned for it, and no others.
-  claim before plan_changes(source, action) {
-    identical(source, old store) and action == update.action.value
+  // It's planned on the store as it found it, apart from its own seq.
+  claim before records.write_last_seq(target, _, sender, seq) {
+    identical(target, old store) and sender == update.sender and seq == update.seq
   }
 
+  claim before plan_changes(source, action) {
+    action == update.action.value
+      and (identical(source, old store)
+        or any records.write_last_seq(left) returned _ { identical(source, left) })
+  }
+
+  // One that's applied makes all the changes that were planned for it, and no others.
   claim before Batch.change_rows(_, _, changes) { plan_changes returned changes }
   claim if succeeds { (result is :applied(_)) == (plan_changes returned _) }
   claim Batch.change_rows.calls.size <= 1
   claim if succeeds and result is :applied(made) { Batch.change_rows returned made }
 
-  if update.seq is some(seq) and seq <= records.read_last_seq(store, @summary, update.sender) {
-    return :repeated
-  }
-
-  changes = plan_changes(store, update.action.value) catch Refusal(why) {
-    @use_up_seq(edit store, update)
-    return :refused(why)
-  }
-
-  @use_up_seq(edit store, update)
-  :applied(@change_rows(edit store, changes))
-}
-
-fn Batch.use_up_seq(edit self, edit store: Store, update: Update) {
   if update.seq is some(seq) {
+    if seq <= records.read_last_seq(store, @summary, update.sender) { return :repeated }
     records.write_last_seq(edit store, edit @summary, update.sender, seq)
   }
+
+  changes = plan_changes(store, update.action.value) catch Refusal(why) { return :refused(why) }
+  :applied(@change_rows(edit store, changes))
 }
 
 // Works out all that an action does to the table before any of it is done, so that a refusal at a
