@@ -241,7 +241,7 @@ fn Batch.run(edit self, edit store: Store, edit turn: Turn, updates: [Update]) -
   }
 
   // The store doesn't forget how many rows its boards show, or which changes have been trimmed.
-  claim keeps_settings(old @summary, @summary)
+  claim changes_only_counts_and_seq(old @summary, @summary)
 
   // No board is left with rows that its displays haven't been told of.
   claim if succeeds and (old self).is_announced_except([]) { @is_announced_except([]) }
@@ -295,7 +295,7 @@ fn Batch.apply(edit self, edit store: Store, update: Update) -> Outcome {
       }
   }
 
-  claim keeps_settings(old @summary, @summary)
+  claim changes_only_counts_and_seq(old @summary, @summary)
 
   // One that's skipped changes nothing, and one that's refused changes nothing but its series.
   claim if succeeds and result is :repeated {
@@ -416,7 +416,7 @@ fn Batch.change_rows(edit self, edit store: Store, changes: [RowChange]) -> List
       and keeps_changes(old store, store, old @summary.feed.last_number)
   }
 
-  claim @summary.last_seq == old @summary.last_seq and keeps_settings(old @summary, @summary)
+  claim changes_only_counts(old @summary, @summary)
   claim keeps_senders(old store, store)
 
   var reached = List<BoardId>()
@@ -443,7 +443,7 @@ fn Batch.change_row(edit self, edit store: Store, change: RowChange) -> List<Boa
     every id: BoardId { result.has(id) or @boards.get(id) == (old @boards).get(id) }
   }
 
-  claim @summary.last_seq == old @summary.last_seq and keeps_settings(old @summary, @summary)
+  claim changes_only_counts(old @summary, @summary)
   claim @summary.feed == old @summary.feed and keeps_changes(old store, store, Int.max_value())
   claim keeps_senders(old store, store)
 
@@ -485,7 +485,7 @@ fn Batch.announce(edit self, edit store: Store, ids: [BoardId]) -> List<BoardCha
   claim @summary.feed.last_number == old @summary.feed.last_number + result.size
   claim are_saved(result, old @summary.feed.last_number, store)
   claim keeps_changes(old store, store, old @summary.feed.last_number)
-  claim @summary.last_seq == old @summary.last_seq and keeps_settings(old @summary, @summary)
+  claim changes_only_counts(old @summary, @summary)
   claim keeps_senders(old store, store)
 
   var board_changes = List<BoardChange>()
@@ -533,7 +533,7 @@ fn Batch.maintain_board(edit self, store: Store, id: BoardId, change: RowChange)
     other == id or @boards.get(other) == (old @boards).get(other)
   }
 
-  claim @summary.last_seq == old @summary.last_seq and keeps_settings(old @summary, @summary)
+  claim changes_only_counts(old @summary, @summary)
   claim @summary.feed == old @summary.feed
 
   if not @boards.has(id) {
@@ -564,7 +564,7 @@ fn OpenBoard.follow(
 
   // It remembers what its displays have, however many changes it follows.
   claim @announced() == (old self).announced() and summary.feed == old summary.feed
-  claim summary.last_seq == old summary.last_seq and keeps_settings(old summary, summary)
+  claim changes_only_counts(old summary, summary)
 
   if not @board.notices(change) { return }
   @is_changed = true

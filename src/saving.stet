@@ -54,12 +54,21 @@ spec fn keeps_senders(was: Store, now: Store) -> Bool {
   every name: Name { saves_seq(was, now, name, none) }
 }
 
-// These parts of the summary aren't an update's to change.
-spec fn keeps_settings(was: Summary, now: Summary) -> Bool {
-  now.rows_shown == was.rows_shown
-    and now.reserve_size == was.reserve_size
-    and now.trimmed_through == was.trimmed_through
-    and now.has_stops == was.has_stops
+// All that a change to a row may do to the summary is to count departures, refills and board
+// changes.
+spec fn changes_only_counts(was: Summary, now: Summary) -> Bool {
+  now == Summary {
+    ..was,
+    departures: now.departures,
+    refills: now.refills,
+    rows_reread: now.rows_reread,
+    feed: now.feed,
+  }
+}
+
+// A whole update may also advance the unnamed series.
+spec fn changes_only_counts_and_seq(was: Summary, now: Summary) -> Bool {
+  changes_only_counts(Summary { ..was, last_seq: now.last_seq }, now)
 }
 
 // Apart from the summary, all that's done is to remove the changes above `after`, up to `through`.
