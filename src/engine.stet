@@ -8,12 +8,13 @@ import ./feed { BoardChange, Feed }
 import ./journeys
 import ./keys
 import ./pacing { Turn }
+import ./planning { plan_changes }
 import ./records { Summary }
 import ./storage/sealing { Damaged }
 import ./storage/store as storage { Store }
-import ./updates { Action, Refusal, Update }
+import ./updates { Refusal, Update }
 
-part saving
+part engine/saving, engine/trimming
 
 pub type Engine { store: Store, turn: Turn = Turn {} }
 
@@ -93,52 +94,6 @@ pub fn Engine.for_each_change<E>(
   if after > summary.feed.last_number { fail NoSuchChange.not_yet(after) }
   if after < summary.trimmed_through { fail NoSuchChange.trimmed(summary.trimmed_through) }
   records.for_each_board_change(@store, after, visit)
-}
-
-// Deletes the board changes up to this number, oldest first. It takes them a step at a time, so
-// that updates can be applied in between.
-pub fn Engine.trim(edit self, through: Size, step: Size = 100_000) {
-  // It changes the store only by steps that each start from the summary in their own transaction.
-  claim never uses Store.put except [trim_step]
-  claim never uses Store.remove except [trim_step]
-  claim before trim_step(store, summary, limit, _) {
-    limit == through
-      and last records.read_summary(source) returned latest
-      and identical(source, store)
-      and latest == summary
-  }
-
-  if through > @summary().feed.last_number { fail NoSuchChange.not_yet(through) }
-
-  while @summary().trimmed_through < through {
-    @store.transact(work: (edit store) => {
-      summary = records.read_summary(store)
-      trim_step(edit store, summary, through, step)
-    })
-
-    if @summary().trimmed_through < through { pacing.let_other_writers_in() }
-  }
-}
-
-// Another trim may already have gone past `through`, and then this changes nothing.
-fn trim_step(edit store: Store, summary: Summary, through: Size, step: Size) {
-  spec reached = max(summary.trimmed_through, min(through, summary.trimmed_through + step))
-
-  // The summary says which changes have gone, and keeps its last number and its other counts.
-  claim store.pending(keys.summary())
-    == :put(bytes.encode(Summary { ..summary, trimmed_through: reached }))
-
-  // Those are deleted, and no later change, row, index entry or board is touched.
-  claim removes_changes(old store, store, summary.trimmed_through, reached)
-
-  var trimmed_through = summary.trimmed_through
-  end = min(through, trimmed_through + step)
-  while trimmed_through < end {
-    trimmed_through += 1
-    records.remove_board_change(edit store, trimmed_through)
-  }
-
-  records.write_summary(edit store, Summary { ..summary, trimmed_through })
 }
 
 pub type Outcome = applied(List<BoardChange>) | repeated | refused(Refusal)
@@ -343,59 +298,6 @@ fn Batch.apply(edit self, edit store: Store, update: Update) -> Outcome {
 
   changes = plan_changes(store, update.action.value) catch Refusal(why) { return :refused(why) }
   :applied(@change_rows(edit store, changes))
-}
-
-// Works out all that an action does to the table before any of it is done, so that a refusal at a
-// late stop leaves the early ones alone.
-fn plan_changes(store: Store, action: Action) -> List<RowChange> {
-  spec goes_on =
-    (action is :delay(delay) and delay.onward) or (action is :cancel(cancel) and cancel.onward)
-  spec goes_back =
-    (action is :depart(depart) and depart.earlier) or (action is :cancel(_) and goes_on)
-
-  // The update acts on its own row, along with the stops that it asks for on each side.
-  claim before Action.change_to(asked, before) {
-    asked == action and records.read_row(id: action.target()) returned before
-  }
-
-  claim before Action.changes_along(asked, stops, named) {
-    asked == action
-      and stops.get(named) is some(row)
-      and records.read_row(id: action.target()) returned some(row)
-      and (not goes_back or any records.read_earlier_stops(_, start) returned found {
-        start == row and found == stops[..named]
-      })
-      and (not goes_on or any records.read_later_stops(_, start, through) returned found {
-        start == row and through == action.until() and found == stops[named + 1..]
-      })
-  }
-
-  // Without `onward` or `earlier`, it changes that one row.
-  claim if succeeds {
-    if goes_on or goes_back {
-      Action.changes_along returned result
-    } else {
-      result is [change] and Action.change_to returned some(change)
-    }
-  }
-
-  // It's refused just when its row is missing, or its journey doesn't allow it.
-  claim (fails Refusal) == (Action.change_to returned none or Action.changes_along failed)
-
-  before = records.read_row(store, action.target())
-  if before is some(named) and action.is_along_journey() {
-    var stops = List<Departure>()
-    if action.reaches_earlier() { stops = records.read_earlier_stops(store, named) }
-    position = stops.size
-    stops.push(named)
-    if action.reaches_later() {
-      stops.append(records.read_later_stops(store, named, action.until()))
-    }
-
-    return action.changes_along(stops, position)
-  }
-
-  [action.change_to(before) else fail Refusal.no_such_departure]
 }
 
 // Makes one update's changes to rows. The boards follow them one by one, and the displays are only

@@ -71,18 +71,6 @@ spec fn changes_only_counts_and_seq(was: Summary, now: Summary) -> Bool {
   changes_only_counts(Summary { ..was, last_seq: now.last_seq }, now)
 }
 
-// Apart from the summary, all that's done is to remove the changes above `after`, up to `through`.
-spec fn removes_changes(was: Store, now: Store, after: Int, through: Int) -> Bool {
-  every key: List<u8> {
-    is_trimmed = any number: Size {
-      after < number <= through and key == keys.board_change(number)
-    }
-
-    key == keys.summary()
-      or now.pending(key) == if is_trimmed { :removed } else { was.pending(key) }
-  }
-}
-
 spec fn Batch.is_saved_in(self, store: Store) -> Bool {
   boards_are_saved = every id, entry in @boards {
     if entry.is_changed {
