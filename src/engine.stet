@@ -14,7 +14,7 @@ import ./storage/sealing { Damaged }
 import ./storage/store as storage { Store }
 import ./updates { Refusal, Update }
 
-part engine/saving, engine/trimming
+part engine/routing, engine/announcing, engine/saving, engine/trimming
 
 pub type Engine { store: Store, turn: Turn = Turn {} }
 
@@ -152,12 +152,6 @@ pub fn Engine.upgrade(edit self) {
 
 // The records that many updates in a transaction may change, which are read and written just once.
 type Batch { summary: Summary, boards: Map<BoardId, OpenBoard> = Map(), rows_changed: Size = 0 }
-
-type OpenBoard {
-  board: Board,
-  is_changed: Bool = false,
-  shown_before: List<Departure>? = none,  // Kept from an update's first change to it until its end.
-}
 
 // Applies the updates, and puts all that they change in the transaction.
 fn Batch.run(edit self, edit store: Store, edit turn: Turn, updates: [Update]) -> List<Outcome> {
@@ -298,203 +292,6 @@ fn Batch.apply(edit self, edit store: Store, update: Update) -> Outcome {
 
   changes = plan_changes(store, update.action.value) catch Refusal(why) { return :refused(why) }
   :applied(@change_rows(edit store, changes))
-}
-
-// Makes one update's changes to rows. The boards follow them one by one, and the displays are only
-// told where each board ends up.
-fn Batch.change_rows(edit self, edit store: Store, changes: [RowChange]) -> List<BoardChange> {
-  // Each change is made once, in order, and all of them before any board change is numbered.
-  claim before Batch.change_row(_, _, change) { changes.get(Batch.change_row.calls.size) == change }
-  claim before Batch.announce(_, _, ids) {
-    Batch.change_row.calls.size == changes.size
-      and ids == changes.flat_map(change => boards_reached(change))
-  }
-
-  claim if succeeds { Batch.announce returned result }
-  claim if succeeds and (old self).is_announced_except([]) { @is_announced_except([]) }
-  claim if succeeds {
-    @summary.feed.last_number == old @summary.feed.last_number + result.size
-      and are_saved(result, old @summary.feed.last_number, store)
-      and keeps_changes(old store, store, old @summary.feed.last_number)
-  }
-
-  claim changes_only_counts(old @summary, @summary)
-  claim keeps_senders(old store, store)
-
-  var reached = List<BoardId>()
-  for change in changes { reached.append(@change_row(edit store, change)) }
-  @announce(edit store, reached)
-}
-
-// Returns the boards that the change reaches.
-fn Batch.change_row(edit self, edit store: Store, change: RowChange) -> List<BoardId> {
-  // The table is written first, and then every board that's affected gets the change as its group
-  // sees it, as `route_change` supposes.
-  claim before records.write_row(_, written) { written == change }
-  claim before Batch.maintain_board(_, _, id, seen) {
-    records.write_row(change: change) returned _ and seen == change.seen_by(id)
-  }
-
-  claim if succeeds {
-    change.before == change.after
-      or every id in change.affected_boards() { Batch.maintain_board(id: id) returned _ }
-  }
-
-  claim if succeeds { result == boards_reached(change) }
-  claim if succeeds {
-    every id: BoardId { result.has(id) or @boards.get(id) == (old @boards).get(id) }
-  }
-
-  claim changes_only_counts(old @summary, @summary)
-  claim @summary.feed == old @summary.feed and keeps_changes(old store, store, Int.max_value())
-  claim keeps_senders(old store, store)
-
-  if change.before == change.after { return [] }
-
-  // The table comes first, since a refill has to find the row as it now is.
-  records.write_row(edit store, change)
-  @rows_changed += 1
-  @summary.departures += Int(change.after is not none) - Int(change.before is not none)
-
-  affected = change.affected_boards()
-  for id in affected { @maintain_board(store, id, change.seen_by(id)) }
-  affected
-}
-
-// Numbers and saves a change for each of these boards whose shown rows differ from before the
-// update. A board that's listed twice has nothing more to say the second time.
-fn Batch.announce(edit self, edit store: Store, ids: [BoardId]) -> List<BoardChange> {
-  // A board has at most one change, which takes its displays from what they had to what it shows.
-  claim every j in 0..result.size {
-    every i in 0..j { result[i].board != result[j].board }
-  }
-
-  claim every made in result {
-    (old @boards).get(made.board) is some(entry)
-      and made.is_between(entry.announced(), entry.board.shown())
-  }
-
-  // Every board that needs one gets one, in the order in which they're first listed.
-  claim follow_order(result, ids)
-  claim every id in ids {
-    if (old @boards).get(id) is some(entry) and entry.announced() != entry.board.shown() {
-      result.any(made => made.board == id)
-    }
-  }
-
-  claim announces(old self, self, ids)
-  claim if (old self).is_announced_except(ids) { @is_announced_except([]) }
-  claim @summary.feed.last_number == old @summary.feed.last_number + result.size
-  claim are_saved(result, old @summary.feed.last_number, store)
-  claim keeps_changes(old store, store, old @summary.feed.last_number)
-  claim changes_only_counts(old @summary, @summary)
-  claim keeps_senders(old store, store)
-
-  var board_changes = List<BoardChange>()
-  for at, id in ids {
-    invariant announces(old self, self, ids[..at])
-    invariant every made in board_changes {
-      ids[..at].has(made.board)
-        and (old @boards).get(made.board) is some(entry)
-        and made.is_between(entry.announced(), entry.board.shown())
-    }
-
-    invariant follow_order(board_changes, ids)
-    invariant every done in ids[..at] {
-      if (old @boards).get(done) is some(entry) and entry.announced() != entry.board.shown() {
-        board_changes.any(made => made.board == done)
-      }
-    }
-
-    board_change = @boards[id].announce(edit @summary.feed, id) else continue
-    records.write_board_change(edit store, board_change)
-    board_changes.push(board_change)
-  }
-
-  board_changes
-}
-
-// Reads a board from the store when the batch first needs it.
-fn Batch.maintain_board(edit self, store: Store, id: BoardId, change: RowChange) {
-  // The change goes to this board, as the batch left it or else as it's stored, and to no other.
-  claim before OpenBoard.follow(entry, _, _, followed_id, followed) {
-    followed_id == id
-      and followed == change
-      and if (old @boards).get(id) is some(earlier) {
-        entry == earlier
-      } else {
-        records.read_board(id: id) returned entry.board and entry.shown_before is none
-      }
-  }
-
-  claim if succeeds {
-    any OpenBoard.follow(entry) returned _ { @boards.get(id) == entry }
-  }
-
-  claim every other: BoardId {
-    other == id or @boards.get(other) == (old @boards).get(other)
-  }
-
-  claim changes_only_counts(old @summary, @summary)
-  claim @summary.feed == old @summary.feed
-
-  if not @boards.has(id) {
-    @boards[id] = OpenBoard { board: records.read_board(store, @summary, id) }
-  }
-
-  @boards[id].follow(edit @summary, store, id, change)
-}
-
-fn OpenBoard.follow(
-  edit self,
-  edit summary: Summary,
-  store: Store,
-  id: BoardId,
-  change: RowChange,
-) {
-  // The board follows any change that it notices, refills from its own part of the index, and is
-  // then marked to be saved.
-  claim if succeeds {
-    if (old @board).notices(change) {
-      Board.follow(change: change) returned _ and @is_changed
-    } else {
-      self == old self
-    }
-  }
-
-  claim before records.read_for_refill(_, asked, _) { asked == id }
-
-  // It remembers what its displays have, however many changes it follows.
-  claim @announced() == (old self).announced() and summary.feed == old summary.feed
-  claim changes_only_counts(old summary, summary)
-
-  if not @board.notices(change) { return }
-  @is_changed = true
-
-  if @shown_before is none { @shown_before = copy @board.shown() }
-  @board.follow(change, plan => {
-    found = records.read_for_refill(store, id, plan)
-    summary.refills += 1
-    summary.rows_reread += found.size
-    found
-  })
-}
-
-fn OpenBoard.announce(edit self, edit numbers: Feed, id: BoardId) -> BoardChange? {
-  // A numbered change is made just when the rows shown differ, and says how they do.
-  claim if result is some(made) {
-    made.board == id
-      and made.number == numbers.last_number
-      and made.is_between((old self).announced(), @board.shown())
-  } else {
-    @board.shown() == (old self).announced()
-  }
-
-  claim numbers.last_number == old numbers.last_number + Int(result is not none)
-  claim self == OpenBoard { ..old self, shown_before: none }
-
-  shown_before = try @shown_before.take()
-  numbers.record(id, shown_before, @board.shown())
 }
 
 fn Batch.write(self, edit store: Store) {

@@ -80,37 +80,3 @@ spec fn Batch.is_saved_in(self, store: Store) -> Bool {
 
   boards_are_saved and store.pending(keys.summary()) == :put(bytes.encode(@summary))
 }
-
-spec fn boards_reached(change: RowChange) -> [BoardId] {
-  if change.before == change.after { [] } else { change.affected_boards() }
-}
-
-// The rows that a display has, once it has followed the changes that are numbered so far.
-spec fn OpenBoard.announced(self) -> [Departure] {
-  if @shown_before is some(rows) { rows } else { @board.shown() }
-}
-
-spec fn Batch.is_announced_except(self, ids: [BoardId]) -> Bool {
-  every id, entry in @boards { entry.shown_before is none or ids.has(id) }
-}
-
-// These boards have nothing left to announce, and nothing else about any board has changed.
-spec fn announces(was: Batch, now: Batch, ids: [BoardId]) -> Bool {
-  every id: BoardId {
-    if ids.has(id) and was.boards.get(id) is some(entry) {
-      now.boards.get(id) == OpenBoard { ..entry, shown_before: none }
-    } else {
-      now.boards.get(id) == was.boards.get(id)
-    }
-  }
-}
-
-spec fn follow_order(changes: [BoardChange], ids: [BoardId]) -> Bool {
-  every j in 0..changes.size {
-    every i in 0..j {
-      ids.find(changes[i].board) is some(first)
-        and ids.find(changes[j].board) is some(second)
-        and first < second
-    }
-  }
-}
