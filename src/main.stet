@@ -3,6 +3,7 @@
 import cli
 import io
 import system
+import ./applying
 import ./boards { RowCount }
 import ./departures { BoardId, Name, Train }
 import ./engine { Engine }
@@ -11,7 +12,6 @@ import ./reports
 import ./storage/runs { Run }
 import ./storage/sealing { met_no_damage }
 import ./storage/store as storage { Store }
-import ./updates { Update }
 
 // No command changes a file except by a commit.
 claim never uses files except [
@@ -44,7 +44,7 @@ claim never uses files except [
   io.Folder.open_to_read,
   io.stat,
   io.reader_or_stdin,
-  read_batch,
+  read_arrived_lines,
 ]
 
 // A commit is only loaded by the function that makes it durable.
@@ -156,16 +156,16 @@ fn run(command: Command) -> u8 {
     :train(dir, number) => print_journeys(engine.open_to_read(dir.path()), number)
     :changes(dir, options) => print_changes(engine.open_to_read(dir.path()), options.after)
     :trim(dir, options) => {
-      var boards = engine.open(dir.path())
-      boards.trim(options.through)
+      var writer = engine.open(dir.path())
+      writer.trim(options.through)
     }
     :inspect(dir, station, group) => {
       id = board_named(station, group.platform, group.direction)
       io.write_stdout(reports.board_details(id, engine.open_to_read(dir.path()).board(id)))
     }
     :status(dir, options) => {
-      boards = engine.open_to_read(dir.path())
-      io.write_stdout(reports.status(boards.summary(), boards.last_seq(options.sender?.name)))
+      reader = engine.open_to_read(dir.path())
+      io.write_stdout(reports.status(reader.summary(), reader.last_seq(options.sender?.name)))
     }
     :verify(dir) => {
       totals = engine.open_to_read(dir.path()).verify()
@@ -176,56 +176,15 @@ fn run(command: Command) -> u8 {
   0
 }
 
-fn show(dir: Path, station: TypedName, options: ShowOptions) {
-  claim before io.write_stdout { met_no_damage() }
-
-  // Asking for a board changes nothing in the store.
-  claim never uses files except [files.read, io.Folder.sync]
-
-  boards = engine.open_to_read(dir)
-  id = board_named(station, options.platform, options.direction)
-  trains = boards.next_trains(id, options.rows?.count)
-  io.write_stdout(
-    if options.json {
-      reports.board_json(id, trains, boards.summary().feed.last_number)
-    } else {
-      reports.board_table(trains)
-    }
-  )
-}
-
-fn print_journeys(boards: Engine, train: Train) {
-  io.with_stdout(add => {
-    for journey in take boards.journeys_of(train) { add(reports.journey_line(train, journey)) }
-  })
-}
-
-// The buffer is written out by whole lines, within `max_whole_write`. test/shared_pipe.py checks
-// it.
-fn print_changes(boards: Engine, after: Size) {
-  io.with_stdout(add => boards.for_each_change(after, change => add(reports.change_line(change))))
-}
-
-// A refused line doesn't stop the ones after it, since the trains keep running.
 fn apply(dir: Path, file: Path?) -> u8 {
-  var boards = engine.open(dir), input = io.reader_or_stdin(file)
-  boards.upgrade()  // There may be no lines, or none for a long time.
-
-  var lines = List<List<u8>>(), lines_done = 0, exit_code: u8 = 0
-  loop {
-    if lines.is_empty() { lines = read_batch(edit input) }
-    if lines.is_empty() { return exit_code }
-
-    progress = apply_lines(edit boards, lines, lines_done + 1)
-    if progress.refusals > 0 { exit_code = refused }
-    lines.remove_range(0, progress.lines_taken)
-    lines_done += progress.lines_taken
-  }
+  var writer = engine.open(dir), input = io.reader_or_stdin(file)
+  refusals = applying.apply_input(edit writer, () => read_arrived_lines(edit input))
+  if refusals > 0 { refused } else { 0 }
 }
 
 // Waits for a line, and then takes only those that have already arrived. So a lone update is
 // committed at once, and a flood shares its commits.
-fn read_batch(edit input: io.Reader) -> List<List<u8>> {
+fn read_arrived_lines(edit input: io.Reader) -> List<List<u8>> {
   claim if succeeds { result.size <= max_batch_lines }
 
   var lines = List<List<u8>>()
@@ -237,74 +196,32 @@ fn read_batch(edit input: io.Reader) -> List<List<u8>> {
   lines
 }
 
-data Progress { lines_taken: Size, refusals: Size }
+fn show(dir: Path, station: TypedName, options: ShowOptions) {
+  claim before io.write_stdout { met_no_damage() }
 
-// Commits as many of the lines as fit in a transaction, reports those of them that were refused,
-// and prints the board changes.
-fn apply_lines(edit boards: Engine, lines: [List<u8>], first_line_number: Int) -> Progress {
-  claim before io.write_stdout { Engine.apply returned _ }
-  claim never uses Stdout except [io.write_stdout]
-  claim never uses io.write_stdout except [print_lines]
+  // Asking for a board changes nothing in the store.
+  claim never uses files except [files.read, io.Folder.sync]
 
-  var parsed = List<Update>(), positions = List<Size>(), refusals = List<(Size, LogLine)>()
-  for position, line in lines {
-    if line.trim().is_empty() { continue }
-    update = updates.parse(line) catch e {
-      refusals.push((position, updates.explain(e)))
-      continue
+  reader = engine.open_to_read(dir)
+  id = board_named(station, options.platform, options.direction)
+  trains = reader.next_trains(id, options.rows?.count)
+  io.write_stdout(
+    if options.json {
+      reports.board_json(id, trains, reader.summary().feed.last_number)
+    } else {
+      reports.board_table(trains)
     }
-
-    parsed.push(update)
-    positions.push(position)
-  }
-
-  outcomes = boards.apply(parsed)
-  lines_taken = positions.get(outcomes.size) else lines.size
-  refusals.retain(refusal => refusal.0 < lines_taken)
-
-  var output = List<Text>(), repeats = 0
-  for at, outcome in outcomes {
-    match outcome {
-      :applied(changes) => for change in changes { output.push(reports.change_line(change)) }
-      :repeated => repeats += 1
-      :refused(refusal) => refusals.push((positions[at], refusal.reason))
-    }
-  }
-
-  // These come first, in case the output fails. The changes can be printed again, but a refused
-  // update that's sent again is just skipped, if it has a seq.
-  refusals.sort_by(refusal => refusal.0)
-  for (position, reason) in refusals {
-    Log.line("boards: line {first_line_number + position}: {reason}")
-  }
-
-  if repeats > 0 {
-    Log.line("boards: skipped {repeats} of the updates, as the store is already past their seq")
-  }
-
-  print_lines(output)
-  Progress { lines_taken, refusals: refusals.size }
+  )
 }
 
-// A pipe takes a write of up to this many bytes whole, and may put another command's inside a
-// longer one.
-const max_whole_write = 4096
+fn print_journeys(reader: Engine, train: Train) {
+  io.with_stdout(add => {
+    for journey in take reader.journeys_of(train) { add(reports.journey_line(train, journey)) }
+  })
+}
 
-fn print_lines(lines: [Text]) {
-  // A line that's within the limit is never part of a write that's over it.
-  claim before io.write_stdout(piece) {
-    piece.size <= 4096 or lines.any(line => line.bytes == piece)
-  }
-
-  var piece = ""
-  for line in lines {
-    if piece.size + line.size > max_whole_write {
-      io.write_stdout(piece)
-      piece.clear()
-    }
-
-    piece.add(line)
-  }
-
-  io.write_stdout(piece)
+// The buffer is written out by whole lines, within `max_whole_write`. test/shared_pipe.py checks
+// it.
+fn print_changes(reader: Engine, after: Size) {
+  io.with_stdout(add => reader.for_each_change(after, change => add(reports.change_line(change))))
 }
