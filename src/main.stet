@@ -13,21 +13,33 @@ import ./storage/runs { Run }
 import ./storage/sealing { met_no_damage }
 import ./storage/store as storage { Store }
 
-// No command changes a file except by a commit.
+// The first two claims are separate rules, and a use of files has to be allowed by both lists.
+//
+// This one is about what changes: no command changes a file except by a commit.
 claim never uses files except [
+  Store.commit,
   files.read,
+
+  // These count as more than reading, though they change no file.
   io.Folder.open_or_create,
   io.Folder.open_to_edit,
   io.Folder.lock,
   io.Folder.sync,
-  Store.commit,
 ]
 
-claim never uses Store.commit except [storage.create, Store.transact]
-
-// The store's files are only reached through an open folder, and never by a path, which could by
-// then lead to another store. The other calls open DIR, ask where it leads, or read the input.
+// This one is about which store is reached, and covers what a commit does too. The store's files
+// are only reached through an open folder, and never by a path, which could by then lead to another
+// store.
 claim never uses files except [
+  // These open DIR, which `run` claims is never done again.
+  io.Folder.open_or_create,
+  io.Folder.open_to_edit,
+  io.Folder.open_to_read,
+
+  // This asks where DIR leads now, to notice that the store was replaced.
+  io.stat,
+
+  // These go through the open folder, or a run's file that was opened through it.
   io.Folder.list_names,
   io.Folder.lock,
   io.Folder.open,
@@ -39,13 +51,14 @@ claim never uses files except [
   io.Folder.sync,
   io.File.read_exact,
   io.File.size,
-  io.Folder.open_or_create,
-  io.Folder.open_to_edit,
-  io.Folder.open_to_read,
-  io.stat,
+
+  // These read `apply`'s input, which isn't the store's.
   io.reader_or_stdin,
   read_arrived_lines,
 ]
+
+// A commit is only made by the two functions that take the lock.
+claim never uses Store.commit except [storage.create, Store.transact]
 
 // A commit is only loaded by the function that makes it durable.
 claim never uses Store.load except [Store.catch_up]
@@ -220,8 +233,9 @@ fn print_journeys(reader: Engine, train: Train) {
   })
 }
 
-// The buffer is written out by whole lines, within `max_whole_write`. test/shared_pipe.py checks
-// it.
+// Lines only stay whole in a shared pipe because the runtime's buffer happens to write whole lines,
+// at most 4,096 bytes at a time. It doesn't promise that, so test/shared_pipe.py checks it. The
+// buffer is also what ends this command by SIGPIPE if its reader goes away.
 fn print_changes(reader: Engine, after: Size) {
   io.with_stdout(add => reader.for_each_change(after, change => add(reports.change_line(change))))
 }
