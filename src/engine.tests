@@ -4,6 +4,7 @@ import system { FakeDisk }
 import tasks
 import ./model { Displays, Railway, all_boards, journey_trains }
 import ./old_stores { OldStore }
+import ./storage/homes { Moved }
 
 with Fs, Disk, FileInfo, FileControl = FakeDisk.new()
 
@@ -226,7 +227,7 @@ test "a trim whose store is replaced stops in place of its next step, even one t
   _ = tasks.map_index(2, task => {
     if task == 0 {
       var engine = open("db")
-      expect engine.trim(20, step: 7) fails storage.Moved {}
+      expect engine.trim(20, step: 7) fails Moved {}
     } else {
       while open("db").summary().trimmed_through == 0 { _ = tasks.sleep(0s) }
       _lock = io.lock("db/")

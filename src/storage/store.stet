@@ -8,6 +8,7 @@ import file_trees
 import io
 import sorted { SortedMap }
 import xxh
+import ./homes { Home }
 import ./runs { Run, RunInfo }
 import ./sealing { Damaged, met_no_damage, seal, unseal }
 
@@ -23,20 +24,12 @@ Manifest is Bytes { is_saved = true }
 
 // The store as of one commit, with any changes that a transaction has made since.
 pub type Store {
-  path: Path,
-  folder: io.Folder,     // What `path` named when it was opened, and where all its files are.
+  home: Home,
   runs: List<Run> = [],  // The newest is first.
   recent: SortedMap<List<u8>, List<u8>?> = SortedMap.new(),
   manifest: List<u8>? = none,  // The file that this state matches, or none during a transaction.
 }
   claim @recent.is_valid()
-
-// The path that a store was opened by no longer names its folder.
-pub data Moved {}
-
-pub Moved is Shown {
-  fn text(self) -> LogLine { "the store was moved or replaced" }
-}
 
 // What the next commit will save for a key, if it's one that was recently put or removed.
 pub spec type Pending = untouched | removed | put([u8])
@@ -48,11 +41,11 @@ pub spec fn Store.pending(self, key: List<u8>) -> Pending {
 
 // Makes a store with one entry, in a folder that's missing or empty.
 pub fn create(path: Path, key: [u8], value: [u8]) {
-  var store = Store { path, folder: io.Folder.open_or_create(path) }
-  _lock = store.lock()
-  if store.folder.list_names().any(name => not file_trees.is_unfinished(name)) {
+  var store = Store { home: Home(path, io.Folder.open_or_create(path)) }
+  _lock = store.home.lock()
+  if store.home.folder.list_names().any(name => not file_trees.is_unfinished(name)) {
     // An earlier try may have failed just before its last sync, and the caller will now use it.
-    store.folder.sync()
+    store.home.folder.sync()
     fail io.error(path, :not_empty)
   }
 
@@ -64,47 +57,23 @@ pub fn create(path: Path, key: [u8], value: [u8]) {
 pub fn open(path: Path) -> Store {
   claim if succeeds { Store.catch_up returned _ }
 
-  open_in(path, io.Folder.open_to_edit(path) catch e { fail no_manifest(path, e) })
+  open_by(path, () => io.Folder.open_to_edit(path))
 }
 
 // The same, for a caller that makes no transaction.
 pub fn open_to_read(path: Path) -> Store {
   claim if succeeds { Store.catch_up returned _ }
 
-  open_in(path, io.Folder.open_to_read(path) catch e { fail no_manifest(path, e) })
+  open_by(path, () => io.Folder.open_to_read(path))
 }
 
-// A folder that can't be opened is reported as an empty one is, by the file that a store needs.
-fn no_manifest(path: Path, why: io.Error) -> io.Error {
-  io.error("{path}/{manifest_name}", why.reason)
-}
+fn open_by(path: Path, open_folder: fn() -> io.Folder fails io.Error) -> Store {
+  // A folder that can't be opened is reported as an empty one is, by the file that a store needs.
+  folder = open_folder() catch e { fail io.error("{path}/{manifest_name}", e.reason) }
 
-fn open_in(path: Path, take folder: io.Folder) -> Store {
-  var store = Store { path, folder }
-  store.catch_up() catch io.Error(e) { fail store.explain(e) }
+  var store = Store { home: Home(path, folder) }
+  store.catch_up() catch io.Error(e) { store.home.fail_as_moved_or_with(e) }
   store
-}
-
-// While the folder is open, no other can be given its identity, even if it's removed.
-fn Store.check_path(self) {
-  if io.stat(@path) is not some(named)
-      or @folder.stat() is not some(own)
-      or not named.is_same_file(own) {
-    fail Moved {}
-  }
-}
-
-// Files go missing when their folder is removed, and it's the removal that should be reported.
-fn Store.explain(self, take error: io.Error) -> io.Error {
-  @check_path()
-  error
-}
-
-// Waits for other writers. The store may be replaced meanwhile, so that's checked afterwards.
-fn Store.lock(self) -> io.Lock {
-  lock = @folder.lock()
-  @check_path()
-  lock
 }
 
 fn Store.catch_up(edit self) {
@@ -113,11 +82,11 @@ fn Store.catch_up(edit self) {
     after Store.load returned _ { io.Folder.sync(path: "") returned _ }
   }
 
-  var manifest = @folder.read(manifest_name)
+  var manifest = @home.folder.read(manifest_name)
   while @manifest != manifest {
     @load(manifest) catch io.Error { reason: :missing, path, .. } {
       // A later commit may have merged that run away.
-      later = @folder.read(manifest_name)
+      later = @home.folder.read(manifest_name)
       if later == manifest { fail Damaged { place: path } }
       manifest = later
       continue
@@ -125,7 +94,7 @@ fn Store.catch_up(edit self) {
 
     // The writer may not have synced the new manifest's name yet, or may have been killed first.
     // Nothing may be shown that a power cut could still take back.
-    @folder.sync()
+    @home.folder.sync()
     @manifest = manifest
   }
 }
@@ -135,7 +104,7 @@ fn Store.load(edit self, manifest: [u8]) {
 
   contents = unseal(manifest, 0) else fail Damaged { place: manifest_name }
   saved = bytes.try_decode<Manifest>(contents) else fail Damaged { place: manifest_name }
-  @runs = saved.runs.map(info => runs.open(@folder, info))
+  @runs = saved.runs.map(info => runs.open(@home.folder, info))
   @manifest = none
   @recent.clear()
   for entry in saved.recent { _ = @recent.put(entry.key, entry.value) }
@@ -233,20 +202,20 @@ pub fn Store.transact<T: Owned, E>(
 ) -> T {
   claim before io.Folder.lock(_, _, is_shared) { not is_shared }
   claim before Store.catch_up {
-    io.Folder.lock returned _ and after io.Folder.lock returned _ { Store.check_path returned _ }
+    io.Folder.lock returned _ and after io.Folder.lock returned _ { Home.fail_if_moved returned _ }
   }
 
   claim before Store.commit { Store.catch_up returned _ }
 
   {
-    _lock = @lock()
+    _lock = @home.lock()
     @catch_up()
     @manifest = none
     outcome = work(edit self)
     @commit(recent_limit)
     outcome
   } catch io.Error(e) {
-    fail @explain(e)
+    @home.fail_as_moved_or_with(e)
   }
 }
 
@@ -279,7 +248,7 @@ fn Store.commit(edit self, recent_limit: Size) {
   })
 
   seal(edit manifest, 0)
-  @folder.save(manifest_name, manifest)
+  @home.folder.save(manifest_name, manifest)
   @manifest = manifest
   @remove_unlisted_runs(next_run)
 }
@@ -304,13 +273,18 @@ expect runs_to_merge([20, 25, 100], 10) == 2
 fn Store.write_run(edit self, number: Size, run_count: Size) {
   has_older_runs = run_count < @runs.size
   fingerprint = @fingerprint_of_merge(run_count)
-  info = runs.write(@folder, number, fingerprint, add => @merge(run_count, [], (key, value) => {
-    if value is not none or has_older_runs { add(key, value) }
-    true
-  }))
+  info = runs.write(
+    @home.folder,
+    number,
+    fingerprint,
+    add => @merge(run_count, [], (key, value) => {
+      if value is not none or has_older_runs { add(key, value) }
+      true
+    }),
+  )
 
   @runs.remove_range(0, run_count)
-  @runs.insert(0, runs.open(@folder, info))
+  @runs.insert(0, runs.open(@home.folder, info))
   @recent.clear()
 }
 
@@ -335,10 +309,10 @@ fn Store.remove_unlisted_runs(self, highest: Size) {
     last runs.number_in returned some(found) and every run in @runs { run.info.number != found }
   }
 
-  for name in @folder.list_names() {
+  for name in @home.folder.list_names() {
     number = runs.number_in(name) else continue
     if number <= highest and not @runs.any(run => run.info.number == number) {
-      @folder.remove(name)
+      @home.folder.remove(name)
     }
   }
 }

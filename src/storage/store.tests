@@ -180,7 +180,7 @@ fn store_with_blocks(folder: Path, fills: [u8], fork: Fork) -> Store {
     :in_old_run => {
       // A fingerprint of 0 gives the checksums that earlier versions wrote.
       info = runs.write(
-        store.folder,
+        store.home.folder,
         1,
         0,
         add => for key, fill in fills { add([u8(key)], List.filled(4096, fill)) },
@@ -188,7 +188,10 @@ fn store_with_blocks(folder: Path, fills: [u8], fork: Fork) -> Store {
 
       store.transact(work: (edit open_store) => {
         open_store.recent.clear()
-        open_store.runs.push(runs.open(open_store.folder, RunInfo { ..info, fingerprint: none }))
+        open_store.runs.push(runs.open(open_store.home.folder, RunInfo {
+          ..info,
+          fingerprint: none,
+        }))
       })
     }
   }
