@@ -12,12 +12,12 @@ with Fs, Disk, FileInfo, FileControl = FakeDisk.new()
 // Each board shows trains 1 and 2, has 3 in reserve, and doesn't know 4 and 5.
 fn sound_store() -> Store {
   engine.create("db", 2, 1)
-  var writer = engine.open("db")
+  var writer = engine.open_to_edit("db")
   _ = writer.apply(List.filled_by(5, i => {
     Update { seq: none, action: format.Flat(Action.schedule(departure(i + 1, 10 * i))) }
   }))
 
-  storage.open("db")
+  storage.open_to_edit("db")
 }
 
 test "a sound store passes" {

@@ -26,7 +26,7 @@ pub fn create(folder: Path, rows_shown: RowCount, reserve_size: Size) {
 
 // What's read from an engine is all from one commit: the latest when it was opened, or its own
 // last.
-pub fn open(folder: Path) -> Engine { Engine { store: storage.open(folder) } }
+pub fn open_to_edit(folder: Path) -> Engine { Engine { store: storage.open_to_edit(folder) } }
 
 pub fn open_to_read(folder: Path) -> Engine { Engine { store: storage.open_to_read(folder) } }
 

@@ -22,12 +22,12 @@ test "every board matches a fresh query, after every batch" {
   (rows, reserve_size) = (each(1, 3), each(0, 1, 4))
   var rng = random.new(each(0..3)), railway = Railway {}
   create("db", rows, reserve_size)
-  var engine = open("db")
+  var engine = open_to_edit("db")
   for round in 0..30 {
     outcomes = engine.apply(next_batch(edit railway, edit rng, round))
     expect outcomes.all(outcome => outcome is :applied(_))
 
-    reader = open("db")
+    reader = open_to_read("db")
     expect reader.verify().departures == railway.departures.size
     for id in all_boards() { expect reader.board(id).shown() == railway.query(id, rows) }
   }
@@ -39,11 +39,11 @@ test "any number of a board's next trains match a fresh query, after every batch
   (rows, reserve_size) = (each(1, 3), each(0, 4))
   var rng = random.new(each(0..2)), railway = Railway {}, read_past_boundary = 0
   create("db", rows, reserve_size)
-  var engine = open("db")
+  var engine = open_to_edit("db")
   for round in 0..30 {
     _ = engine.apply(next_batch(edit railway, edit rng, round))
 
-    reader = open("db")
+    reader = open_to_read("db")
     for id in all_boards() {
       expect reader.next_trains(id, none) == railway.query(id, rows)
 
@@ -61,7 +61,7 @@ test "any number of a board's next trains match a fresh query, after every batch
 
 test "an update for an unknown departure is refused" {
   create("db", 2, 1)
-  var engine = open("db")
+  var engine = open_to_edit("db")
   update = updates.parse(`{"op":"cancel","station":"a","train":1,"scheduled":"2027-01-07T08:00"}`)
   expect engine.apply([update]) == [Outcome.refused(:no_such_departure)]
 }
@@ -70,7 +70,7 @@ test "displays that follow the numbered changes match a fresh query" {
   var rng = random.new(each(0..5)), railway = Railway {}, displays = Displays {}
   var emitted = List<BoardChange>()
   create("db", 3, 1)
-  var engine = open("db")
+  var engine = open_to_edit("db")
   for round in 0..30 {
     for outcome in engine.apply(next_batch(edit railway, edit rng, round)) {
       :applied(changes) = outcome else panic("every update is valid")
@@ -83,7 +83,7 @@ test "displays that follow the numbered changes match a fresh query" {
 
   for after in [0, 1, 255, 256, emitted.size] {
     var stored = List<BoardChange>()
-    open("db").for_each_change(after, change => stored.push(change))
+    open_to_read("db").for_each_change(after, change => stored.push(change))
     expect stored == emitted[after..]
   }
 }
@@ -91,13 +91,13 @@ test "displays that follow the numbered changes match a fresh query" {
 test "a trim deletes just the changes up to its number, in any size of step" {
   var rng = random.new(1), railway = Railway {}
   create("db", 3, 1)
-  var engine = open("db")
+  var engine = open_to_edit("db")
   for round in 0..5 { _ = engine.apply(next_batch(edit railway, edit rng, round)) }
   engine.trim(20, step: each(1, 7, 20, 99))
   engine.trim(10)
 
   var numbers = List<Size>()
-  records.for_each_board_change(open("db").store, 0, change => numbers.push(change.number))
+  records.for_each_board_change(open_to_read("db").store, 0, change => numbers.push(change.number))
   expect numbers == List<Size>.filled_by(engine.summary().feed.last_number - 20, i => 21 + i)
 }
 
@@ -109,7 +109,7 @@ test "the changes don't depend on how updates fall into batches" {
 
   create("together", 2, 0)
   create("apart", 2, 0)
-  var together = open("together"), apart = open("apart"), outcomes = List<Outcome>()
+  var together = open_to_edit("together"), apart = open_to_edit("apart"), outcomes = List<Outcome>()
   for update in all_updates { outcomes.append(apart.apply([update])) }
   expect together.apply(all_updates) == outcomes
   expect together.summary().refills == apart.summary().refills
@@ -129,7 +129,7 @@ fn Engine.changes_after(self, after: Size) -> List<BoardChange> {
 // store's changes.
 fn store_due_for_merge(edit railway: Railway, edit rng: random.Rng) -> List<BoardChange> {
   create("db", 2, 1)
-  var engine = open("db")
+  var engine = open_to_edit("db")
   changes = changes_in(engine.apply(next_batch(edit railway, edit rng, 0)))
   engine.store.transact(0, (edit _) => {})
   engine.store.transact(1 << 20, (edit store) => store.put(['x'], List.filled(40_000, u8(0))))
@@ -141,7 +141,7 @@ test "a trim that's stopped at any step loses no later change, and can be finish
   set_time_limit(120s)
   var rng = random.new(1), railway = Railway {}
   changes = store_due_for_merge(edit railway, edit rng)
-  var engine = open("db")
+  var engine = open_to_edit("db")
 
   (is_power_cut, fault_at) = (each(true, false), each(0..30))
   if is_power_cut { Disk.power_loss_after = fault_at } else { Fs.failing_changes = [fault_at] }
@@ -154,15 +154,15 @@ test "a trim that's stopped at any step loses no later change, and can be finish
   if fault_at == 0 { expect not has_succeeded }
   if fault_at == 29 { expect has_succeeded and not io.exists("db/1.run") }
 
-  var recovered = open("db")
+  var recovered = open_to_edit("db")
   trimmed = recovered.summary().trimmed_through
   expect trimmed == 20 or (trimmed is 0 | 7 | 14 and not has_succeeded)
   expect recovered.changes_after(trimmed) == changes[trimmed..]
   expect recovered.verify().departures == railway.departures.size
 
   recovered.trim(20, step: 7)
-  expect open("db").changes_after(20) == changes[20..]
-  expect open("db").changes_after(19) fails :trimmed(20)
+  expect open_to_read("db").changes_after(20) == changes[20..]
+  expect open_to_read("db").changes_after(19) fails :trimmed(20)
 }
 
 test "two trims, a sender and a follower at the same time lose no change" {
@@ -172,7 +172,7 @@ test "two trims, a sender and a follower at the same time lose no change" {
   batches = List.filled_by(2, _ => next_batch(edit railway, edit rng, 0))
 
   sent = simulate(only: [], () => tasks.map_index(4, task => {
-    var engine = open("db"), emitted = List<BoardChange>()
+    var engine = open_to_edit("db"), emitted = List<BoardChange>()
     match task {
       0 => engine.trim(20, step: 7)
       1 => engine.trim(10, step: 4)
@@ -181,7 +181,7 @@ test "two trims, a sender and a follower at the same time lose no change" {
         if attempt >= 3 { _ = tasks.sleep(pacing.pause_for_other_writers) }
 
         // It gets every change that it asks for, or is told that it can't.
-        seen = open("db").changes_after(8) catch NoSuchChange(reason) {
+        seen = open_to_read("db").changes_after(8) catch NoSuchChange(reason) {
           expect reason is :trimmed(through) and through > 8
           continue
         }
@@ -193,7 +193,7 @@ test "two trims, a sender and a follower at the same time lose no change" {
     emitted
   }))
 
-  reader = open("db")
+  reader = open_to_read("db")
   expect reader.summary().trimmed_through == 20
   expect reader.changes_after(20) == earlier[20..] + sent[2] and not sent[2].is_empty()
   expect reader.verify().departures == railway.departures.size
@@ -206,12 +206,12 @@ test "an update that arrives during a long trim doesn't wait for its end" {
   batch = next_batch(edit railway, edit rng, 0)
 
   _ = tasks.map_index(2, task => {
-    var engine = open("db")
+    var engine = open_to_edit("db")
     if task == 0 {
       engine.trim(20, step: 1)
     } else {
-      while open("db").summary().trimmed_through == 0 { _ = tasks.sleep(0s) }
-      expect open("db").summary().trimmed_through < 10
+      while open_to_read("db").summary().trimmed_through == 0 { _ = tasks.sleep(0s) }
+      expect open_to_read("db").summary().trimmed_through < 10
       _ = engine.apply(batch)
       expect engine.summary().trimmed_through < 20
     }
@@ -226,10 +226,10 @@ test "a trim whose store is replaced stops in place of its next step, even one t
 
   _ = tasks.map_index(2, task => {
     if task == 0 {
-      var engine = open("db")
+      var engine = open_to_edit("db")
       expect engine.trim(20, step: 7) fails Moved {}
     } else {
-      while open("db").summary().trimmed_through == 0 { _ = tasks.sleep(0s) }
+      while open_to_read("db").summary().trimmed_through == 0 { _ = tasks.sleep(0s) }
       _lock = io.lock("db/")
       _ = tasks.sleep(1s)
       io.rename("db", "old")
@@ -237,7 +237,7 @@ test "a trim whose store is replaced stops in place of its next step, even one t
     }
   })
 
-  expect open("old").summary().trimmed_through == 7
+  expect open_to_read("old").summary().trimmed_through == 7
   expect io.list_names("db") == ["manifest"] and io.read("db/manifest") == manifest
 }
 
@@ -259,7 +259,7 @@ test "however long an update has waited, a trim goes ahead of it by at most one 
     }
 
     _ = tasks.sleep(1ms)
-    var engine = open("db")
+    var engine = open_to_edit("db")
     if task == 1 {
       engine.trim(20, step: 7)
     } else {
@@ -276,23 +276,23 @@ fn restore_store_without_stops() {
 
 test "an earlier version's store gets its stops, and nothing else about it changes" {
   restore_store_without_stops()
-  var engine = open("db")
+  var engine = open_to_edit("db")
   engine.trim(5)
   (summary, totals) = (engine.summary(), engine.verify())
   expect not summary.has_stops
 
   engine.upgrade()
-  expect open("db").summary() == Summary { ..summary, has_stops: true }
-  expect open("db").verify() == totals
+  expect open_to_read("db").summary() == Summary { ..summary, has_stops: true }
+  expect open_to_read("db").verify() == totals
 }
 
 test "an old backup that's restored under a running sender gets its stops too" {
   restore_store_without_stops()
-  var engine = open("db")
+  var engine = open_to_edit("db")
   engine.upgrade()
   restore_store_without_stops()
   _ = engine.apply([])
-  expect open("db").summary().has_stops and open("db").verify().departures == 4
+  expect open_to_read("db").summary().has_stops and open_to_read("db").verify().departures == 4
 }
 
 test "updates to journeys match the model, and leave reserves as plain updates would" {
@@ -300,7 +300,7 @@ test "updates to journeys match the model, and leave reserves as plain updates w
   var rng = random.new(each(0..5)), railway = Railway {}
   create("db", rows, reserve_size)
   create("plain", rows, reserve_size)
-  var engine = open("db"), plain = open("plain")
+  var engine = open_to_edit("db"), plain = open_to_edit("plain")
   for _ in 0..40 {
     var timetable = List<Update>()
     while railway.departures.size < 24 { timetable.push(updates.parse(railway.add_stop(edit rng))) }
@@ -318,7 +318,7 @@ test "updates to journeys match the model, and leave reserves as plain updates w
     expect engine.apply([updates.parse(update.line)]) == [expected]
     _ = plain.apply(update.one_by_one.map(line => updates.parse(line)))
 
-    reader = open("db")
+    reader = open_to_read("db")
     for train in journey_trains { expect reader.journeys_of(train) == railway.journeys(train) }
     for id in all_boards() {
       expect reader.board(id).shown() == railway.query(id, rows)
@@ -348,7 +348,7 @@ test "an update to a journey sees the earlier updates in its batch" {
 
   create("together", 2, 0)
   create("apart", 2, 0)
-  var together = open("together"), apart = open("apart"), outcomes = List<Outcome>()
+  var together = open_to_edit("together"), apart = open_to_edit("apart"), outcomes = List<Outcome>()
   for update in all_updates { outcomes.append(apart.apply([update])) }
   expect together.apply(all_updates) == outcomes
   expect together.summary() == apart.summary()
@@ -376,7 +376,7 @@ test "a second's work on journeys ends a batch and brings a pause, and plain upd
   plain = List.filled_by(24, _ => updates.parse(railway.add_stop(edit rng)))
   along = List.filled_by(4, _ => updates.parse(railway.change_journey(edit rng).line))
   create("db", 2, 1)
-  var engine = open("db"), turns = List<(Size, Bool)>()
+  var engine = open_to_edit("db"), turns = List<(Size, Bool)>()
   for batch in [plain, along, along[..2], along, plain, plain] {
     start = Clock.monotonic()
     var taken = 0

@@ -169,7 +169,7 @@ fn run(command: Command) -> u8 {
     :train(dir, number) => print_journeys(engine.open_to_read(dir.path()), number)
     :changes(dir, options) => print_changes(engine.open_to_read(dir.path()), options.after)
     :trim(dir, options) => {
-      var writer = engine.open(dir.path())
+      var writer = engine.open_to_edit(dir.path())
       writer.trim(options.through)
     }
     :inspect(dir, station, group) => {
@@ -190,7 +190,7 @@ fn run(command: Command) -> u8 {
 }
 
 fn apply(dir: Path, file: Path?) -> u8 {
-  var writer = engine.open(dir), input = io.reader_or_stdin(file)
+  var writer = engine.open_to_edit(dir), input = io.reader_or_stdin(file)
   refusals = applying.apply_input(edit writer, () => read_arrived_lines(edit input))
   if refusals > 0 { refused } else { 0 }
 }

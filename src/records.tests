@@ -7,7 +7,7 @@ with Fs, Disk, FileInfo, FileControl = FakeDisk.new()
 
 fn new_store() -> Store {
   storage.create("db", keys.summary(), bytes.encode(Summary { rows_shown: 2, reserve_size: 1 }))
-  storage.open("db")
+  storage.open_to_edit("db")
 }
 
 type Few = Int where 0 <= it <= 3

@@ -53,8 +53,8 @@ pub fn create(path: Path, key: [u8], value: [u8]) {
   store.commit(max_recent_bytes)
 }
 
-// Returns the latest commit, which stays readable whatever is committed later.
-pub fn open(path: Path) -> Store {
+// Returns the latest commit, ready for transactions. It stays readable whatever others commit.
+pub fn open_to_edit(path: Path) -> Store {
   claim if succeeds { Store.catch_up returned _ }
 
   open_by(path, () => io.Folder.open_to_edit(path))

@@ -8,7 +8,7 @@ type Pair = (List<u8>, List<u8>)
 
 fn new_store() -> Store {
   create("db", [0], [0])
-  open("db")
+  open_to_edit("db")
 }
 
 fn Store.list(self, prefix: [u8] = [], from: [u8] = []) -> List<Pair> {
@@ -44,7 +44,7 @@ test "a store agrees with a map" (transactions: List<Transaction>, group: Digit,
       }
     })
 
-    if transaction.reopens { store = open("db") }
+    if transaction.reopens { store = open_to_edit("db") }
     expected = model.map((key, value) => (key, value)).sorted()
     expect store.list() == expected
     expect store.list([group], [group, start])
@@ -72,10 +72,10 @@ fn Store.is_whole(self) -> Bool {
 test "runs are merged and their files removed, while an earlier reader goes on" {
   var store = new_store()
   for _ in 0..5 { _ = store.count_up() }
-  earlier = open("db")
+  earlier = open_to_read("db")
   for _ in 0..200 { _ = store.count_up() }
   expect store.runs.size <= 8 and io.list_names("db").size == store.runs.size + 1
-  expect open("db").count() == 205 and open("db").is_whole()
+  expect open_to_read("db").count() == 205 and open_to_read("db").is_whole()
   expect earlier.count() == 5 and earlier.is_whole()
 }
 
@@ -126,7 +126,7 @@ test "a commit clears away just the unused names from 1.run to the next run's" (
   }
 
   expect own.count(name => Fs.files.has("db/{name}")) == store.runs.size
-  expect open("db").get([99]) == [99]
+  expect open_to_read("db").get([99]) == [99]
 }
 
 test "a transaction that fails changes nothing" {
@@ -143,9 +143,9 @@ test "a missing run or a changed manifest is reported" {
   var store = new_store()
   _ = store.count_up()
   _ = Fs.files.swap_remove("db/1.run")
-  expect open("db") fails Damaged { place: "db/1.run" }
+  expect open_to_edit("db") fails Damaged { place: "db/1.run" }
   Fs.files["db/manifest"][3] ^= 1
-  expect open("db") fails Damaged { place: "manifest" }
+  expect open_to_edit("db") fails Damaged { place: "manifest" }
 }
 
 test "a damaged run is reported, and an older one isn't read in its place" {
@@ -155,8 +155,8 @@ test "a damaged run is reported, and an older one isn't read in its place" {
   expect store.runs.size == 2
 
   Fs.files["db/2.run"][0] ^= 1
-  expect open("db").get([1]) fails Damaged { place: "2.run" }
-  expect open("db").list() fails Damaged { place: "2.run" }
+  expect open_to_read("db").get([1]) fails Damaged { place: "2.run" }
+  expect open_to_read("db").list() fails Damaged { place: "2.run" }
 }
 
 // Where two copies of a store first differ. It's in the entries that go into their last runs, or in
@@ -174,7 +174,7 @@ fn Store.save_blocks(edit self, fills: [u8]) {
 // Makes a store whose only run begins with the three blocks.
 fn store_with_blocks(folder: Path, fills: [u8], fork: Fork) -> Store {
   create(folder, [0], [0])
-  var store = open(folder)
+  var store = open_to_edit(folder)
   match fork {
     :in_recent | :in_merged_run => store.save_blocks(fills)
     :in_old_run => {
@@ -205,7 +205,7 @@ fn store_with_blocks(folder: Path, fills: [u8], fork: Fork) -> Store {
   store
 }
 
-fn read_whole_store() -> List<Pair> { open("db").list() }
+fn read_whole_store() -> List<Pair> { open_to_read("db").list() }
 
 // The other run has the same name, keys and layout, and is sound in its own store.
 test "a run that's mixed with another store's is reported, unless it's still the same bytes" (
@@ -241,7 +241,7 @@ test "a run that's mixed with another store's is reported, unless it's still the
 // Returns the details and the bytes of each run that these writes make, one commit each.
 fn runs_made_by(folder: Path, writes: [Write]) -> List<(RunInfo, List<u8>)> {
   create(folder, [0], [0])
-  var store = open(folder)
+  var store = open_to_edit(folder)
   var made = List<(RunInfo, List<u8>)>()
   for write in writes {
     store.transact(0, (edit open_store) => match write {
@@ -287,13 +287,13 @@ test "a run from a copy of the store is never read or merged, even if it comes a
   var ours = new_store()
   io.make_folders("copy")
   io.copy_file("db/manifest", "copy/manifest")
-  var theirs = open("copy")
+  var theirs = open_to_edit("copy")
   ours.save_in_run(14)
   theirs.save_in_run(17)
 
   // As with cp, the file is overwritten in place.
   io.open_to_write("db/1.run").write_at(0, io.read("copy/1.run"))
-  expect open("db") fails Damaged { place: "1.run" }
+  expect open_to_edit("db") fails Damaged { place: "1.run" }
   expect ours.get([1]) fails Damaged { place: "1.run" }
   expect ours.list() fails Damaged { place: "1.run" }
   expect ours.transact(0, (edit store) => store.put([2], List.filled(999, u8(0)))) fails Damaged {
@@ -304,12 +304,12 @@ test "a run from a copy of the store is never read or merged, even if it comes a
 test "a manifest from a copy of the store doesn't pass off this store's runs as its own" {
   var ours = new_store()
   create("copy", [0], [0])
-  var theirs = open("copy")
+  var theirs = open_to_edit("copy")
   ours.save_in_run(14)
   theirs.save_in_run(17)
 
   io.copy_file("copy/manifest", "db/manifest")
-  expect open("db") fails Damaged { place: "1.run" }
+  expect open_to_edit("db") fails Damaged { place: "1.run" }
 }
 
 test "writers at the same time lose nothing, and readers see whole commits" {
@@ -317,13 +317,13 @@ test "writers at the same time lose nothing, and readers see whole commits" {
   simulate(only: [], () => {
     _ = tasks.map_index(3, task => {
       for _ in 0..3 {
-        var store = open("db")
+        var store = open_to_edit("db")
         if task == 0 { expect store.is_whole() } else { _ = store.count_up() }
       }
     })
   })
 
-  expect open("db").count() == 6 and open("db").is_whole()
+  expect open_to_read("db").count() == 6 and open_to_read("db").is_whole()
 }
 
 test "a power cut at any step keeps every commit that succeeded, and no part of another" {
@@ -336,8 +336,8 @@ test "a power cut at any step keeps every commit that succeeded, and no part of 
   _ = take store
   Disk.restart(each(0..6))
 
-  var recovered = open("db")
+  var recovered = open_to_edit("db")
   expect committed <= recovered.count() <= committed + 1 and recovered.is_whole()
   _ = recovered.count_up()
-  expect open("db").is_whole() and io.list_names("db").size == recovered.runs.size + 1
+  expect open_to_read("db").is_whole() and io.list_names("db").size == recovered.runs.size + 1
 }
