@@ -27,7 +27,10 @@ pub type Store {
   home: Home,
   runs: List<Run> = [],  // The newest is first.
   recent: SortedMap<List<u8>, List<u8>?> = SortedMap.new(),
-  manifest: List<u8>? = none,  // The file that this state matches, or none during a transaction.
+
+  // The durable manifest that the runs and the recent entries match. It's none whenever they may
+  // not match one, so that `catch_up` loads them again after a failure.
+  manifest: List<u8>? = none,
 }
   claim @recent.is_valid()
 
@@ -105,7 +108,7 @@ fn Store.load(edit self, manifest: [u8]) {
   contents = unseal(manifest, 0) else fail Damaged { place: manifest_name }
   saved = bytes.try_decode<Manifest>(contents) else fail Damaged { place: manifest_name }
   @runs = saved.runs.map(info => runs.open(@home.folder, info))
-  @manifest = none
+  @manifest = none  // This commit may not be durable until `catch_up` has synced it.
   @recent.clear()
   for entry in saved.recent { _ = @recent.put(entry.key, entry.value) }
 }
@@ -210,7 +213,7 @@ pub fn Store.transact<T: Owned, E>(
   {
     _lock = @home.lock()
     @catch_up()
-    @manifest = none
+    @manifest = none  // If this transaction fails, the next has to discard its changes.
     outcome = work(edit self)
     @commit(recent_limit)
     outcome
@@ -236,12 +239,20 @@ fn Store.commit(edit self, recent_limit: Size) {
   claim before io.Folder.save_with(durable: durable) { durable }
 
   next_run = if @runs.first() is some(newest) { newest.info.number + 1 } else { 1 }
-  var recent_size = 0
-  for entry in @recent.iter() { recent_size += entry.key.size + (entry.value?.size else 0) }
-  if recent_size > recent_limit {
-    @write_run(next_run, runs_to_merge(@runs.map(run => run.info.size), recent_size))
-  }
+  recent_size = @recent_size()
+  if recent_size > recent_limit { @write_run(next_run, recent_size) }
+  @save_manifest()
+  @remove_unlisted_runs(next_run)
+}
 
+fn Store.recent_size(self) -> Size {
+  var size = 0
+  for entry in @recent.iter() { size += entry.key.size + (entry.value?.size else 0) }
+  size
+}
+
+// This is the moment at which a commit takes effect.
+fn Store.save_manifest(edit self) {
   var manifest = bytes.encode(Manifest {
     runs: @runs.map(run => run.info),
     recent: @recent.iter().map((key, value) => Entry { key, value }),
@@ -250,7 +261,6 @@ fn Store.commit(edit self, recent_limit: Size) {
   seal(edit manifest, 0)
   @home.folder.save(manifest_name, manifest)
   @manifest = manifest
-  @remove_unlisted_runs(next_run)
 }
 
 // Returns how many of the newest runs to merge with the recent entries. Each run that's left is
@@ -269,8 +279,9 @@ expect runs_to_merge([20, 40], 10) == 0
 expect runs_to_merge([10, 100], 10) == 1
 expect runs_to_merge([20, 25, 100], 10) == 2
 
-// Replaces the recent entries and the newest `run_count` runs with one run.
-fn Store.write_run(edit self, number: Size, run_count: Size) {
+// Replaces the recent entries and the runs that are due for a merge with one run.
+fn Store.write_run(edit self, number: Size, recent_size: Size) {
+  run_count = runs_to_merge(@runs.map(run => run.info.size), recent_size)
   has_older_runs = run_count < @runs.size
   fingerprint = @fingerprint_of_merge(run_count)
   info = runs.write(
