@@ -82,10 +82,7 @@ fn Totals.check_station(edit self, store: Store, summary: Summary, take rows: Li
 
 fn check_index(store: Store, id: BoardId, query: [Departure]) {
   var entries = List<(List<u8>, List<u8>)>()
-  store.scan(keys.index_prefix(id), keys.index_prefix(id), (key, row_key) => {
-    entries.push((key, row_key))
-    true
-  })
+  store.scan_all(keys.index_prefix(id), (key, row_key) => entries.push((key, row_key)))
 
   if entries != query.map(row => (keys.index_entry(id, row.rank()), keys.row(row.id()))) {
     fail Damaged { place: "index of {id.station}" }
@@ -94,10 +91,7 @@ fn check_index(store: Store, id: BoardId, query: [Departure]) {
 
 fn count_keys(store: Store, prefix: [u8]) -> Size {
   var count = 0
-  store.scan(prefix, prefix, (_, _) => {
-    count += 1
-    true
-  })
+  store.scan_all(prefix, (_, _) => count += 1)
 
   count
 }

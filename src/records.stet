@@ -12,6 +12,11 @@ import ./storage/sealing { Damaged, met_no_damage }
 import ./storage/store { Store }
 import ./times { Time }
 
+// `place` says which kind of record it is, in the report of any damage.
+fn decode<T: Bytes<bytes.Anywhere>>(saved: [u8], place: Str) -> T {
+  bytes.try_decode<T>(saved) else fail Damaged { place }
+}
+
 // The settings for new boards, and counts for the whole store.
 pub data Summary {
   rows_shown: RowCount,
@@ -29,7 +34,7 @@ pub Summary is Bytes { is_saved = true }
 
 pub fn read_summary(store: Store) -> Summary {
   saved = store.get(keys.summary()) else fail Damaged { place: "summary" }
-  bytes.try_decode<Summary>(saved) else fail Damaged { place: "summary" }
+  decode(saved, "summary")
 }
 
 pub fn write_summary(edit store: Store, summary: Summary) {
@@ -61,9 +66,7 @@ pub fn read_last_seq(store: Store, summary: Summary, sender: Name?) -> Int {
   decode_sender(saved).last_seq
 }
 
-fn decode_sender(saved: [u8]) -> Sender {
-  bytes.try_decode<Sender>(saved) else fail Damaged { place: "senders" }
-}
+fn decode_sender(saved: [u8]) -> Sender { decode(saved, "senders") }
 
 // The unnamed series is in the summary, which the caller has to write.
 pub fn write_last_seq(edit store: Store, edit summary: Summary, sender: Name?, seq: Int) {
@@ -75,15 +78,10 @@ pub fn write_last_seq(edit store: Store, edit summary: Summary, sender: Name?, s
 }
 
 pub fn for_each_sender(store: Store, visit: fn(Sender)) {
-  store.scan(keys.all_senders(), keys.all_senders(), (_, saved) => {
-    visit(decode_sender(saved))
-    true
-  })
+  store.scan_all(keys.all_senders(), (_, saved) => visit(decode_sender(saved)))
 }
 
-fn decode_row(saved: [u8]) -> Departure {
-  bytes.try_decode<Departure>(saved) else fail Damaged { place: "table" }
-}
+fn decode_row(saved: [u8]) -> Departure { decode(saved, "table") }
 
 pub fn read_row(store: Store, id: DepartureId) -> Departure? {
   claim if succeeds { met_no_damage() }
@@ -93,10 +91,7 @@ pub fn read_row(store: Store, id: DepartureId) -> Departure? {
 
 // Visits each station's rows together.
 pub fn for_each_row<E>(store: Store, visit: fn(Departure) fails E | io.Error | Damaged) {
-  store.scan(keys.whole_table(), keys.whole_table(), (_, saved) => {
-    visit(decode_row(saved))
-    true
-  })
+  store.scan_all(keys.whole_table(), (_, saved) => visit(decode_row(saved)))
 }
 
 // Gives every row its stop, if the store is one that an earlier version wrote.
@@ -127,11 +122,10 @@ pub fn add_missing_stops(edit store: Store) {
 }
 
 pub fn for_each_stop(store: Store, visit: fn(Departure)) {
-  store.scan(keys.all_stops(), keys.all_stops(), (key, saved) => {
+  store.scan_all(keys.all_stops(), (key, saved) => {
     stop = decode_stop(saved)
     if key != keys.stop(stop.id()) { fail Damaged { place: "journeys" } }
     visit(stop)
-    true
   })
 }
 
@@ -139,10 +133,7 @@ pub fn for_each_stop(store: Store, visit: fn(Departure)) {
 pub fn read_stops(store: Store, summary: Summary, train: Train) -> List<Departure> {
   var stops = List<Departure>()
   if summary.has_stops {
-    store.scan(keys.stops_of(train), keys.stops_of(train), (_, saved) => {
-      stops.push(decode_stop(saved))
-      true
-    })
+    store.scan_all(keys.stops_of(train), (_, saved) => stops.push(decode_stop(saved)))
   } else {
     for_each_row(store, row => if row.train == train { stops.push(row) })
     stops.sort_by(stop => (stop.scheduled, stop.station[..]))
@@ -196,9 +187,7 @@ fn read_stops_just_before(store: Store, id: DepartureId) -> List<Departure> {
   found
 }
 
-fn decode_stop(saved: [u8]) -> Departure {
-  bytes.try_decode<Departure>(saved) else fail Damaged { place: "journeys" }
-}
+fn decode_stop(saved: [u8]) -> Departure { decode(saved, "journeys") }
 
 // Changes the table, the stops and the index together. An index entry's value is its row's key.
 pub fn write_row(edit store: Store, change: RowChange) {
@@ -318,15 +307,10 @@ pub fn read_board(store: Store, summary: Summary, id: BoardId) -> Board {
   decode_board(saved)
 }
 
-fn decode_board(saved: [u8]) -> Board {
-  bytes.try_decode<Board>(saved) else fail Damaged { place: "boards" }
-}
+fn decode_board(saved: [u8]) -> Board { decode(saved, "boards") }
 
 pub fn for_each_board(store: Store, visit: fn(Board)) {
-  store.scan(keys.all_boards(), keys.all_boards(), (_, saved) => {
-    visit(decode_board(saved))
-    true
-  })
+  store.scan_all(keys.all_boards(), (_, saved) => visit(decode_board(saved)))
 }
 
 pub fn write_board(edit store: Store, id: BoardId, board: Board) {
@@ -357,8 +341,6 @@ pub fn for_each_board_change<E>(
   after: Size,
   visit: fn(BoardChange) fails E | io.Error | Damaged,
 ) {
-  store.scan(keys.whole_feed(), keys.board_change(after + 1), (_, saved) => {
-    visit(bytes.try_decode<BoardChange>(saved) else fail Damaged { place: "board changes" })
-    true
-  })
+  from = keys.board_change(after + 1)
+  store.scan_all(keys.whole_feed(), (_, saved) => visit(decode(saved, "board changes")), from)
 }

@@ -145,6 +145,19 @@ pub fn Store.scan<E>(
   })
 }
 
+// Visits every entry whose key begins with `prefix`, in order, apart from any before `from`.
+pub fn Store.scan_all<E>(
+  self,
+  prefix: [u8],
+  visit: fn([u8], [u8]) fails E | io.Error | Damaged,
+  from: [u8]? = none,
+) {
+  @scan(prefix, from else prefix, (key, value) => {
+    visit(key, value)
+    true
+  })
+}
+
 // Visits each key from `from` on with its latest value, which is none if it was removed. It looks
 // at the recent entries and the newest `run_count` runs.
 fn Store.merge<E>(
