@@ -3,7 +3,7 @@
 // journey.
 import bytes { Bytes }
 import io
-import ./boards { Board, Refill, RowCount }
+import ./boards { Board, RowCount }
 import ./departures { BoardId, Departure, DepartureId, Name, Rank, RowChange, Train }
 import ./feed { BoardChange, Feed }
 import ./journeys
@@ -281,11 +281,6 @@ fn put_row(edit store: Store, row: Departure) {
 
     store.put(keys.index_entry(board, row.rank()), row_key)
   }
-}
-
-// Reads the rows that a refill asks for, and no others.
-pub fn read_for_refill(store: Store, id: BoardId, plan: Refill) -> List<Departure> {
-  read_index(store, id, plan.from, plan.count)
 }
 
 // Returns a group's first `count` departures whose rank is `from` or later.

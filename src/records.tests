@@ -41,10 +41,10 @@ test "the index gives a refill just the rows that it asks for" (
     })
   }
 
-  plan = Refill { from: from.row().rank(), count: 1 + more, next_reserve_size: 0 }
+  (start, count) = (from.row().rank(), 1 + more)
   for id in all_boards() {
-    wanted = railway.query(id, steps.size).filter(row => row.rank() >= plan.from)
-    expect read_for_refill(store, id, plan) == wanted.first_items(plan.count)
+    wanted = railway.query(id, steps.size).filter(row => row.rank() >= start)
+    expect read_index(store, id, start, count) == wanted.first_items(count)
   }
 }
 
@@ -76,8 +76,8 @@ test "a lost summary, or an index entry with no row, is reported" {
   store.remove(keys.row(row.id()))
   store.remove(keys.summary())
 
-  plan = Refill { from: row.rank(), count: 1, next_reserve_size: 0 }
-  expect read_for_refill(store, BoardId { station: "東京" }, plan) fails Damaged { place: "index" }
+  id = BoardId { station: "東京" }
+  expect read_index(store, id, row.rank(), 1) fails Damaged { place: "index" }
   expect read_summary(store) fails Damaged { place: "summary" }
 }
 

@@ -8,12 +8,12 @@ pub type Outcome = applied(List<BoardChange>) | repeated | refused(Refusal)
 pub fn Engine.apply(edit self, updates: [Update]) -> List<Outcome> {
   // The index is only read for a board that can't fill itself, and then only as it planned. The
   // other scans are for journeys.
-  claim before records.read_for_refill(_, _, plan) {
-    last Board.plan_refill returned some(planned) and planned == plan
+  claim before records.read_index(_, _, from, count) {
+    last Board.plan_refill returned some(plan) and plan.from == from and plan.count == count
   }
 
   claim never uses Store.scan except [
-    records.read_for_refill,
+    records.read_index,
     records.add_missing_stops,
     records.read_earlier_stops,
     records.read_later_stops,

@@ -121,7 +121,7 @@ fn OpenBoard.follow(
     }
   }
 
-  claim before records.read_for_refill(_, asked, _) { asked == id }
+  claim before records.read_index(_, asked, _, _) { asked == id }
 
   // It remembers what its displays have, however many changes it follows.
   claim @announced() == (old self).announced() and summary.feed == old summary.feed
@@ -132,7 +132,7 @@ fn OpenBoard.follow(
 
   if @shown_before is none { @shown_before = copy @board.shown() }
   @board.follow(change, plan => {
-    found = records.read_for_refill(store, id, plan)
+    found = records.read_index(store, id, plan.from, plan.count)
     summary.refills += 1
     summary.rows_reread += found.size
     found
