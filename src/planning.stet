@@ -17,15 +17,15 @@ pub fn plan_changes(store: Store, action: Action) -> List<RowChange> {
     asked == action and records.read_row(id: action.target()) returned before
   }
 
-  claim before Action.changes_along(asked, stops, named) {
+  claim before Action.changes_along(asked, stops, target_at) {
     asked == action
-      and stops.get(named) is some(row)
-      and records.read_row(id: action.target()) returned some(row)
+      and stops.get(target_at) is some(target)
+      and records.read_row(id: action.target()) returned some(target)
       and (not goes_back or any records.read_earlier_stops(_, start) returned found {
-        start == row and found == stops[..named]
+        start == target and found == stops[..target_at]
       })
-      and (not goes_on or any records.read_later_stops(_, start, through) returned found {
-        start == row and through == action.until() and found == stops[named + 1..]
+      and (not goes_on or any records.read_later_stops(_, start, until) returned found {
+        start == target and until == action.until() and found == stops[target_at + 1..]
       })
   }
 
@@ -42,16 +42,16 @@ pub fn plan_changes(store: Store, action: Action) -> List<RowChange> {
   claim (fails Refusal) == (Action.change_to returned none or Action.changes_along failed)
 
   before = records.read_row(store, action.target())
-  if before is some(named) and action.is_along_journey() {
+  if before is some(target) and action.is_along_journey() {
     var stops = List<Departure>()
-    if action.reaches_earlier() { stops = records.read_earlier_stops(store, named) }
-    position = stops.size
-    stops.push(named)
+    if action.reaches_earlier() { stops = records.read_earlier_stops(store, target) }
+    target_at = stops.size
+    stops.push(target)
     if action.reaches_later() {
-      stops.append(records.read_later_stops(store, named, action.until()))
+      stops.append(records.read_later_stops(store, target, action.until()))
     }
 
-    return action.changes_along(stops, position)
+    return action.changes_along(stops, target_at)
   }
 
   [action.change_to(before) else fail Refusal.no_such_departure]

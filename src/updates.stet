@@ -38,7 +38,8 @@ pub data Cancel {
 
 pub data Depart { station: Name, train: Train, scheduled: Time, earlier: Bool = false }
 
-// Why a line that's well formed doesn't fit the departures in the store.
+// Why a line that's well formed doesn't fit the departures in the store. Delay and Departure repeat
+// the last reason, since a `where` can't name a constant as its message. A test keeps them alike.
 pub table Refusal   | reason: LogLine {
   no_such_departure | "there's no such departure"
   no_such_stop      | "no later departure in the journey is from the until station"
@@ -127,23 +128,25 @@ pub fn Action.change_to(self, before: Departure?) -> RowChange? {
 }
 
 // Returns what an action with `onward` or `earlier` does to each of these stops of a journey. Its
-// target is at the position `named`.
-pub fn Action.changes_along(self, stops: [Departure], named: Size) -> List<RowChange> {
+// target is at the position `target_at`.
+pub fn Action.changes_along(self, stops: [Departure], target_at: Size) -> List<RowChange> {
   require @is_along_journey()
-  require journeys.is_unbroken(stops) and named < stops.size and stops[named].id() == @target()
+  require journeys.is_unbroken(stops)
+    and target_at < stops.size
+    and stops[target_at].id() == @target()
 
   // It's refused just when `until` isn't a later stop, or a stop can't be that late.
   claim fails
     == ((@until() is some(station)
-        and every i in named + 1..stops.size { stops[i].station != station })
+        and every i in target_at + 1..stops.size { stops[i].station != station })
       or (self is :delay(it) and any i in 0..stops.size {
-        is_onward(stops, named, it.until, i)
+        is_onward(stops, target_at, it.until, i)
           and not is_possible_delay(stops[i].scheduled, it.minutes)
       }))
 
   claim if succeeds {
     result.size == stops.size and every i, stop in stops {
-      result[i].before == stop and @leaves(stops, named, i, result[i].after)
+      result[i].before == stop and @leaves(stops, target_at, i, result[i].after)
     }
   }
 
@@ -163,30 +166,30 @@ pub fn Action.changes_along(self, stops: [Departure], named: Size) -> List<RowCh
   claim if succeeds {
     every i, change in result {
       if change.after is none {
-        (self is :cancel(_) and i >= named) or (self is :depart(_) and i <= named)
+        (self is :cancel(_) and i >= target_at) or (self is :depart(_) and i <= target_at)
       }
     }
   }
 
   var end = stops.size
   if @until() is some(station) {
-    passed =
-      stops[named + 1..].find_where(stop => stop.station == station) else fail Refusal.no_such_stop
-    end = named + 1 + passed
+    passed = stops[target_at + 1..].find_where(stop => stop.station == station)
+      else fail Refusal.no_such_stop
+    end = target_at + 1 + passed
   }
 
   var changes = List<RowChange>()
   for at, stop in stops {
     after: Departure? = match self {
-      :delay(delay) if named <= at < end => {
+      :delay(delay) if target_at <= at < end => {
         if not is_possible_delay(stop.scheduled, delay.minutes) { fail Refusal.too_late }
         Departure { ..stop, delay: delay.minutes }
       }
-      :cancel(_) if named <= at < end => none
-      :cancel(_) if at < named and stop.destination == stops[named].destination => {
-        Departure { ..stop, destination: stops[named].station }
+      :cancel(_) if target_at <= at < end => none
+      :cancel(_) if at < target_at and stop.destination == stops[target_at].destination => {
+        Departure { ..stop, destination: stops[target_at].station }
       }
-      :depart(_) if at <= named => none
+      :depart(_) if at <= target_at => none
       else => stop
     }
 
@@ -196,25 +199,32 @@ pub fn Action.changes_along(self, stops: [Departure], named: Size) -> List<RowCh
   changes
 }
 
-// The stop at this position is the named one or a later one, and the train hasn't called at `until`
-// since the named one.
-spec fn is_onward(stops: [Departure], named: Int, until: Name?, at: Int) -> Bool {
-  0 <= named <= at < stops.size and every i in named + 1..at + 1 { stops[i].station != until }
+// The stop at this position is the target or a later one, and the train hasn't called at `until`
+// since the target.
+spec fn is_onward(stops: [Departure], target_at: Int, until: Name?, at: Int) -> Bool {
+  0 <= target_at <= at < stops.size
+    and every i in target_at + 1..at + 1 { stops[i].station != until }
 }
 
 // Says whether `after` is what the action should leave of the stop at this position.
-spec fn Action.leaves(self, stops: [Departure], named: Int, at: Int, after: Departure?) -> Bool {
+spec fn Action.leaves(
+  self,
+  stops: [Departure],
+  target_at: Int,
+  at: Int,
+  after: Departure?,
+) -> Bool {
   stop = stops.get(at) else return false
-  target = stops.get(named) else return false
+  target = stops.get(target_at) else return false
   match self {
-    :delay(it) if is_onward(stops, named, it.until, at) => after is some(row)
+    :delay(it) if is_onward(stops, target_at, it.until, at) => after is some(row)
       and row.delay == it.minutes
       and row.scheduled == stop.scheduled
       and Departure { ..row, delay: stop.delay } == stop
-    :cancel(it) if is_onward(stops, named, it.until, at) => after is none
-    :cancel(it) if at < named and stop.destination == target.destination => after
+    :cancel(it) if is_onward(stops, target_at, it.until, at) => after is none
+    :cancel(it) if at < target_at and stop.destination == target.destination => after
       == Departure { ..stop, destination: it.station }
-    :depart(_) if at <= named => after is none
+    :depart(_) if at <= target_at => after is none
     else => after == stop
   }
 }

@@ -86,3 +86,13 @@ test "an until that isn't a station's name is refused" {
   value = each("false", `""`, "7")
   expect action("{op},\"onward\":true,\"until\":{value}") fails json.Error { .. }
 }
+
+test "a delay past the year 9999 is refused in the same words, wherever it's found" {
+  line = each(
+    `{"op":"schedule","platform":"1","direction":"up","destination":"Z","delay":1,`,
+    `{"op":"delay","minutes":1,`,
+  )
+
+  expect parse(line + `"station":"A","train":1,"scheduled":"9999-12-31T23:59"}`) fails e
+    and explain(e) == Refusal.too_late.reason
+}

@@ -26,15 +26,15 @@ pub fn read_stops(store: Store, summary: Summary, train: Train) -> List<Departur
 }
 
 // Returns the stops after this one on its journey, in order. It reads no further than the first
-// that's at the station `through`.
-pub fn read_later_stops(store: Store, start: Departure, through: Name?) -> List<Departure> {
+// that's at the station `until`.
+pub fn read_later_stops(store: Store, start: Departure, until: Name?) -> List<Departure> {
   var later = List<Departure>()
   just_after = keys.stop(start.id()) + [0]
   store.scan(keys.stops_of(start.train), just_after, (_, saved) => {
     stop = decode_stop(saved)
     if not journeys.continues(later.last() else start, stop) { return false }
 
-    is_last = stop.station == through
+    is_last = stop.station == until
     later.push(stop)
     not is_last
   })
