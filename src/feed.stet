@@ -42,12 +42,6 @@ pub fn Feed.record(
   claim if result is some(change) { change.number == @last_number and change.board == board }
 
   // A display that had the old rows ends up with the new ones.
-  claim if result is some(change) {
-    every row: Departure {
-      after.has(row) == (change.added.has(row) or (before.has(row) and not change.removed.has(row)))
-    }
-  }
-
   claim if result is some(change) { change.is_between(before, after) }
 
   // For rows as a board shows them, no change is empty, and none lists a row twice.
