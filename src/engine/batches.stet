@@ -106,6 +106,11 @@ fn Batch.run(edit self, edit store: Store, edit turn: Turn, updates: [Update]) -
       saves_seq(old store, store, name, last_seq_taken(updates[..at], outcomes, name))
     }
 
+    invariant @summary.feed.last_number
+      == old @summary.feed.last_number + outcomes.flat_map(it => it.changes()).size
+    invariant are_saved(outcomes.flat_map(it => it.changes()), old @summary.feed.last_number, store)
+    invariant keeps_changes(old store, store, old @summary.feed.last_number)
+
     if pacing.ends_batch(@rows_changed, turn) { break }
     outcomes.push(@apply_timed(edit store, edit turn, update))
   }

@@ -16,6 +16,8 @@ pub fn for_each_row<E>(store: Store, visit: fn(Departure) fails E | io.Error | D
 
 // Returns a group's first `count` departures whose rank is `from` or later.
 pub fn read_index(store: Store, id: BoardId, from: Rank, count: RowCount) -> List<Departure> {
+  claim if succeeds { met_no_damage() }
+
   var found = List<Departure>()
   store.scan(keys.index_prefix(id), keys.index_entry(id, from), (_, row_key) => {
     found.push(decode_row(store.get(row_key) else fail Damaged { place: "index" }))

@@ -71,6 +71,8 @@ pub fn open_to_read(path: Path) -> Store {
 }
 
 fn open_by(path: Path, open_folder: fn() -> io.Folder fails io.Error) -> Store {
+  claim if succeeds { Store.catch_up returned _ and met_no_damage() }
+
   // A folder that can't be opened is reported as an empty one is, by the file that a store needs.
   folder = open_folder() catch e { fail io.error("{path}/{manifest_name}", e.reason) }
 
