@@ -55,8 +55,8 @@ None.
 - The changes and their numbers don't depend on how updates fall into batches.
 - `apply` stops if it can't print a batch's changes. That batch is saved, and its refused lines are
   still reported.
-- `changes` fails, and doesn't skip ahead, if changes that it should print have been trimmed. It and
-  `trim` fail for a number that hasn't been given yet.
+- `changes` fails if changes that it should print have been trimmed, or if `--after` is a number
+  that hasn't been given yet.
 - Another sender waits about 2 s at most behind a closure on a loop line, whatever its lines' order.
 - A long trim pauses after each 100,000 changes, so that updates can be applied. If it's stopped, it
   may have deleted only the oldest of its changes, and running it again finishes it.

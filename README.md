@@ -1,34 +1,49 @@
 # boards
 
-A storage engine for a railway's departure boards. It takes a stream of timetable entries, delays
-and cancellations, keeps the next few trains for each station, platform and direction, and emits a
-numbered change whenever a board's rows change.
+This program keeps a railway's departure boards up to date. You send it the timetable, and then
+delays and cancellations as they happen. It keeps the next few trains for each station, platform and
+direction in a folder of files, called a *store*. Whenever a board's rows change, it prints a
+numbered change that the displays can follow.
 
 Each board is stored with a *reserve* of later trains, and a *boundary* beyond which it knows
-nothing. The reserve absorbs most updates. A board that runs short refills from an index, and one
-that does so often doubles its reserve.
+nothing. The reserve absorbs most updates. A board that runs short *refills* from an index of all
+the departures, and one that does so often doubles its reserve.
 
 ## Try it
+
+Run these commands in the project's folder. They build the program, make a store whose boards show
+two trains and keep one in reserve, send it five trains and a delay, and print a board.
 
     stet build -o tmp/boards
     tmp/boards init data --rows 2 --reserve 1
     tmp/boards apply data demo/morning.jsonl
     tmp/boards show data 東京
 
-Train 203 is 12 minutes late, so it ties with train 15, and the lower number goes first:
+`apply` prints 18 board changes, each as a line of JSON, and `show` prints this table. Train 203 is
+12 minutes late, so it ties with train 15, and the lower number goes first.
 
     Time              Delay  Train  Platform  Direction  Destination
     2027-01-07T08:12            15  17        down       博多
     2027-01-07T08:00    +12    203  14        down       新大阪
 
-Cancel train 15, and see the reserve take its place without a refill:
+Now cancel train 15, and ask for the board again.
 
     echo '{"op":"cancel","station":"東京","train":15,"scheduled":"2027-01-07T08:12"}' | tmp/boards apply data
+    tmp/boards show data 東京
+
+After four more changes, train 633 has moved up from the reserve, without a refill.
+
+    Time              Delay  Train  Platform  Direction  Destination
+    2027-01-07T08:00    +12    203  14        down       新大阪
+    2027-01-07T08:21           633  14        down       新大阪
+
+You can also look at the board's reserve and boundary, or ask for more trains, as a longer screen
+would. Any that the board and its reserve lack come from the index.
+
     tmp/boards inspect data 東京
-
-A longer screen asks for more trains. Any that the board and its reserve lack come from the index:
-
     tmp/boards show data 東京 --rows 12
+
+To start again, remove the folder `data`.
 
 ## Commands
 
@@ -36,7 +51,7 @@ A longer screen asks for more trains. Any that the board and its reserve lack co
 |-|-|
 | `init DIR [--rows 5] [--reserve 4]` | Makes a store in a new or empty folder. |
 | `apply DIR [FILE]` | Applies updates as they arrive, and prints their board changes once they're durable. |
-| `show DIR STATION [--platform P] [--direction D] [--rows N] [--json]` | Prints a board. With `--rows`, it prints the next N trains, or as many as there are. N is a whole number from 1, and may be below or above the store's own. |
+| `show DIR STATION [--platform P] [--direction D] [--rows N] [--json]` | Prints a board. With `--rows`, it prints the next N trains, or as many as there are. N is a whole number from 1, however large, and may be below or above the store's own. |
 | `train DIR NUMBER` | Prints a line for each of a train's journeys, earliest first, as `{"train":15,"departures":[…]}`. |
 | `changes DIR [--after N]` | Prints the stored board changes. |
 | `trim DIR --through N` | Deletes the board changes up to N. |
@@ -44,8 +59,10 @@ A longer screen asks for more trains. Any that the board and its reserve lack co
 | `status DIR [--sender NAME]` | Prints counts, including the last change and the refills. `last_seq` is that sender's, or 0 if it has none. With no `--sender`, it's the unnamed series'. |
 | `verify DIR` | Checks every board and the index against fresh queries, and the journeys against the table, and reads every block. |
 
-Any of them may run while others do. The exit code is 1 if `apply` refused a line, 2 for a wrong
-command line, and 3 for any other failure.
+Any of them may run while others do. The exit code is 0 for success, 1 if `apply` refused a line, 2
+for a wrong command line, and 3 for any other failure, with one exception. If the reader of
+`changes` or `train` goes away, as `head` does, that command ends by the signal SIGPIPE, which a
+shell reports as 141.
 
 ## Updates
 
@@ -108,6 +125,8 @@ Journeys are only inferred, which has its limits:
 
 ## Board changes
 
+Each change is a line of JSON, which names its board and has the next number in the store.
+
     {"number":9,"board":{"station":"東京","platform":"14"},"removed":[…],"added":[…]}
 
 A display drops the `removed` rows, puts in the `added` ones, and sorts by `scheduled` plus `delay`,
@@ -125,14 +144,14 @@ number has to ask again, and not follow them. Its later rows can change while `l
 
 ## How it's stored
 
-The table, the index, the boards, the changes and the senders are all in one log-structured merge
-tree (src/storage/). So is a second copy of each row, its *stop*, which is kept with its train's
-others in journey order.
+The table of departures, its index, the boards, the changes and the senders are all in one
+log-structured merge tree (src/storage/). So is a second copy of each row, its *stop*, which is kept
+with its train's others in journey order.
 
-The files `N.run` are sorted and never change. `manifest` lists them and holds the latest entries,
-and a batch of updates commits by replacing it. Everything has a checksum. A run's checksums also
-depend on its *fingerprint*, a hash of what went into it, which the manifest keeps. So a run, or a
-part of one, from another copy of the store is reported as damage.
+The files `N.run`, called *runs*, are sorted and never change. `manifest` lists them and holds the
+latest entries, and a batch of updates commits by replacing it. Everything has a checksum. A run's
+checksums also depend on its *fingerprint*, a hash of what went into it, which the manifest keeps.
+So a run, or a part of one, from another copy of the store is reported as damage.
 
 These names in the folder are the store's, and it may replace or delete a file that has one:
 - `manifest`.
@@ -152,19 +171,42 @@ DIR may be a link, though the store's own files may not. If the folder is moved 
 link is pointed elsewhere, an `apply` or a `trim` may finish the batch in hand there. In place of
 its next, however much later, it exits with 3 and says that the store was moved or replaced.
 
-With a million departures at 2,000 stations, one core applied about 10,000 updates a second in 150
-MB of memory, and `show` took 20 ms. A commit that merges the largest run delays updates by some
-seconds at that size, though not readers. `train` is as quick as `show`, and an update to a day's
-journey is about as quick as the lines that it replaces. `show --rows 12` takes about 1 ms more than
-`show`.
+### Older stores
 
-A batch ends after 10,000 lines, or with the update that brings it to 10,000 changed rows. It also
-ends once its `apply` has spent a second on updates to journeys, and that `apply` then pauses for
-0.1 s to let other senders in. So a flood of such updates takes up to a tenth longer.
+As the program has grown, it has written stores in three formats. It still opens them all, and you
+can skip this part if you're making a new store.
 
-A store from an earlier version gets its stops in one commit, as its first `apply` starts, even if
-there are no lines. With a million departures, that took 2.5 s and 225 MB. Until then, `train` reads
-the whole table.
+| Format | When the program wrote it | What it lacks |
+|-|-|-|
+| First | Before updates could name a `sender` | Fingerprints and stops |
+| Second | After that, but before there was a `train` command | Stops |
+| Third | Since then | Nothing |
+
+A store in the first or second format gets its stops in one commit, as its first `apply` starts,
+even if there are no lines. Until then, `train` reads the whole table.
+
+## Speed and memory
+
+`apply` commits lines in batches. A batch ends after 10,000 lines, or with the update that brings it
+to 10,000 changed rows. It also ends once its `apply` has spent a second on updates to journeys, and
+that `apply` then pauses for 0.1 s to let other senders in. So a flood of such updates takes up to a
+tenth longer.
+
+In these measurements, the large store has a million departures at 2,000 stations.
+
+| Job | Time | Memory |
+|-|-|-|
+| Applying updates to the large store, on one core | About 10,000 a second | 150 MB |
+| A commit that merges its largest run, which delays updates but not readers | Some seconds | |
+| `show` or `train` on the large store | 20 ms | |
+| `show --rows 12` | About 1 ms more than `show` | |
+| Printing a million trains from one board | 7 s | 500 MB |
+| Giving an older store's million departures their stops | 2.5 s | 225 MB |
+| A day of 8,000 updates at one station, in a store with 5, 100 or 1,000 rows | 0.1 s, 0.7 s or 26 s | |
+| An update to a day's journey | About as long as the plain updates that would do the same | |
+| One update that delays 495,000 departures | 5 s | 840 MB |
+| A closure of 1,168 onward cancels, on a train that runs round the clock for a year | 6 s | |
+| Another sender's longest wait behind that closure | About 1 s | |
 
 ## Limits
 
@@ -172,23 +214,22 @@ the whole table.
   platform and direction. There are no other groupings.
 - A reserve doubles if its board refills twice within 32 changes. That number is fixed, and a
   reserve never shrinks.
-- Train numbers are whole numbers. One such as 1234M is refused, so the sender has to map it.
+- Train numbers are whole numbers, so 9 comes before 10. One such as 1234M is refused, so the sender
+  has to map it.
 - The engine doesn't know the time. A train stays on its boards until an update cancels it or says
-  that it has departed.
+  that it has departed. A cancelled train is removed, and isn't shown as cancelled.
 - If `apply` is killed, or the disk fails, just after a batch is saved, that batch's refused lines
   may go unreported. One that used up its `seq` is skipped if it's sent again, and isn't reported
   then either.
 - After restoring a backup, restart every display from `show --json`. The store gives its change
   numbers out again, and doesn't detect that it was restored.
-- Boards are meant to be short, as the work for a change grows with the square of `--rows`. A day of
-  8,000 updates at one station takes 0.1 s with 5 rows, 0.7 s with 100, and 26 s with 1,000.
-- An update to a journey is held in memory whole. One that delayed 495,000 departures took 5 s and
-  840 MB.
+- Boards are meant to be short, as the work for a change grows with the square of `--rows`.
+- An update to a journey is held in memory whole.
 - An onward cancel reads all the earlier stops of its journey, so its time grows with the journey's
-  length. On a train that runs round the clock for a year, 1,168 of them took 6 s, and another
-  sender waited about 1 s at most. Senders aren't served in order, so one may wait longer behind
-  several such closures at once, or behind one update that itself takes seconds.
-- `show --rows` holds its trains in memory. Printing a million from one board took 7 s and 500 MB.
+  length.
+- Senders aren't served in order. One may wait more than the usual second or so behind several
+  closures at once, or behind one update that itself takes seconds.
+- `show --rows` holds its trains in memory.
 - A trim frees disk space at a later merge, and takes a little more until then. It can't rescue a
   full disk.
 - A command reports a run that's been replaced whole, but only finds a bad block if it reads it.
@@ -196,63 +237,69 @@ the whole table.
   checksums have 32 bits, and guard against accidents, not forgery.
 - A manifest from another copy is taken for a restore of that copy, if each run that it lists is
   there and is that copy's.
-- Stores from earlier versions still work, but their old runs have no fingerprint. Until a merge
+- A store in the first format still works, but its old runs have no fingerprint. Until a merge
   rewrites it, such a run can be swapped for another copy's without being noticed, and the largest
   runs are seldom merged.
-- Once this version has made a store, or run `apply` on it, earlier ones call it damaged. They may
-  after a `trim` too.
+- Once this program has made a store, or run `apply` on it, the builds that wrote the first and
+  second formats call it damaged. They may after a `trim` too.
 
 ## What's proved, and what's tested
 
-The proofs are about one transaction at a time. They rely on three things that are only tested:
-- A commit stores all that it's given, and reading gives it back: rows, stops, boards, changes,
-  counts and each sender's `seq`.
-- A scan finds just the rows that were asked for, whether for a refill, for `show` or for a journey.
-- A batch keeps each board that it has changed until it commits.
+An operator relies on the promises below. What's proved holds for every input, but only for one
+commit at a time. What's tested has only been tried on many inputs.
 
-Proved, of the boards:
+| Promise | What's proved | What's only tested |
+|-|-|-|
+| A board shows the right trains, in the right order. | A board that's right stays right after any change. | Boards are saved and read back unaltered, and the index gives a refill the trains that it asks for. |
+| A display that follows the changes stays right. | Each change says just what left and what came, and no number is missed. | Every change is printed and read back unaltered. |
+| A change that was printed is never lost. | `apply` prints a change only once its commit has succeeded. | A commit is kept whole through kills, power cuts and disk errors. |
+| It's safe to send numbered updates again. | An update is skipped just when its sender has used up its `seq`. | That still holds after a kill, or beside other senders. |
+| An update to a journey alters the right departures. | It does just the right thing to each stop that was found. | All the journey's stops are found. |
+| A damaged store is never shown as a board. | `show` prints nothing if it meets a wrong checksum. | Damage gives a wrong checksum. |
+| Other stores and your own files are left alone. | A command keeps to the folder that it opened, and a commit only deletes files that are named as the store's runs. | A replaced folder is noticed, and only the store's own names are written. |
+
+The rest of this page has the details.
+
+### Proved
+
+Of the boards:
 - If a board matches a fresh sorted query of the table, it still does after a change to any row,
   whether or not that change reaches it. So a train that's delayed past the boundary can't keep its
-  place over unseen trains. This is proved of the board's own code, with a stand-in for the engine
-  that calls it (`route_change`).
-- The engine writes the table first, and then gives every affected board the change as its group
-  sees it. Each board refills from its own part of the index.
+  place over unseen trains. Asking such a board for N rows gives the query's first N, and asking for
+  its own number gives the rows that it shows. These are proved of the board's own code, with
+  stand-ins for the code that calls it.
+- An update writes the table first, and then every board that it affects gets its own share of the
+  change. Each board refills from its own part of the index.
 - The order is by expected time and then train number, and never leaves two departures tied.
 - A refill is planned just when a board is short of rows and has a boundary, so never for a change
-  that a spare row can absorb. Applying updates scans the index only for a planned refill.
+  that a spare row can absorb. Applying updates reads the index only for a planned refill.
 - A reserve doubles, or grows from 0 to 1, just when its board needs a refill within 32 changes of
   the last one. It never shrinks, and never grows to more than 62.
-- If a board matches its query, asking it for N rows gives the query's first N, and asking for its
-  own number gives the rows that it shows. This too is proved of the board's own code
-  (`ask_for_rows`). That `show` prints those rows, in that order, is only tested.
 - `show` reads the index only if the board and its reserve are too short, and then asks just for the
   rows that they lack, from that board's boundary on.
 
-Proved, of the table and the index:
+Of updates:
 - A batch takes its updates once each, in order, until they run out, it's full, or it has counted a
-  second's work on journeys. It starts none after that second. Counting the time, the pause, and
-  that `apply` gives the rest to the next batch are only tested.
+  second's work on journeys. It starts none after that second.
 - A delay or a move changes just its own field, and only a cancellation or a departure removes a
   row.
 - An update is skipped just when its `seq` isn't above its own sender's last. Any other that has a
   `seq` advances that sender's series, even if it's refused or changes nothing, and advances no
-  other. One that's skipped writes nothing, and one that's refused writes nothing else. That a line
-  that's wrong in itself never gets that far is only tested.
+  other. One that's skipped writes nothing, and one that's refused writes nothing else.
 - A row's change replaces that row, its stop and its index entries, and writes nothing else.
-- No two records share a key. A board's index keys are together, and sort in the board's order.
+- No two records are stored under one key. A board's index entries are together, in the board's
+  order, and a train's stops are together, in journey order.
 
-Proved, of journeys:
+Of journeys:
 - `train` splits the stops that it has read at each gap of more than 360 minutes, and nowhere else.
 - Of the stops that were found for an update, it alters exactly those given above, in just that way.
   A well-formed line is refused just when its departure is missing, `until` isn't among the later
   stops, or a delay would pass the year 9999. An update without `onward` or `earlier` changes only
   its own row.
-- A train's stops have their keys together, in journey order.
-- An update makes all of its changes to rows in one transaction, one by one and in order.
-- Giving an old store its stops touches no row, board, change, sender or count. That every row gets
-  one is only tested.
+- An update makes all of its changes to rows in one commit, one by one and in order.
+- Giving an older store its stops touches no row, board, change, sender or count.
 
-Proved, of the board changes:
+Of the board changes:
 - An update makes one change for a board if its shown rows differ from before the update, and
   otherwise none. `removed` has exactly the rows that left, and `added` exactly those that came,
   each once. The changes are in the order in which their boards were first reached.
@@ -260,44 +307,63 @@ Proved, of the board changes:
   commit, along with the last number, each sender's last `seq` and the changed boards that the batch
   has kept. No earlier change is touched.
 - `apply` prints only once that commit has succeeded. Each of its writes is at most 4,096 bytes, or
-  is one longer line. That lines then arrive whole in a shared pipe, and that those from `changes`
-  do, is only tested.
+  is one longer line.
 - Each step of a trim deletes just the oldest changes, none above its number, and records how far it
   got. It leaves the rows, the boards, the senders and the last number alone. Updates keep that
   record, and `changes` prints nothing for a follower that would miss a trimmed change.
 
-Proved, of the files:
-- A file is only written or removed by a commit. A transaction takes an exclusive lock and catches
-  up before it commits. That the lock keeps other writers out until then is only tested.
+Of the files:
+- A file is only written or removed by a commit. Before `apply` or `trim` commits, it takes an
+  exclusive lock, passes its check that DIR hasn't been replaced, and reads the latest commit.
 - The store's files are only reached through an open folder, and never by a path. A command that has
   begun to read a store doesn't open its folder again.
-- Once it has the lock, a transaction only goes on if its check of DIR passes. That this check
-  notices a folder that was moved or replaced is only tested.
 - A commit succeeds only once it has saved a file, deletes no run before then, and never skips a
-  save's syncs. That this file is the manifest, and lists the right runs, is only tested.
+  save's syncs.
 - A commit only deletes a file that's named as a run from 1 to the store's next, and that's not
-  among the runs that the commit uses. Which names it saves to is only tested.
+  among the runs that the commit uses.
 - A reader syncs the folder before it uses a commit. `show` does nothing but read and sync.
-- Looking up a row or a board fails if it meets a wrong checksum. `show` prints nothing if it meets
-  one, there or in the index. That other scans stop at one is only tested. Each checksum in a run is
-  tested with that run's fingerprint.
+- Looking up a row or a board, or reading the index for a refill, fails if it meets a wrong
+  checksum. `show` prints nothing if it meets one. Each checksum in a run is tested with that run's
+  fingerprint.
 
-Checked as it runs: every block's checksum, that a stored board is in order and inside its boundary,
-that a refill's rows are in order and begin no earlier than the boundary, and that the stops found
-for an update are all its own train's, in order, with no gap that would end the journey.
+### Checked as it runs
 
-Only tested:
-- Parsing, printing, line numbers, exit codes and `verify`, and that `show`, `inspect`, `train` and
-  `status` pick the board, the number of rows, the train or the sender that was named.
-- That `trim` refuses a number that hasn't been given yet, and lets updates in between its steps.
-- The store's scans, merges and files. The store is compared with a map, and the index and the whole
-  engine with a plain sorted list, on random updates. A store in each format so far, in
-  src/first_store/, src/second_store/ and src/third_store/, has to go on working.
-- That an update to a journey leaves reserves and refills as plain updates would.
-- That batches, updates to journeys, an old store's first `apply` and the steps of a trim are
-  atomic, that changes keep their numbers, and that updates that are sent again are applied just
-  once, through kills, power cuts, disk errors and concurrent commands. These run on a simulated
-  disk, and test/railway_day.py also kills the real program as it applies and trims.
-  slow/national_day.sh does that with a million departures.
-- That damaged files are reported. That different runs get different fingerprints, so that a run
-  that's swapped or mixed with another copy's is reported too.
+The program checks the checksum of every block that it reads, and that a stored board is in order
+and inside its boundary. It checks that a refill's rows are in order and begin no earlier than the
+boundary. It also checks that the stops found for an update are all its own train's, in order, with
+no gap that would end the journey.
+
+### Only tested
+
+The proofs take the first three of these for granted.
+- A commit stores all that it's given, and reading gives it back: rows, stops, boards, changes,
+  counts and each sender's `seq`.
+- A search of the store finds just the rows that were asked for, whether for a refill, for `show` or
+  for a journey.
+- A batch keeps each board that it has changed until it commits.
+- Batches, updates to journeys, an older store's first `apply` and the steps of a trim are saved
+  whole or not at all, through kills, power cuts, disk errors and commands that run at the same
+  time. Changes keep their numbers through those too, and updates that are sent again are applied
+  just once.
+- The lock keeps other writers out until a commit is done, and the check of DIR notices a folder
+  that was moved or replaced.
+- The file that a commit saves is the manifest, and lists the right runs. A commit saves only to the
+  store's own names.
+- Damaged files are reported, and every command stops at a wrong checksum. Different runs get
+  different fingerprints, so a run that's swapped or mixed with another copy's is reported too.
+- `apply` counts its time on journeys, pauses, and gives the rest of its lines to the next batch.
+- A line that's wrong in itself uses up no `seq`.
+- An update to a journey leaves reserves and refills as plain updates would.
+- Lines from `apply` and `changes` arrive whole in a shared pipe.
+- `trim` refuses a number that hasn't been given yet, and lets updates in between its steps.
+- A store in each of the three formats still works, and every row of an older one gets its stop.
+- `show`, `inspect`, `train` and `status` pick the board, the number of rows, the train or the
+  sender that was named, and `show` prints the board's rows in their order.
+- Parsing, printing, line numbers, exit codes and `verify` work as this page says.
+
+The tests compare the store with a map, and the index and the whole engine with a plain sorted list,
+on random updates. Failures are tried on a simulated disk. test/railway_day.py also kills the real
+program as it applies and trims, and slow/national_day.sh does that with a million departures.
+
+`stet prove --thorough` checks the proofs, and `stet test --thorough --scripts` runs all the tests
+but that last one.
