@@ -33,6 +33,8 @@ spec fn seq_taken(update: Update, outcome: Outcome, sender: Name?) -> Int? {
 }
 
 spec fn last_seq_taken(updates: [Update], outcomes: [Outcome], sender: Name?) -> Int? {
+  claim if result is some(seq) { 1 <= seq <= Int.max_value() }
+
   update = try updates.last()
   seq_taken(update, try outcomes.last(), sender)
     else last_seq_taken(updates[..updates.size - 1], outcomes[..outcomes.size - 1], sender)
