@@ -102,6 +102,7 @@ fn Batch.run(edit self, edit store: Store, edit turn: Turn, updates: [Update]) -
 
   var outcomes = List<Outcome>()
   for at, update in updates {
+    // The transaction has the seqs and the numbered changes of all the updates so far.
     invariant every name: Name {
       saves_seq(old store, store, name, last_seq_taken(updates[..at], outcomes, name))
     }
